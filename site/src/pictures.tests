@@ -1,0 +1,14 @@
+// Lets a test draw its sheet.
+import ./shape { Shape }
+import ./sheet { Content, Sheet }
+
+// Each row has an entry for each cell, with a dot for a blank one, as in "100 . M I 0".
+pub fn sheet_of(rows: [Str]) -> Sheet {
+  cells = rows.flat_map(row => row.words().list().map(content_of))
+  Sheet.of(Shape { width: cells.size / rows.size, height: rows.size }, cells)
+    else panic("the rows are ragged")
+}
+
+fn content_of(word: Str) -> Content {
+  if word == "." { :blank } else { Content.read(word) else panic("a cell can't be read") }
+}

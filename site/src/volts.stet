@@ -1,0 +1,42 @@
+// Voltages, as they're typed and as they're worked out.
+
+pub const max_volts = 10_000
+const max_hundredths = max_volts * 100
+const nanovolts_in_hundredth = 10_000_000
+pub const nanovolts_in_volt = 100 * nanovolts_in_hundredth
+
+// The sweeps count in whole nanovolts. Unlike a float, that can't be rounded past a typed voltage,
+// and it stops changing altogether in the end.
+pub type Nanovolts = Int where -max_volts * nanovolts_in_volt <= it <= max_volts * nanovolts_in_volt
+
+pub type Hundredths = Int where -max_hundredths <= it <= max_hundredths
+
+// A voltage that someone has typed.
+pub data Voltage { hundredths: Hundredths }
+
+type TwoPlaces = Decimal(2)
+
+// Reads an entry such as "12.5", "−3" or "+100 V".
+pub fn Voltage.read(entry: Str) -> Voltage? {
+  plain = entry.trim().lower_ascii().replace("−", "-")
+  number = (plain.strip_suffix("v") else plain).trim()
+  Voltage { hundredths: try Hundredths.of((try TwoPlaces.read(number)).units) }
+}
+
+pub fn Voltage.nanovolts(self) -> Nanovolts { @hundredths * nanovolts_in_hundredth }
+
+pub fn Voltage.volts(self) -> F64 { F64(@hundredths) / 100.0 }
+
+// Every digit that was typed, in a form that a spreadsheet reads too.
+pub fn Voltage.entry(self) -> Text { "{@volts()}" }
+
+// The same digits, with a true minus sign.
+pub fn Voltage.label(self) -> Text { @entry().replace("-", "−") }
+
+pub fn to_volts(nanovolts: Int) -> F64 { F64(nanovolts) / F64(nanovolts_in_volt) }
+
+// Rounds a figure for show. One that rounds to zero has no sign.
+pub fn figure(number: F64, places: Int) -> Text {
+  digits = number.abs().to_fixed(places)
+  if number < 0.0 and digits.bytes.any(byte => byte is '1'..='9') { "−{digits}" } else { digits }
+}
