@@ -1,0 +1,85 @@
+// Works out, once for each edit, which cells each cell averages.
+import ./groups { leaders_of, never_lumps, never_splits }
+import ./regions { marks_all_sealed_off, undetermined_cells }
+import ./sheet { Sheet }
+
+// A piece of metal has one voltage, which is worked out at its leader. Any other cell leads itself.
+// `inputs` is empty for every cell that a sweep has nothing to work out for.
+pub type Wiring {
+  pub readonly sheet: Sheet,
+  pub readonly leaders: List<Size>,
+  pub readonly is_undetermined: List<Bool>,
+  pub readonly inputs: List<List<Size>>,
+}
+  claim never_splits(@leaders, @sheet, :metal) and never_lumps(@leaders, @sheet, :metal)
+  claim marks_all_sealed_off(@is_undetermined, @sheet)
+  claim @inputs.size == @sheet.cells.size
+  claim every cell, inputs in @inputs {
+    inputs == if @is_undetermined[cell] { [] } else { inputs_of(@sheet, @leaders, cell) }
+  }
+  claim every inputs in @inputs {
+    every input in inputs { input < @inputs.size }
+  }
+  claim every cell, content in @sheet.cells {
+    if content is :typed(_) { @inputs[cell].is_empty() }
+  }
+
+pub fn Wiring.new(take sheet: Sheet) -> Wiring {
+  claim result.sheet == sheet
+
+  leaders = leaders_of(sheet, :metal)
+  is_undetermined = undetermined_cells(sheet)
+  inputs: List<List<Size>> = List.filled_by(leaders.size, cell => if is_undetermined[cell] {
+    []
+  } else {
+    inputs_of(sheet, leaders, cell)
+  })
+
+  Wiring { sheet, leaders, is_undetermined, inputs }
+}
+
+pub fn Wiring.has_voltage(self, cell: Size) -> Bool {
+  @sheet.cells[cell] is not :insulator and not @is_undetermined[cell]
+}
+
+pub fn inputs_of(sheet: Sheet, leaders: [Size], cell: Size) -> List<Size> {
+  require cell < leaders.size == sheet.cells.size
+  claim every input in result { input < leaders.size }
+  claim if sheet.cells[cell] is :typed(_) { result.is_empty() }
+  claim if sheet.cells[cell] is :blank { result == open_neighbors(sheet, cell) }
+
+  match sheet.cells[cell] {
+    :blank => open_neighbors(sheet, cell)
+    :metal if leaders[cell] == cell => rim_of(sheet, leaders, cell)
+    :metal | :typed(_) | :insulator => []
+  }
+}
+
+// No field crosses an insulator or the sheet's edge, so those are left out of an average.
+pub fn open_neighbors(sheet: Sheet, cell: Size) -> List<Size> {
+  require cell < sheet.cells.size
+  claim every other in result {
+    sheet.shape.touch(cell, other) and sheet.cells[other] is not :insulator
+  }
+
+  claim every other in 0..sheet.cells.size {
+    if sheet.shape.touch(cell, other) and sheet.cells[other] is not :insulator { result.has(other) }
+  }
+
+  sheet.shape.neighbors(cell).filter(other => sheet.cells[other] is not :insulator)
+}
+
+// The cells round a piece of metal, once for each side by which they touch it. To average those is
+// to say that as much field leaves the piece as enters it, so that it has no charge of its own.
+fn rim_of(sheet: Sheet, leaders: [Size], piece: Size) -> List<Size> {
+  require leaders.size == sheet.cells.size
+  claim every other in result { other < leaders.size }
+
+  var rim = List<Size>()
+  for cell, leader in leaders {
+    if leader != piece { continue }
+    rim.extend(open_neighbors(sheet, cell).filter(other => leaders[other] != piece))
+  }
+
+  rim
+}
