@@ -1,7 +1,7 @@
 // A sheet is what someone has put in each cell. It holds nothing that's worked out.
 import extra/data_table/cells { Block }
 import ./shape { Shape }
-import ./volts { Voltage }
+import ./volts { Nanovolts, Voltage }
 
 pub type Content = blank | typed(Voltage) | metal | insulator
 
@@ -22,6 +22,10 @@ pub fn Content.entry(self) -> Text {
     :metal => "M"
     :insulator => "I"
   }
+}
+
+pub fn Content.nanovolts(self) -> Nanovolts? {
+  if self is :typed(voltage) { voltage.nanovolts() } else { none }
 }
 
 pub type Sheet { pub readonly shape: Shape, pub readonly cells: List<Content> }

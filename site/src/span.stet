@@ -1,0 +1,29 @@
+// The lowest and the highest voltage that's typed on a sheet.
+import ./sheet { Sheet }
+import ./volts { Nanovolts }
+
+pub data Span { low: Nanovolts, high: Nanovolts } where low <= high
+
+pub fn Span.has(self, value: Int) -> Bool { @low <= value <= @high }
+
+pub fn Span.nearest(self, value: Int) -> Nanovolts { value.clamp(@low, @high) }
+
+pub spec fn is_typed_on(sheet: Sheet, value: Int) -> Bool {
+  any content in sheet.cells { content is :typed(voltage) and voltage.nanovolts() == value }
+}
+
+pub spec fn Span.fits(self, sheet: Sheet) -> Bool {
+  every content in sheet.cells {
+    if content is :typed(voltage) {
+      @has(voltage.nanovolts()) and is_typed_on(sheet, @low) and is_typed_on(sheet, @high)
+    }
+  }
+}
+
+// A sheet that has no typed voltage spans just zero.
+pub fn span_of(sheet: Sheet) -> Span {
+  claim result.fits(sheet)
+
+  typed = sheet.cells.filter_map(content => content.nanovolts())
+  Span { low: typed.min() else 0, high: typed.max() else 0 }
+}
