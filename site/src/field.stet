@@ -60,6 +60,10 @@ pub fn Field.reading(self, cell: Size) -> Nanovolts? {
 
 // What the next sweep will write in a cell.
 pub fn Field.next_reading(self, cell: Size) -> Nanovolts? {
+  require cell < @wiring.leaders.size
+  claim never panics
+  claim (result is none) == (@reading(cell) is none)
+
   if @wiring.has_voltage(cell) { next_value(@values, @wiring, @wiring.leaders[cell]) } else { none }
 }
 
@@ -104,6 +108,9 @@ fn Field.next_values(self) -> List<Nanovolts> {
 // The average is rounded toward the value that the cell has. Rounding to the nearest nanovolt could
 // leave two neighbors swapping their last digits forever.
 fn next_value(values: [Nanovolts], wiring: Wiring, cell: Size) -> Nanovolts {
+  proved require cell < values.size == wiring.inputs.size
+  claim never panics
+
   inputs = wiring.inputs[cell]
   if inputs.is_empty() { return values[cell] }
   total = inputs.sum(input => Int(values[input]))

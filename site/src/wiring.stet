@@ -1,7 +1,11 @@
 // Works out, once for each edit, which cells each cell averages.
 import ./groups { leaders_of, never_lumps, never_splits }
 import ./regions { marks_all_sealed_off, undetermined_cells }
+import ./shape { max_side }
 import ./sheet { Sheet }
+
+// This many voltages can be added up without overflow.
+pub const max_inputs = 4 * max_side * max_side
 
 // A piece of metal has one voltage, which is worked out at its leader. Any other cell leads itself.
 // `inputs` is empty for every cell that a sweep has nothing to work out for.
@@ -20,6 +24,7 @@ pub type Wiring {
   claim every inputs in @inputs {
     every input in inputs { input < @inputs.size }
   }
+  claim every inputs in @inputs { inputs.size <= max_inputs }
   claim every cell, content in @sheet.cells {
     if content is :typed(_) { @inputs[cell].is_empty() }
   }
@@ -44,7 +49,7 @@ pub fn Wiring.has_voltage(self, cell: Size) -> Bool {
 
 pub fn inputs_of(sheet: Sheet, leaders: [Size], cell: Size) -> List<Size> {
   require cell < leaders.size == sheet.cells.size
-  claim every input in result { input < leaders.size }
+  claim result.size <= max_inputs and every input in result { input < leaders.size }
   claim if sheet.cells[cell] is :typed(_) { result.is_empty() }
   claim if sheet.cells[cell] is :blank { result == open_neighbors(sheet, cell) }
 
@@ -73,10 +78,12 @@ pub fn open_neighbors(sheet: Sheet, cell: Size) -> List<Size> {
 // to say that as much field leaves the piece as enters it, so that it has no charge of its own.
 fn rim_of(sheet: Sheet, leaders: [Size], piece: Size) -> List<Size> {
   require leaders.size == sheet.cells.size
-  claim every other in result { other < leaders.size }
+  claim result.size <= max_inputs and every other in result { other < leaders.size }
 
   var rim = List<Size>()
   for cell, leader in leaders {
+    invariant rim.size <= 4 * cell
+
     if leader != piece { continue }
     rim.extend(open_neighbors(sheet, cell).filter(other => leaders[other] != piece))
   }

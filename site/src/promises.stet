@@ -1,0 +1,98 @@
+// The page's rules, each stated for the numbers that it shows. They hold for every Field, however
+// it was made and however many sweeps it has had.
+import ./field { Field }
+import ./regions { is_sealed_off }
+import ./span { is_typed_on }
+import ./wiring { open_neighbors }
+
+pub proof fn a_typed_cell_shows_what_was_typed(field: Field, cell: Size) {
+  require cell < field.wiring.sheet.cells.size
+  claim if field.wiring.sheet.cells[cell] is :typed(voltage) {
+    field.reading(cell) == voltage.nanovolts()
+  }
+}
+
+pub proof fn every_number_is_between_two_typed_voltages(field: Field, cell: Size) {
+  require cell < field.wiring.sheet.cells.size
+  claim if field.reading(cell) is some(value) {
+    is_typed_on(field.wiring.sheet, field.span.low)
+      and is_typed_on(field.wiring.sheet, field.span.high)
+      and field.span.low <= value <= field.span.high
+  }
+
+  // If nothing were typed, all that isn't an insulator would be sealed off, and have no number.
+  spec sheet = field.wiring.sheet
+  prove if sheet.cells.all(content => content is not :typed(_)) {
+    is_sealed_off(sheet.cells.map(content => content is not :insulator), sheet)
+  }
+}
+
+// Any two cells of one piece are linked by such pairs.
+pub proof fn touching_metal_has_one_voltage(field: Field, a: Size, b: Size) {
+  spec sheet = field.wiring.sheet
+
+  require sheet.shape.touch(a, b) and sheet.cells[a] is :metal and sheet.cells[b] is :metal
+
+  claim field.reading(a) == field.reading(b)
+}
+
+pub proof fn a_sealed_off_region_is_undetermined(field: Field, region: List<Bool>) {
+  require is_sealed_off(region, field.wiring.sheet)
+  claim every cell, is_in in region {
+    if is_in {
+      field.wiring.is_undetermined[cell] and field.reading(cell) is none
+    }
+  }
+}
+
+pub proof fn every_other_cell_has_a_number(field: Field) {
+  claim is_sealed_off(field.wiring.is_undetermined, field.wiring.sheet)
+  claim every cell, content in field.wiring.sheet.cells {
+    content is :insulator or field.wiring.is_undetermined[cell] or field.reading(cell) is not none
+  }
+}
+
+// Whether `value` is less than a nanovolt from the average of the numbers in `cells`.
+spec fn is_average_of(value: Int, cells: [Size], field: Field) -> Bool {
+  (value * cells.size - cells.sum(cell => Int(field.reading(cell) else 0))).abs() < cells.size
+}
+
+pub proof fn a_sweep_averages_each_blank_cell(field: Field, cell: Size) {
+  spec sheet = field.wiring.sheet
+
+  require cell < sheet.cells.size and sheet.cells[cell] is :blank
+
+  spec neighbors = open_neighbors(sheet, cell)
+  claim if not field.wiring.is_undetermined[cell] {
+    field.next_reading(cell) is some(next)
+      and is_average_of(next, neighbors, field)
+      and every other in neighbors { field.reading(other) is not none }
+  }
+
+  // A cell with no neighbors to average would be sealed off by itself.
+  prove if neighbors.is_empty() {
+    is_sealed_off(range_list(0, sheet.cells.size).map(other => other == cell), sheet)
+  }
+
+  prove if not field.wiring.is_undetermined[cell] {
+    field.wiring.leaders[cell] == cell
+      and field.wiring.inputs[cell] == neighbors
+      and neighbors.size > 0
+  }
+
+  prove if not field.wiring.is_undetermined[cell] {
+    every other in neighbors { field.reading(other) is not none }
+  }
+}
+
+pub proof fn a_settled_blank_cell_is_the_average(field: Field, cell: Size) {
+  spec sheet = field.wiring.sheet
+
+  require cell < sheet.cells.size and sheet.cells[cell] is :blank and field.next_change() == 0
+
+  claim if field.reading(cell) is some(value) {
+    is_average_of(value, open_neighbors(sheet, cell), field)
+  }
+
+  a_sweep_averages_each_blank_cell(field, cell)
+}
