@@ -12,3 +12,15 @@ pub fn sheet_of(rows: [Str]) -> Sheet {
 fn content_of(word: Str) -> Content {
   if word == "." { :blank } else { Content.read(word) else panic("a cell can't be read") }
 }
+
+pub type SmallSide = Int where 1 <= it <= 6
+
+// A generated sheet, which is blank but for its marks.
+pub data Doodle { width: SmallSide, height: SmallSide, marks: List<(u8, Content)> }
+
+pub fn Doodle.sheet(self) -> Sheet {
+  shape = Shape { width: @width, height: @height }
+  var cells = List.filled(shape.count(), Content.blank)
+  for (place, content) in @marks { cells[Int(place) % cells.size] = content }
+  Sheet.of(shape, cells) else panic("there's a content for each cell")
+}
