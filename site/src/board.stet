@@ -1,0 +1,120 @@
+// Draws the sheet. Inside the drawing, a cell is one unit square, and A1's corner is at the origin.
+import ./addresses { cell_name, column_name }
+import ./colors { color_along, electrode_ramp, voltage_ramp }
+import ./field { Field }
+import ./shape { Shape }
+import ./volts { figure, to_volts }
+
+// Browsers lay out very small text badly, so text is drawn this many times too large and scaled
+// down.
+const text_scale = 40.0
+
+pub view Board(field: Field) {
+  shape = field.wiring.sheet.shape
+  margin = margin_for(shape)
+  (width, height) = (F64(shape.width) + margin, F64(shape.height) + margin)
+
+  <div class="board" style.--ratio={width / height} style.--columns={width}>
+    <svg viewBox="{-margin} {-margin} {width} {height}" role="img" aria-label="The numbers">
+      <Hatching/>
+      <Headings shape={shape}/>
+      <Fills field={field}/>
+      <Rules shape={shape}/>
+      <Numbers field={field}/>
+    </svg>
+  </div>
+}
+
+// The room for the column letters and row numbers, which stay about one size on the screen.
+fn margin_for(shape: Shape) -> F64 { F64(max(shape.width, shape.height)) / 36.0 }
+
+view Hatching() {
+  <defs>
+    <pattern id="hatching" width="0.25" height="0.25" patternUnits="userSpaceOnUse">
+      <rect width="0.25" height="0.25" fill="#15171f"/>
+      <path
+        d="M0 0.25L0.25 0M-0.1 0.1L0.1 -0.1M0.15 0.35L0.35 0.15"
+        stroke="#6b7186"
+        stroke-width="0.04"
+      />
+    </pattern>
+  </defs>
+}
+
+view Headings(shape: Shape) {
+  margin = margin_for(shape) * text_scale
+
+  <g class="headings" transform="scale({1.0 / text_scale})" font-size={margin * 0.42}>
+    for column in 0..shape.width {
+      <text x={middle(column)} y={-margin / 2.0}>{column_name(column)}</text>
+    }
+    for line in 0..shape.height {
+      <text x={-margin / 2.0} y={middle(line)}>"{line + 1}"</text>
+    }
+  </g>
+}
+
+fn middle(position: Int) -> F64 { (F64(position) + 0.5) * text_scale }
+
+view Fills(field: Field) {
+  sheet = field.wiring.sheet
+
+  <g class="fills">
+    for index, content in sheet.cells key index {
+      cell = sheet.shape.cell(index)
+      ramp = if content is :typed(_) { electrode_ramp[..] } else { voltage_ramp[..] }
+      color = color_along(ramp, field.span.fraction(field.reading(index) else field.span.low))
+      <rect
+        x={cell.column}
+        y={cell.line}
+        width="1"
+        height="1"
+        class={look_of(field, index)}
+        fill="rgb({color.red} {color.green} {color.blue})"
+      />
+    }
+  </g>
+}
+
+fn look_of(field: Field, index: Size) -> Literal {
+  match field.wiring.sheet.cells[index] {
+    :typed(_) => "typed"
+    :metal => "metal"
+    :insulator => "insulator"
+    :blank => if field.wiring.is_undetermined[index] { "undetermined" } else { "open" }
+  }
+}
+
+view Rules(shape: Shape) {
+  <g class="rules">
+    for column in 0..=shape.width { <line x1={column} x2={column} y2={shape.height}/> }
+    for line in 0..=shape.height { <line y1={line} y2={line} x2={shape.width}/> }
+  </g>
+}
+
+view Numbers(field: Field) {
+  shape = field.wiring.sheet.shape
+
+  <g class="numbers" transform="scale({1.0 / text_scale})">
+    for index in 0..shape.count() {
+      cell = shape.cell(index)
+      label = label_of(field, index)
+      <text
+        x={middle(cell.column)}
+        y={middle(cell.line)}
+        class={look_of(field, index)}
+        font-size={min(14, 68 / max(label.char_count(), 1))}
+        data-cell={cell_name(cell)}
+      >
+        {label}
+      </text>
+    }
+  </g>
+}
+
+// A typed voltage is never rounded.
+fn label_of(field: Field, index: Size) -> Text {
+  if field.wiring.sheet.cells[index] is :typed(voltage) { return voltage.label() }
+  if field.wiring.is_undetermined[index] { return "?" }
+  figure(to_volts(field.reading(index) else return ""), field.span.places())
+}

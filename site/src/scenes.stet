@@ -1,0 +1,148 @@
+// The examples. In their pictures, + is 100 V, - is −100 V, M is metal and I is an insulator.
+import ./shape { Shape }
+import ./sheet { Content, Sheet }
+import ./volts { Voltage }
+
+pub table Scene | title: Str                | picture: Str {
+  lightning     | "A rod and a hill"        | lightning_rod
+  small         | "Small enough to check"   | small_spike
+  plates        | "Two plates"              | plates
+  cage          | "A Faraday cage"          | cage
+  needles       | "Two loose needles"       | needles
+  walls         | "A gap and a sealed room" | walls
+}
+
+pub table lesson(scene: Scene) -> Str {
+  :lightning => "The rod and the hill are equally tall, and both are at 0 V. But a tip has open air on three sides, so the numbers fall most steeply there."
+  :small     => "Press Start over and then Sweep once. Each blank cell becomes the average of the numbers beside it, and you can check every one in your head."
+  :plates    => "Between the plates the numbers fall in even steps. At their ends the field bulges out, and is stronger than in the middle."
+  :cage      => "The ring isn't wired to anything, yet all of it is at one voltage. So is everything inside it, where there's no field at all."
+  :needles   => "Both needles are the same size. The one that lies along the field gathers it at its tips, and the one that lies across it hardly matters."
+  :walls     => "No field crosses an insulator, so it all crowds through the gap. The sealed room touches no voltage, so nothing decides its numbers."
+}
+
+pub fn Scene.sheet(self) -> Sheet {
+  rows = @picture.lines()
+  cells = rows.flat_map(row => row.words().list().map(content_for))
+  Sheet.of(Shape { width: cells.size / rows.size, height: rows.size }, cells)
+    else panic("a scene's rows are all the same length")
+}
+
+table content_for(symbol: Str) -> Content {
+  "+"  => :typed(Voltage { hundredths: 10_000 })
+  "-"  => :typed(Voltage { hundredths: -10_000 })
+  "0"  => :typed(Voltage { hundredths: 0 })
+  "M"  => :metal
+  "I"  => :insulator
+  else => :blank
+}
+
+const lightning_rod = """
+  + + + + + + + + + + + + + + + + + + + + + + + + + + +
+  . . . . . . . . . . . . . . . . . . . . . . . . . . .
+  . . . . . . . . . . . . . . . . . . . . . . . . . . .
+  . . . . . . . . . . . . . . . . . . . . . . . . . . .
+  . . . . . . . . . . . . . . . . . . . . . . . . . . .
+  . . . . . . . . . . . . . . . . . . . . . . . . . . .
+  . . . . . . . . . . . . . . . . . . . . . . . . . . .
+  . . . . . . . . . . . . . . . . . . . . . . . . . . .
+  . . . . . . . . . . . . . . . . . . . . . . . . . . .
+  . . . . . . . . . . . . . . . . . . . . . . . . . . .
+  . . . . . . . . . . . . . . . . . . . . . . . . . . .
+  . . . . . . 0 . . . . . . . . . . . 0 0 0 0 0 . . . .
+  . . . . . . 0 . . . . . . . . . 0 0 0 0 0 0 0 0 0 . .
+  . . . . . . 0 . . . . . . . . 0 0 0 0 0 0 0 0 0 0 0 .
+  . . . . . . 0 . . . . . . . . 0 0 0 0 0 0 0 0 0 0 0 .
+  . . . . . . 0 . . . . . . . 0 0 0 0 0 0 0 0 0 0 0 0 0
+  . . . . . . 0 . . . . . . . 0 0 0 0 0 0 0 0 0 0 0 0 0
+  . . . . . . 0 . . . . . . . 0 0 0 0 0 0 0 0 0 0 0 0 0
+  0 0 0 0 0 0 0 0 0 0 0 0 0 0 0 0 0 0 0 0 0 0 0 0 0 0 0
+  """
+
+const small_spike = """
+  + + + + + + +
+  . . . . . . .
+  . . . . . . .
+  . . . 0 . . .
+  0 0 0 0 0 0 0
+  """
+
+const plates = """
+  . . . . . . . . . . . . . . . . . . . . . . . . . . .
+  . . . . . . . . . . . . . . . . . . . . . . . . . . .
+  . . . . . . . . . . . . . . . . . . . . . . . . . . .
+  . . . . . . . . . . . . . . . . . . . . . . . . . . .
+  . . . . . . . . . . . . . . . . . . . . . . . . . . .
+  . . . . . . . . . . . . . . . . . . . . . . . . . . .
+  . . . . . . . + + + + + + + + + + + + + . . . . . . .
+  . . . . . . . . . . . . . . . . . . . . . . . . . . .
+  . . . . . . . . . . . . . . . . . . . . . . . . . . .
+  . . . . . . . . . . . . . . . . . . . . . . . . . . .
+  . . . . . . . . . . . . . . . . . . . . . . . . . . .
+  . . . . . . . . . . . . . . . . . . . . . . . . . . .
+  . . . . . . . - - - - - - - - - - - - - . . . . . . .
+  . . . . . . . . . . . . . . . . . . . . . . . . . . .
+  . . . . . . . . . . . . . . . . . . . . . . . . . . .
+  . . . . . . . . . . . . . . . . . . . . . . . . . . .
+  . . . . . . . . . . . . . . . . . . . . . . . . . . .
+  . . . . . . . . . . . . . . . . . . . . . . . . . . .
+  . . . . . . . . . . . . . . . . . . . . . . . . . . .
+  """
+
+const cage = """
+  + . . . . . . . . . . . . . . . . . . . . . . . . . 0
+  + . . . . . . . . . . . . . . . . . . . . . . . . . 0
+  + . . . . . . . . . . . . . . . . . . . . . . . . . 0
+  + . . . . . . . . . . . . . . . . . . . . . . . . . 0
+  + . . . . . . . . . . . M M M . . . . . . . . . . . 0
+  + . . . . . . . . . M M M M M M M . . . . . . . . . 0
+  + . . . . . . . . M M M . . . M M M . . . . . . . . 0
+  + . . . . . . . . M M . . . . . M M . . . . . . . . 0
+  + . . . . . . . M M . . . . . . . M M . . . . . . . 0
+  + . . . . . . . M M . . . . . . . M M . . . . . . . 0
+  + . . . . . . . M M . . . . . . . M M . . . . . . . 0
+  + . . . . . . . . M M . . . . . M M . . . . . . . . 0
+  + . . . . . . . . M M M . . . M M M . . . . . . . . 0
+  + . . . . . . . . . M M M M M M M . . . . . . . . . 0
+  + . . . . . . . . . . . M M M . . . . . . . . . . . 0
+  + . . . . . . . . . . . . . . . . . . . . . . . . . 0
+  + . . . . . . . . . . . . . . . . . . . . . . . . . 0
+  + . . . . . . . . . . . . . . . . . . . . . . . . . 0
+  + . . . . . . . . . . . . . . . . . . . . . . . . . 0
+  """
+
+const needles = """
+  + + + + + + + + + + + + + + + + + + + + +
+  . . . . . . . . . . . . . . . . . . . . .
+  . . . . . . . . . . . . . . . . . . . . .
+  . . . . . M . . . . . . . . . . . . . . .
+  . . . . . M . . . . . . . . . . . . . . .
+  . . . . . M . . . . . . . . . . . . . . .
+  . . . . . M . . . . . . M M M M M M M . .
+  . . . . . M . . . . . . . . . . . . . . .
+  . . . . . M . . . . . . . . . . . . . . .
+  . . . . . M . . . . . . . . . . . . . . .
+  . . . . . . . . . . . . . . . . . . . . .
+  . . . . . . . . . . . . . . . . . . . . .
+  . . . . . . . . . . . . . . . . . . . . .
+  . . . . . . . . . . . . . . . . . . . . .
+  0 0 0 0 0 0 0 0 0 0 0 0 0 0 0 0 0 0 0 0 0
+  """
+
+const walls = """
+  + . . . . . . . . . I . . . . . . . . . 0
+  + . . . . . . . . . I . . . . . . . . . 0
+  + . . . . . . . . . I . . . . . . . . . 0
+  + . . . . . . . . . I . . . . . . . . . 0
+  + . . . . . . . . . I . . . . . . . . . 0
+  + . . . . . . . . . I . . . . . . . . . 0
+  + . . . . . . . . . . . . . . . . . . . 0
+  + . . . . . . . . . . . . . . . . . . . 0
+  + . . . . . . . . . . . . . . . . . . . 0
+  + . . . . . . . . . I . . . . . . . . . 0
+  + . . . . . . . . . I I I I I I I . . . 0
+  + . . . . . . . . . I . . . . . I . . . 0
+  + . . . . . . . . . I . . . . . I . . . 0
+  + . . . . . . . . . I . . . . . I . . . 0
+  + . . . . . . . . . I . . . . . I . . . 0
+  """
