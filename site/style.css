@@ -2,12 +2,23 @@
 
 @palette { color: #ffc24d; gray: cool }
 
-:root { --font-size: 14px; --radius: 8px; }
-body { background: #0b0d16; }
+:root { --font-size: 14px; --radius: 8px; --background: #0b0d16; }
 
-.app { display: grid; grid-template-rows: auto 1fr; height: 100dvh; }
-.app > header { display: flex; align-items: center; gap: 8px; padding: 10px 16px; }
-.app > main { display: grid; min-height: 0; padding: 0 16px 16px; }
-h1 { font-size: 1.15rem; white-space: nowrap; }
+.app { display: grid; grid-template-rows: auto minmax(0, 1fr); height: 100dvh; }
 
-.stage { display: flex; min-height: 0; container-type: size; }
+.app > header {
+  display: flex;
+  flex-wrap: wrap;
+  align-items: center;
+  gap: 4px;
+  padding: 8px 16px;
+  border-bottom: 1px solid var(--border);
+}
+
+h1 { display: flex; align-items: center; gap: 8px; margin: 0 16px 0 0; font-size: 1.15rem; }
+h1 svg { color: var(--primary-text); }
+
+.app > main { display: flex; }
+.sheet { display: flex; flex: 1; flex-direction: column; gap: 10px; min-width: 0; padding: 12px 16px; }
+.stage { display: flex; flex: 1; min-height: 0; container-type: size; }
+.bar { display: flex; flex-wrap: wrap; align-items: center; gap: 6px; }

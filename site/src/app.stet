@@ -1,21 +1,30 @@
+import icons { Icon }
+import widgets/menus { Menu, MenuItem }
 import ./board { Board }
 import ./scenes { Scene }
-import ./solver { solved_field }
-import ./wiring { Wiring }
-
-var scene = Scene.lightning
-live field = solved_field(Wiring(@scene.sheet()))
+import ./sweep_bar { SweepBar }
+import ./workspace
 
 view Page() {
   <div class="app dark">
-    <header>
-      <h1>"Electric Field Number Grid"</h1>
-      <select aria-label="Example" value={edit @scene}>
-        for choice in Scene.all { <option value={choice.name}>{choice.title}</option> }
-      </select>
-    </header>
+    <Header/>
     <main>
-      <div class="stage"><Board field={@field}/></div>
+      <section class="sheet" aria-label="Sheet">
+        <div class="stage"><Board field={workspace.field}/></div>
+        <SweepBar/>
+      </section>
     </main>
   </div>
+}
+
+view Header() {
+  <header>
+    <h1><Icon name={icons.zap}/>"Electric Field Number Grid"</h1>
+    <Menu class="ghost">
+      view label() { "Examples" <Icon name={icons.chevron_down}/> }
+      for scene in Scene.all {
+        <MenuItem on.click={workspace.open(scene.sheet())}>{scene.title}</MenuItem>
+      }
+    </Menu>
+  </header>
 }

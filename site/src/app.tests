@@ -1,15 +1,50 @@
-import test_tabs { css, open_tab }
+import test_tabs { css, wait }
+import ./driving { await_settling, numbers, open_example, open_page, progress }
 
 with test_tabs
 
-test "the first screen shows the cloud, the rod and the air between" {
-  tab = open_tab("/")
-  expect tab.texts(css("[data-cell=G1], [data-cell=G12]")) == ["100", "0"]
-  expect tab.count(css(".numbers text")) == 27 * 19
+test "the first screen settles by itself" {
+  tab = open_page()
+  expect numbers(tab, "G1 G11 G12") == ["100", "0.0", "0"]
+  await_settling(tab)
+  expect numbers(tab, "G1 G11 U11 G12") == ["100", "16.7", "10.5", "0"]
+  expect progress(tab).starts_with("Settled after ")
 }
 
 test "a sealed room is marked as undetermined" {
-  tab = open_tab("/")
-  tab.type("Example", "A gap and a sealed room")
+  tab = open_example("A gap and a sealed room")
   expect tab.texts(css(".numbers .undetermined")) == List.filled(20, "?")
+}
+
+test "each sweep averages the numbers that were showing" {
+  tab = open_example("Small enough to check")
+  tab.click("Start over")
+  expect progress(tab) == "Sweep 0. The next changes a cell by up to 33.33 V"
+  tab.click("Sweep once")
+  expect numbers(tab, "A1 A2 B2 B3") == ["100", "33.3", "25.0", "0.0"]
+  tab.click("Sweep once")
+
+  // A2 has three neighbors: (100 + 25 + 0) / 3. B2 has four: (100 + 33.3 + 25 + 0) / 4.
+  expect numbers(tab, "A1 A2 B2 B3") == ["100", "41.7", "39.6", "6.3"]
+  expect progress(tab).starts_with("Sweep 2. ")
+}
+
+test "Pause holds the numbers, and Settle goes on from them" {
+  tab = open_page()
+  wait(2s)
+  tab.click("Pause")
+  paused = progress(tab)
+  wait(10s)
+  expect progress(tab) == paused and paused.starts_with("Sweep ")
+  tab.click("Settle")
+  await_settling(tab)
+  expect numbers(tab, "G11") == ["16.7"]
+}
+
+test "Start over stops a run that's under way" {
+  tab = open_page()
+  wait(2s)
+  tab.click("Start over")
+  wait(10s)
+  expect numbers(tab, "G2") == ["0.0"] and tab.is_enabled("Settle")
 }

@@ -1,0 +1,34 @@
+// How a field is run until it settles.
+import ./field { Field }
+import ./solver { solved_field }
+
+// A long, winding passage can need millions of sweeps, so after this many the rest are skipped.
+pub const patience = 30_000
+
+// This keeps a frame short enough for the page to answer a click.
+const max_cells_a_frame = 250_000
+
+// A field, and whether it has skipped ahead to the solver's answer since its sheet last changed.
+pub data Run { field: Field, has_skipped: Bool = false }
+
+// The first sweeps go slowly enough to watch, and the later ones, which change little, go faster.
+pub fn Run.sweeps_in(self, milliseconds: F64) -> Int {
+  wanted = milliseconds * (0.02 + F64(@field.sweeps) / 400.0)
+  wanted.to_int_clamped(1, max_cells_a_frame / @field.wiring.sheet.cells.size)
+}
+
+// Makes up to `count` sweeps, and returns true if one of them changed nothing.
+pub fn Run.advance(edit self, count: Int) -> Bool {
+  claim @field.wiring == old @field.wiring
+
+  if @field.sweeps >= patience and not @has_skipped {
+    @field = solved_field(@field.wiring)
+    @has_skipped = true
+  }
+
+  for _ in 0..count {
+    if not @field.sweep() { return true }
+  }
+
+  false
+}

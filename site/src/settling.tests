@@ -1,0 +1,30 @@
+import ./pictures { sheet_of }
+
+// One passage, 21 cells wide, that winds down from 100 V to 0 V.
+fn maze() -> List<Text> {
+  (open, wall) = (". ".repeat(20), "I ".repeat(20))
+  var rows: List<Text> = ["100 {open}"]
+  for turn in 0..6 {
+    rows.push(if turn % 2 == 0 { "{wall}." } else { ". {wall}" })
+    rows.push(if turn == 5 { "{open}0" } else { "{open}." })
+  }
+
+  rows
+}
+
+test "a maze settles by skipping ahead, to a straight slope along its passage" {
+  set_time_limit(120s)
+  var run = Run { field: Field(sheet_of(maze().map(row => row[..]))) }
+  while not run.advance(1000) { expect run.field.sweeps <= patience }
+  expect run.has_skipped and run.field.next_change() == 0
+
+  // The middle of the middle row is half way along.
+  expect run.field.reading(6 * 21 + 10) == 50_000_000_000
+}
+
+test "an ordinary sheet settles by sweeps alone" {
+  var run = Run { field: Field(sheet_of(["100 . . 0"])) }
+  expect run.sweeps_in(16.0) == 1
+  expect not run.advance(3) and run.field.sweeps == 3
+  expect run.advance(1000) and not run.has_skipped
+}

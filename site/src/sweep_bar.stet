@@ -1,0 +1,58 @@
+// The buttons that run the sweeps, and the line that says how far they've got.
+import icons { Icon }
+import ./volts { figure, to_volts }
+import ./workspace
+
+pub view SweepBar() {
+  <div class="bar" role="group" aria-label="Sweeps">
+    <button on.click={workspace.start_over()}><Icon name={icons.rotate_ccw}/>"Start over"</button>
+    <button disabled={workspace.is_settled} on.click={workspace.sweep_once()}>
+      <Icon name={icons.step_forward}/>"Sweep once"
+    </button>
+    <button
+      class="primary settle"
+      disabled={workspace.is_settled}
+      on.click={workspace.settle_or_pause()}
+    >
+      if workspace.is_settling {
+        <Icon name={icons.pause}/>"Pause"
+      } else {
+        <Icon name={icons.play}/>"Settle"
+      }
+    </button>
+    <p
+      class="progress"
+      class.is-settled={workspace.is_settled}
+      role="status"
+      aria-busy={workspace.is_settling}
+    >
+      {progress()}
+    </p>
+  </div>
+}
+
+fn progress() -> Text {
+  sweeps = workspace.field.sweeps
+  if workspace.sheet.cells.all(content => content is not :typed(_)) {
+    return "No voltage is typed yet"
+  }
+
+  if workspace.has_skipped {
+    return "Sweeps were too slow here, so it was solved directly"
+  }
+
+  if workspace.is_settled and sweeps == 0 { return "Settled" }
+  if workspace.is_settled { return "Settled after {sweeps.with_noun("sweep", "sweeps")}" }
+  "Sweep {sweeps.with_commas()}. The next changes a cell by up to {amount(workspace.next_change)}"
+}
+
+fn amount(nanovolts: Int) -> Text {
+  match nanovolts {
+    0..=999 => "{nanovolts} nV"
+    1_000..=999_999 => "{figure(F64(nanovolts) / 1e3, 1)} µV"
+    1_000_000..=99_999_999 => "{figure(F64(nanovolts) / 1e6, 1)} mV"
+    else => "{figure(to_volts(nanovolts), 2)} V"
+  }
+}
+
+expect [7, 1_240, 2_500_000, 25_000_000_000].map(amount) == ["7 nV", "1.2 µV", "2.5 mV", "25.00 V"]
