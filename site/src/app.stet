@@ -1,7 +1,10 @@
 import icons { Icon }
 import widgets/menus { Menu, MenuItem }
+import widgets/toasts { ToastList }
 import ./board { Board }
+import ./edit_bar { EditBar }
 import ./scenes { Scene }
+import ./selection
 import ./sweep_bar { SweepBar }
 import ./workspace
 
@@ -9,11 +12,13 @@ view Page() {
   <div class="app dark">
     <Header/>
     <main>
-      <section class="sheet" aria-label="Sheet">
+      <section class="sheet" aria-label="Sheet" on.keydown={selection.hear_arrows(event)}>
+        <EditBar/>
         <div class="stage"><Board field={workspace.field}/></div>
         <SweepBar/>
       </section>
     </main>
+    <ToastList/>
   </div>
 }
 

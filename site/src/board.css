@@ -21,3 +21,13 @@ text { text-anchor: middle; dominant-baseline: central; font-variant-numeric: ta
 .numbers .typed, .numbers .metal { fill: #10131f; font-weight: 700; }
 .numbers .metal { font-weight: 500; }
 .numbers .undetermined { fill: #8b91a7; }
+
+/* The selection shows where the focus is, so the board needs no ring of its own. */
+.board { outline: none; }
+svg { cursor: cell; touch-action: none; }
+.headings .is-selected { fill: var(--primary-text); font-weight: 700; }
+
+.selection rect { fill: none; stroke: white; stroke-width: 2px; vector-effect: non-scaling-stroke; }
+.selection .edge { stroke: #0b0d16; stroke-width: 5px; }
+.selection .range { fill: rgb(255 255 255 / 0.12); }
+.board:focus-visible .range { stroke-width: 3px; }

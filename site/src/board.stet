@@ -2,6 +2,8 @@
 import ./addresses { cell_name, column_name }
 import ./colors { color_along, electrode_ramp, voltage_ramp }
 import ./field { Field }
+import ./gestures { Spot }
+import ./selection
 import ./shape { Shape }
 import ./volts { figure, to_volts }
 
@@ -14,15 +16,39 @@ pub view Board(field: Field) {
   margin = margin_for(shape)
   (width, height) = (F64(shape.width) + margin, F64(shape.height) + margin)
 
-  <div class="board" style.--ratio={width / height} style.--columns={width}>
-    <svg viewBox="{-margin} {-margin} {width} {height}" role="img" aria-label="The numbers">
+  <div
+    id="board"
+    class="board"
+    role="application"
+    aria-label="Grid. The arrow keys choose a cell, and a number sets its voltage."
+    tabindex="0"
+    style.--ratio={width / height}
+  >
+    <svg
+      viewBox="{-margin} {-margin} {width} {height}"
+      aria-hidden="true"
+      on.pointerdown={if event.button == 0 { gestures.press(event, spot_under(event, shape)) }}
+      on.pointermove={gestures.move(event, spot_under(event, shape))}
+      on.pointerup={gestures.release(event)}
+      on.pointercancel={gestures.release(event)}
+    >
       <Hatching/>
       <Headings shape={shape}/>
       <Fills field={field}/>
       <Rules shape={shape}/>
       <Numbers field={field}/>
+      <Selection/>
     </svg>
   </div>
+}
+
+fn spot_under(event: PointerEvent, shape: Shape) -> Spot {
+  margin = margin_for(shape)
+  scale = (F64(shape.width) + margin) / event.width
+  Spot {
+    line: (event.y * scale - margin).floor().to_int_clamped(-1, shape.height - 1),
+    column: (event.x * scale - margin).floor().to_int_clamped(-1, shape.width - 1),
+  }
 }
 
 // The room for the column letters and row numbers, which stay about one size on the screen.
@@ -43,13 +69,26 @@ view Hatching() {
 
 view Headings(shape: Shape) {
   margin = margin_for(shape) * text_scale
+  block = selection.block
 
   <g class="headings" transform="scale({1.0 / text_scale})" font-size={margin * 0.42}>
     for column in 0..shape.width {
-      <text x={middle(column)} y={-margin / 2.0}>{column_name(column)}</text>
+      <text
+        x={middle(column)}
+        y={-margin / 2.0}
+        class.is-selected={block.left <= column <= block.right}
+      >
+        {column_name(column)}
+      </text>
     }
     for line in 0..shape.height {
-      <text x={-margin / 2.0} y={middle(line)}>"{line + 1}"</text>
+      <text
+        x={-margin / 2.0}
+        y={middle(line)}
+        class.is-selected={block.top <= line <= block.bottom}
+      >
+        "{line + 1}"
+      </text>
     }
   </g>
 }
@@ -117,4 +156,15 @@ fn label_of(field: Field, index: Size) -> Text {
   if field.wiring.sheet.cells[index] is :typed(voltage) { return voltage.label() }
   if field.wiring.is_undetermined[index] { return "?" }
   figure(to_volts(field.reading(index) else return ""), field.span.places())
+}
+
+view Selection() {
+  (block, cell) = (selection.block, selection.cell)
+  (width, height) = (block.right - block.left + 1, block.bottom - block.top + 1)
+
+  <g class="selection">
+    <rect class="edge" x={block.left} y={block.top} width={width} height={height}/>
+    <rect class="range" x={block.left} y={block.top} width={width} height={height}/>
+    <rect x={cell.column} y={cell.line} width="1" height="1"/>
+  </g>
 }

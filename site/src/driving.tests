@@ -29,3 +29,20 @@ pub fn numbers(tab: BrowserTab, names: Str) -> List<Text> {
 }
 
 pub fn progress(tab: BrowserTab) -> Text { tab.texts(css(".progress")).join("") }
+
+pub fn select(tab: BrowserTab, range: Str) {
+  tab.type("Selected cells", range)
+  tab.press("enter")
+}
+
+// Moves the mouse to the middle of a cell. Line 0 and column 0 are the headings.
+pub fn point_at_cell(tab: BrowserTab, column: Int, line: Int) {
+  tab.point_at(css("#board svg"), max(F64(column) - 0.5, -0.1), max(F64(line) - 0.5, -0.1))
+}
+
+pub fn drag(tab: BrowserTab, from: (Int, Int), to: (Int, Int)) {
+  point_at_cell(tab, from.0, from.1)
+  tab.pointer_down()
+  point_at_cell(tab, to.0, to.1)
+  tab.pointer_up()
+}

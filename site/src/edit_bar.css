@@ -1,0 +1,1 @@
+.range { width: 7rem; font-variant-numeric: tabular-nums; }

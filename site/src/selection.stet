@@ -1,0 +1,35 @@
+// Which cells are selected.
+import extra/data_table/cells { Block, Cell, move_for }
+import ./workspace
+
+const page_rows = 5
+
+// The selection was begun at `start`, and has been stretched to `end`.
+var start = Cell { line: 10, column: 6 }
+var end = Cell { line: 10, column: 6 }
+
+// A smaller sheet may have been opened since, so both are brought onto this one.
+pub live cell = on_sheet(@start)
+pub live block = Block.between(@cell, on_sheet(@end))
+pub live index = workspace.sheet.shape.index(@cell)
+
+fn on_sheet(wanted: Cell) -> Cell {
+  last = workspace.sheet.shape.last_cell()
+  Cell { line: min(wanted.line, last.line), column: min(wanted.column, last.column) }
+}
+
+pub fn select(from: Cell, to: Cell) { (@start, @end) = (from, to) }
+
+pub fn select_all() {
+  select(Cell { line: 0, column: 0 }, workspace.sheet.shape.last_cell())
+}
+
+// The keys are a spreadsheet's, and with Shift they stretch the selection.
+pub fn hear_arrows(event: KeyEvent) {
+  if event.in_text_field or event.alt { return }
+  move = move_for(event.key, event.ctrl or event.meta, false) else return
+  event.prevent_default()
+  from = if event.shift { on_sheet(@end) } else { @cell }
+  to = from.after(move, workspace.sheet.shape.last_cell(), page_rows)
+  select(if event.shift { @cell } else { to }, to)
+}

@@ -1,0 +1,47 @@
+import test_tabs { css }
+import ./driving { drag, open_example, open_page, point_at_cell }
+
+with test_tabs
+
+test "a drag selects a range, and ends when the button is let go" {
+  tab = open_example("Small enough to check")
+  drag(tab, (5, 4), (2, 2))
+  point_at_cell(tab, 7, 5)
+  expect tab.value("Selected cells") == "B2:E4"
+  expect ["x", "y", "width", "height"].map(
+    name => tab.attribute(css(".selection .range"), name) else ""
+  ) == ["1", "1", "4", "3"]
+}
+
+test "a drag that leaves the grid stops at its edge" {
+  tab = open_example("Small enough to check")
+  drag(tab, (3, 3), (8, 0))
+  expect tab.value("Selected cells") == "C1:G3"
+}
+
+test "the headings select whole rows and columns" {
+  tab = open_example("Small enough to check")
+  drag(tab, (0, 2), (0, 3))
+  expect tab.value("Selected cells") == "A2:G3"
+  drag(tab, (4, 0), (4, 0))
+  expect tab.value("Selected cells") == "D1:D5"
+}
+
+test "the arrow keys move the selection, and with Shift they stretch it" {
+  tab = open_page()
+  tab.press_in(css("#board"), "up")
+  expect tab.value("Selected cells") == "G10"
+  for key in ["shift+right", "shift+right", "shift+down"] { tab.press(key) }
+  expect tab.value("Selected cells") == "G10:I11"
+  for key in ["home", "left"] { tab.press(key) }
+  expect tab.value("Selected cells") == "A10"
+}
+
+test "a range can be named, unless it's off the sheet" {
+  tab = open_page()
+  driving.select(tab, "c4:b2")
+  expect tab.value("Selected cells") == "B2:C4"
+  driving.select(tab, "A99")
+  expect tab.value("Selected cells") == "B2:C4"
+  expect tab.is_visible("Name a cell or a range within A1:AA19.")
+}
