@@ -1,7 +1,9 @@
 import icons { Icon }
 import widgets/menus { Menu, MenuItem }
 import widgets/toasts { ToastList }
+import widgets/tooltips { Tooltips }
 import ./board { Board }
+import ./commands
 import ./edit_bar { EditBar }
 import ./scenes { Scene }
 import ./selection
@@ -9,7 +11,7 @@ import ./sweep_bar { SweepBar }
 import ./workspace
 
 view Page() {
-  <div class="app dark">
+  <div class="app dark" on.keydown={commands.hear(event)}>
     <Header/>
     <main>
       <section class="sheet" aria-label="Sheet" on.keydown={selection.hear_arrows(event)}>
@@ -19,6 +21,7 @@ view Page() {
       </section>
     </main>
     <ToastList/>
+    <Tooltips/>
   </div>
 }
 

@@ -46,3 +46,22 @@ pub fn drag(tab: BrowserTab, from: (Int, Int), to: (Int, Int)) {
   point_at_cell(tab, to.0, to.1)
   tab.pointer_up()
 }
+
+pub fn set(tab: BrowserTab, range: Str, entry: Str) {
+  select(tab, range)
+  tab.type("Voltage", entry)
+  tab.press("enter")
+}
+
+// A sheet of seven columns and five rows, with 60 V down its left side and 0 V down its right.
+pub fn open_slope() -> BrowserTab {
+  tab = open_example("Small enough to check")
+  set(tab, "A1:G5", "M")
+  tab.click("Blank")
+  set(tab, "A1:A5", "60")
+  set(tab, "G1:G5", "0")
+  await_settling(tab)
+  tab
+}
+
+pub fn third_row(tab: BrowserTab) -> Text { numbers(tab, "A3 B3 C3 D3 E3 F3 G3").join(" ") }

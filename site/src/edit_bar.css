@@ -1,1 +1,20 @@
 .range { width: 7rem; font-variant-numeric: tabular-nums; }
+
+form { position: relative; display: flex; gap: 6px; margin-right: 10px; }
+.input { width: 10rem; }
+
+.problem {
+  position: absolute;
+  top: calc(100% + 6px);
+  z-index: 1;
+  width: 18rem;
+  padding: 8px 10px;
+  border: 1px solid var(--destructive);
+  border-radius: var(--radius);
+  background: var(--popover);
+}
+
+.swatch { width: 14px; height: 14px; border: 1px solid #6b7186; border-radius: 3px; }
+.swatch.metal { border: none; background: #c3c9d6; }
+.swatch.insulator { background: repeating-linear-gradient(135deg, #15171f 0 3px, #8b91a7 3px 4px); }
+.swatch.blank { background: #421e5c; }

@@ -1,13 +1,83 @@
-// The bar above the grid, which says what's selected.
+// The bar above the grid, which says what's selected and changes what's in it.
+import icons { Icon }
 import widgets/toasts
 import ./addresses { block_name, read_corners }
+import ./editing
 import ./selection
+import ./sheet { Content }
 import ./workspace
 
 pub view EditBar() {
   <div class="bar" role="group" aria-label="Edit">
     <RangeField/>
+    <EntryField/>
+    <FillButton
+      content={:metal}
+      swatch="metal"
+      label="Metal"
+      keys="M"
+      tip="Unconnected metal, which finds its own voltage"
+    />
+    <FillButton
+      content={:insulator}
+      swatch="insulator"
+      label="Insulator"
+      keys="I"
+      tip="An edge that no field crosses"
+    />
+    <FillButton
+      content={:blank}
+      swatch="blank"
+      label="Blank"
+      keys="Delete"
+      tip="Open air, which averages its neighbors"
+    />
+    <button
+      class="ghost icon end"
+      aria-label="Undo"
+      data-tip="Undo"
+      disabled={not workspace.can_undo}
+      on.click={workspace.undo()}
+    >
+      <Icon name={icons.undo_2}/>
+    </button>
+    <button
+      class="ghost icon"
+      aria-label="Redo"
+      data-tip="Redo"
+      disabled={not workspace.can_redo}
+      on.click={workspace.redo()}
+    >
+      <Icon name={icons.redo_2}/>
+    </button>
   </div>
+}
+
+view EntryField() {
+  <form novalidate on.submit={editing.submit()}>
+    <div class="input">
+      <input
+        id="entry"
+        aria-label="Voltage"
+        placeholder="Type a voltage"
+        autocomplete="off"
+        aria-invalid={editing.is_refused}
+        value={editing.entry}
+        on.input={editing.set_draft(value)}
+        on.keydown.escape={editing.cancel()}
+        on.blur={editing.leave()}
+      />
+      <span>"V"</span>
+    </div>
+    <button>"Set"</button>
+    if editing.is_refused { <p class="problem" role="alert">{editing.advice}</p> }
+  </form>
+}
+
+view FillButton(content: Content, swatch: Literal, label: Str, keys: Str, tip: Str) {
+  <button data-tip={tip} data-tip-keys={keys} on.click={editing.fill(content)}>
+    <span class="swatch {swatch}"></span>{label}
+  </button>
 }
 
 view RangeField() {
@@ -18,6 +88,7 @@ view RangeField() {
     spellcheck="false"
     value={block_name(selection.block)}
     on.change={select_named(value)}
+    on.keyup.enter={Window.focus("board")}
   />
 }
 

@@ -1,5 +1,6 @@
 // What a pointer does on the grid.
 import extra/data_table/cells { Cell }
+import ./editing
 import ./selection
 import ./workspace
 
@@ -13,6 +14,7 @@ type Drag { pointer: Int, from: Spot }
 var drag: Drag? = none
 
 pub fn press(event: PointerEvent, spot: Spot) {
+  editing.leave()
   from = if event.shift {
     Spot { line: selection.cell.line, column: selection.cell.column }
   } else {

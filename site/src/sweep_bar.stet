@@ -28,6 +28,15 @@ pub view SweepBar() {
     >
       {progress()}
     </p>
+    <label class="end">
+      <input
+        type="checkbox"
+        role="switch"
+        checked={workspace.settles_after_edits}
+        on.change={workspace.set_settles_after_edits(checked)}
+      />
+      "Settle after edits"
+    </label>
   </div>
 }
 

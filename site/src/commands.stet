@@ -1,0 +1,54 @@
+// The keyboard's shortcuts.
+import widgets/shortcuts { Command }
+import ./editing
+import ./selection
+import ./workspace
+
+pub type Action = metal | insulator | blank | select_all | undo | redo | start_over | sweep | settle
+
+pub const commands: List<Command<Action>> = [
+  Command { id: :metal, label: "Make metal", keys: "m" },
+  Command { id: :insulator, label: "Make an insulator", keys: "i" },
+  Command { id: :blank, label: "Make blank", keys: "delete" },
+  Command { id: :select_all, label: "Select everything", keys: "mod+a" },
+  Command { id: :undo, label: "Undo", keys: "mod+z" },
+  Command { id: :redo, label: "Redo", keys: "mod+shift+z" },
+  Command { id: :start_over, label: "Start over", keys: "r" },
+  Command { id: :sweep, label: "Sweep once", keys: "n" },
+  Command { id: :settle, label: "Settle or pause", keys: "s" },
+]
+
+var listener = shortcuts.Listener()
+
+pub fn hear(event: KeyEvent) {
+  if @listener.press(event, commands) is some(id) {
+    run(id)
+  } else if not (event.in_text_field or event.ctrl or event.meta or event.alt) {
+    hear_typing(event)
+  }
+}
+
+fn hear_typing(event: KeyEvent) {
+  match event.key {
+    // A Mac's Delete key has this name.
+    "Backspace" => editing.fill(:blank)
+    key if key.size == 1 and key[0] is '0'..='9' | '-' | '+' | '.' => editing.begin(key)
+    else => return
+  }
+
+  event.prevent_default()
+}
+
+fn run(id: Action) {
+  match id {
+    :metal => editing.fill(:metal)
+    :insulator => editing.fill(:insulator)
+    :blank => editing.fill(:blank)
+    :select_all => selection.select_all()
+    :undo => workspace.undo()
+    :redo => workspace.redo()
+    :start_over => workspace.start_over()
+    :sweep => workspace.sweep_once()
+    :settle => workspace.settle_or_pause()
+  }
+}

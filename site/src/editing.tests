@@ -1,0 +1,103 @@
+import test_tabs { css, role, wait }
+import ./driving { await_settling, drag, numbers, open_slope, progress, select, set, third_row }
+
+with test_tabs
+
+const slope = "60 50.0 40.0 30.0 20.0 10.0 0"
+
+test "typed plates give an even slope between them" { expect third_row(open_slope()) == slope }
+
+test "typing on the grid sets the selected range, and isn't rounded" {
+  tab = open_slope()
+  select(tab, "D1:D5")
+  for key in ["-", "1", ".", "2", "5", "enter"] { tab.press(key) }
+  await_settling(tab)
+  expect third_row(tab) == "60 39.6 19.2 −1.25 −0.8 −0.4 0"
+  expect tab.is_focused(css("#board")) and tab.value("Voltage") == "-1.25"
+}
+
+test "a slab of metal has one voltage, and steepens the rest" {
+  tab = open_slope()
+  select(tab, "C1:E5")
+  tab.click("Metal")
+  await_settling(tab)
+  expect third_row(tab) == "60 45.0 30.0 30.0 30.0 15.0 0"
+}
+
+test "two walls leave the cells between them undetermined, until one has a gap" {
+  tab = open_slope()
+  select(tab, "C1:C5")
+  tab.click("Insulator")
+  select(tab, "E1:E5")
+  tab.press("i")
+  await_settling(tab)
+  expect numbers(tab, "B3 D3 F3") == ["60.0", "?", "0.0"]
+  select(tab, "C5")
+  tab.press("backspace")
+  await_settling(tab)
+  expect numbers(tab, "B3 D3 F3") == ["60.0", "60.0", "0.0"]
+}
+
+test "with no voltage at all, everything is undetermined" {
+  tab = open_slope()
+  for key in ["ctrl+a", "delete"] { tab.press(key) }
+  expect third_row(tab) == "? ? ? ? ? ? ?" and progress(tab) == "No voltage is typed yet"
+}
+
+test "an entry that isn't a voltage stays to be mended, and Escape drops it" {
+  tab = open_slope()
+  set(tab, "A3", "12x")
+  expect tab.texts(css(".problem")) == [advice] and tab.value("Voltage") == "12x"
+  tab.press("escape")
+  expect tab.count(css(".problem")) == 0 and tab.value("Voltage") == "60"
+  expect third_row(tab) == slope
+}
+
+test "a click on another cell sets a half-typed entry where it was begun" {
+  tab = open_slope()
+  drag(tab, (2, 3), (2, 3))
+  tab.press("7")
+  drag(tab, (5, 3), (5, 3))
+  expect numbers(tab, "B3") == ["7"] and tab.value("Voltage") == ""
+  expect tab.count(css(".numbers .typed")) == 11
+}
+
+test "a bad entry that's left behind is dropped, with a word of why" {
+  tab = open_slope()
+  tab.type("Voltage", "20000")
+  select(tab, "B2")
+  expect tab.is_visible("“20000” wasn't set. {advice}") and third_row(tab) == slope
+}
+
+test "Enter on a mixed range changes nothing unless something was typed" {
+  tab = open_slope()
+  select(tab, "A3:G3")
+  expect tab.value("Voltage") == ""
+  tab.press_in("Voltage", "enter")
+  expect third_row(tab) == slope
+}
+
+test "Undo takes back an edit or an example, and an edit that's made twice is one step" {
+  tab = open_slope()
+  select(tab, "C1:E5")
+  for _ in 0..2 { tab.click("Metal") }
+  tab.click("Examples")
+  tab.click("Two plates")
+  tab.click("Undo")
+  expect tab.count(css(".numbers .metal")) == 15
+  tab.press("ctrl+z")
+  await_settling(tab)
+  expect third_row(tab) == slope
+  tab.click("Redo")
+  expect tab.count(css(".numbers .metal")) == 15
+}
+
+test "an edit waits for a sweep when settling after edits is off" {
+  tab = open_slope()
+  tab.click("Settle after edits")
+  set(tab, "A1:A5", "100")
+  wait(10s)
+  expect third_row(tab) == "100 50.0 40.0 30.0 20.0 10.0 0"
+  tab.press("n")
+  expect third_row(tab) == "100 60.0 40.0 30.0 20.0 10.0 0"
+}
