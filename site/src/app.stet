@@ -5,6 +5,7 @@ import widgets/tooltips { Tooltips }
 import ./board { Board }
 import ./commands
 import ./edit_bar { EditBar }
+import ./layers { LayerBar }
 import ./scenes { Scene }
 import ./selection
 import ./sweep_bar { SweepBar }
@@ -34,5 +35,6 @@ view Header() {
         <MenuItem on.click={workspace.open(scene.sheet())}>{scene.title}</MenuItem>
       }
     </Menu>
+    <LayerBar/>
   </header>
 }

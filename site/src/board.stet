@@ -1,8 +1,10 @@
 // Draws the sheet. Inside the drawing, a cell is one unit square, and A1's corner is at the origin.
 import ./addresses { cell_name, column_name }
-import ./colors { color_along, electrode_ramp, voltage_ramp }
+import ./colors { Color, color_along, electrode_ramp, voltage_ramp }
 import ./field { Field }
 import ./gestures { Spot }
+import ./layers { is_shown }
+import ./overlays { Arrows, Contours }
 import ./selection
 import ./shape { Shape }
 import ./volts { figure, to_volts }
@@ -36,7 +38,9 @@ pub view Board(field: Field) {
       <Headings shape={shape}/>
       <Fills field={field}/>
       <Rules shape={shape}/>
-      <Numbers field={field}/>
+      if is_shown(:contours) { <Contours field={field}/> }
+      if is_shown(:arrows) { <Arrows field={field}/> }
+      if is_shown(:numbers) { <Numbers field={field}/> }
       <Selection/>
     </svg>
   </div>
@@ -99,10 +103,9 @@ view Fills(field: Field) {
   sheet = field.wiring.sheet
 
   <g class="fills">
-    for index, content in sheet.cells key index {
+    for index in 0..sheet.cells.size {
       cell = sheet.shape.cell(index)
-      ramp = if content is :typed(_) { electrode_ramp[..] } else { voltage_ramp[..] }
-      color = color_along(ramp, field.span.fraction(field.reading(index) else field.span.low))
+      color = color_of(field, index)
       <rect
         x={cell.column}
         y={cell.line}
@@ -113,6 +116,16 @@ view Fills(field: Field) {
       />
     }
   </g>
+}
+
+fn color_of(field: Field, index: Size) -> Color {
+  ramp = if field.wiring.sheet.cells[index] is :typed(_) {
+    electrode_ramp[..]
+  } else {
+    voltage_ramp[..]
+  }
+
+  color_along(ramp, field.span.fraction(field.reading(index) else field.span.low))
 }
 
 fn look_of(field: Field, index: Size) -> Literal {
@@ -137,12 +150,13 @@ view Numbers(field: Field) {
   <g class="numbers" transform="scale({1.0 / text_scale})">
     for index in 0..shape.count() {
       cell = shape.cell(index)
-      label = label_of(field, index)
+      (label, color) = (label_of(field, index), color_of(field, index))
       <text
         x={middle(cell.column)}
         y={middle(cell.line)}
         class={look_of(field, index)}
         font-size={min(14, 68 / max(label.char_count(), 1))}
+        stroke="rgb({color.red} {color.green} {color.blue})"
         data-cell={cell_name(cell)}
       >
         {label}

@@ -1,7 +1,7 @@
 // The numbers on a sheet, and the sweep that replaces each with the average of its neighbors.
 import ./sheet { Sheet }
 import ./span { Span, span_of }
-import ./volts { Nanovolts }
+import ./volts { Nanovolts, to_volts }
 import ./wiring { Wiring, open_neighbors }
 
 // The rules hold at all times, and not just once the numbers have settled.
@@ -56,6 +56,11 @@ pub fn Field.carried_to(self, take sheet: Sheet) -> Field {
 // A cell's number. An insulator and an undetermined cell have none.
 pub fn Field.reading(self, cell: Size) -> Nanovolts? {
   if @wiring.has_voltage(cell) { @values[cell] } else { none }
+}
+
+// The number in volts of the cell that's so far from this one, for drawing.
+pub fn Field.volts_at(self, cell: Size, across: Int = 0, down: Int = 0) -> F64? {
+  to_volts(try @reading(try @wiring.sheet.shape.offset(cell, across, down)))
 }
 
 // What the next sweep will write in a cell.

@@ -1,5 +1,5 @@
-import ./pictures { sheet_of }
-import ./volts { figure, to_volts }
+import ./pictures { settled, sheet_of }
+import ./volts { figure }
 
 // The numbers in rows, with a dash for a cell that has none.
 fn Field.shown(self) -> List<Text> {
@@ -10,12 +10,6 @@ fn Field.shown(self) -> List<Text> {
   })
 
   figures.chunks(@wiring.sheet.shape.width).map(row => row.join(" "))
-}
-
-fn settled(rows: [Str]) -> Field {
-  var field = Field(sheet_of(rows))
-  while field.sweep() {}
-  field
 }
 
 test "a sweep averages the numbers that were there before it" {

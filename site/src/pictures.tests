@@ -1,4 +1,5 @@
 // Lets a test draw its sheet.
+import ./field { Field }
 import ./shape { Shape }
 import ./sheet { Content, Sheet }
 
@@ -7,6 +8,12 @@ pub fn sheet_of(rows: [Str]) -> Sheet {
   cells = rows.flat_map(row => row.words().list().map(content_of))
   Sheet.of(Shape { width: cells.size / rows.size, height: rows.size }, cells)
     else panic("the rows are ragged")
+}
+
+pub fn settled(rows: [Str]) -> Field {
+  var field = Field(sheet_of(rows))
+  while field.sweep() {}
+  field
 }
 
 fn content_of(word: Str) -> Content {

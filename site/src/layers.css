@@ -1,0 +1,1 @@
+.bar { gap: 4px 14px; margin-left: auto; }

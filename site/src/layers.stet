@@ -1,0 +1,26 @@
+// What's drawn on the grid, which the person chooses.
+
+pub table Layer | label: Str {
+  numbers       | "Numbers"
+  contours      | "Contours"
+  arrows        | "Arrows"
+}
+
+var hidden = Set<Layer>()
+
+pub fn is_shown(layer: Layer) -> Bool { not @hidden.has(layer) }
+
+pub view LayerBar() {
+  <div class="bar" role="group" aria-label="Layers">
+    for layer in Layer.all {
+      <label>
+        <input
+          type="checkbox"
+          checked={is_shown(layer)}
+          on.change={if checked { @hidden.swap_remove(layer) } else { @hidden.add(layer) }}
+        />
+        {layer.label}
+      </label>
+    }
+  </div>
+}

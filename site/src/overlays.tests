@@ -1,0 +1,41 @@
+import test_tabs { BrowserTab, css }
+import ./drawing { Point }
+import ./driving { open_slope }
+
+with test_tabs
+
+// Each of the lines in a path, as its points.
+fn lines_in(tab: BrowserTab, selector: Str) -> List<List<Point>> {
+  data = tab.attribute(css(selector), "d") else panic("the path has no data")
+  data.replace("Z", "").split('M').list()[1..].map(line => line.split('L').list().map(point_in))
+}
+
+fn point_in(text: Str) -> Point {
+  [x, y] =
+    text.words().list().filter_map(word => word.to_float()) else panic("a point has two numbers")
+  Point { x, y }
+}
+
+test "an even slope of 10 V a cell has upright contours, half a cell apart" {
+  points = lines_in(open_slope(), ".contours").flat_map(line => line)
+  expect Set.of(points.map(point => point.x.to_fixed(1))).keys().sorted()
+    == ["1.0", "1.5", "2.0", "2.5", "3.0", "3.5", "4.0", "4.5", "5.0", "5.5", "6.0"]
+}
+
+test "every arrow on it points to the right, and they're all one size" {
+  darts = lines_in(open_slope(), ".arrows")
+  expect darts.size == 6 * 4
+  expect darts.all(
+    dart => (dart[0].x - dart[2].x).to_fixed(3) == "0.348" and dart[0].y == dart[2].y
+  )
+}
+
+test "each layer can be hidden and brought back" {
+  (label, selector) =
+    each(("Numbers", ".numbers"), ("Contours", ".contours"), ("Arrows", ".arrows"))
+  tab = open_slope()
+  tab.click(label)
+  expect tab.count(css(selector)) == 0 and tab.count(css(".numbers, .contours, .arrows")) == 2
+  tab.click(label)
+  expect tab.count(css(selector)) == 1
+}
