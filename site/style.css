@@ -22,3 +22,19 @@ h1 svg { color: var(--primary-text); }
 .sheet { display: flex; flex: 1; flex-direction: column; gap: 10px; min-width: 0; padding: 12px 16px; }
 .stage { display: flex; flex: 1; min-height: 0; container-type: size; }
 .bar { display: flex; flex-wrap: wrap; align-items: center; gap: 6px; }
+
+aside {
+  flex: none;
+  width: 24rem;
+  overflow-y: auto;
+  border-left: 1px solid var(--border);
+  background: #10131f;
+  font-variant-numeric: tabular-nums;
+}
+
+aside section { display: grid; gap: 10px; padding: 14px 18px; border-bottom: 1px solid var(--border); }
+aside h2 { display: flex; align-items: baseline; justify-content: space-between; margin: 0; font-size: 1rem; }
+aside p { margin: 0; }
+aside .value { color: var(--primary-text); font-size: 1.3rem; }
+aside .note { color: var(--muted-foreground); font-size: 0.85rem; }
+aside .lesson { gap: 4px; }

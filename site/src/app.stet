@@ -2,11 +2,12 @@ import icons { Icon }
 import widgets/menus { Menu, MenuItem }
 import widgets/toasts { ToastList }
 import widgets/tooltips { Tooltips }
+import ./arithmetic { Arithmetic }
 import ./board { Board }
 import ./commands
 import ./edit_bar { EditBar }
 import ./layers { LayerBar }
-import ./scenes { Scene }
+import ./scenes { Scene, lesson }
 import ./selection
 import ./sweep_bar { SweepBar }
 import ./workspace
@@ -20,6 +21,10 @@ view Page() {
         <div class="stage"><Board field={workspace.field}/></div>
         <SweepBar/>
       </section>
+      <aside>
+        <Lesson/>
+        <Arithmetic/>
+      </aside>
     </main>
     <ToastList/>
     <Tooltips/>
@@ -37,4 +42,18 @@ view Header() {
     </Menu>
     <LayerBar/>
   </header>
+}
+
+view Lesson() {
+  live scene = Scene.all.first_where(scene => scene.sheet() == workspace.sheet)
+
+  <section class="lesson" aria-label="About this sheet">
+    if @scene is some(scene) {
+      <h2>{scene.title}</h2>
+      <p>{lesson(scene)}</p>
+    } else {
+      <h2>"Your own sheet"</h2>
+      <p>"Drag over some cells, type a voltage and press Enter. Every blank cell then becomes the average of its neighbors."</p>
+    }
+  </section>
 }

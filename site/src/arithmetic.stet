@@ -1,0 +1,90 @@
+// Shows how the selected cell gets its number.
+import ./addresses { cell_name }
+import ./field { Field }
+import ./selection
+import ./shape { Direction }
+import ./volts { figure, to_volts }
+import ./workspace
+
+pub view Arithmetic() {
+  (field, index) = (workspace.field, selection.index)
+
+  <section aria-label="Selected cell">
+    <h2>
+      "Cell {cell_name(selection.cell)}"
+      <span class="value">{headline(field, index)}</span>
+    </h2>
+    match field.wiring.sheet.cells[index] {
+      :typed(_) => <p>"This voltage was typed, so no sweep ever changes it."</p>
+      :insulator => <p>
+        "No field crosses an insulator. Its neighbors leave it out of their averages."
+      </p>
+      :blank | :metal if field.wiring.is_undetermined[index] => <p>
+        "No typed voltage reaches this region. Any one number would satisfy all its averages, so it has none."
+      </p>
+      :blank => <BlankCell field={field} index={index}/>
+      :metal => <MetalCell field={field} index={index}/>
+    }
+  </section>
+}
+
+fn headline(field: Field, index: Size) -> Text {
+  if field.wiring.is_undetermined[index] { return "Undetermined" }
+  "{number_in(field, index) else return "Insulator"} V"
+}
+
+// A cell's number, with one more decimal than the grid has room for.
+fn number_in(field: Field, index: Size) -> Text? {
+  if field.wiring.sheet.cells[index] is :typed(voltage) { return voltage.label() }
+  precisely(field, try field.reading(index))
+}
+
+fn precisely(field: Field, nanovolts: Int) -> Text {
+  figure(to_volts(nanovolts), field.span.places() + 1)
+}
+
+view BlankCell(field: Field, index: Size) {
+  terms = field.wiring.inputs[index].filter_map(input => number_in(field, input))
+
+  <div class="cross" aria-hidden="true">
+    for direction in Direction.all {
+      neighbor = field.wiring.sheet.shape.offset(index, direction.across, direction.down)
+      number = if neighbor is some(other) { number_in(field, other) } else { none }
+      <span class={direction.name} class.missing={number is none}>
+        {number else if neighbor is none { "edge" } else { "insulator" }}
+      </span>
+    }
+    <span class="middle">{number_in(field, index) else ""}</span>
+  </div>
+  <Average
+    field={field}
+    index={index}
+    total="({terms.join(" + ").replace("+ −", "− ")})"
+    count={terms.size}
+  />
+}
+
+view MetalCell(field: Field, index: Size) {
+  piece = field.wiring.leaders[index]
+  cells = field.wiring.leaders.count(leader => leader == piece).with_noun("cell", "cells")
+  rim = field.wiring.inputs[piece]
+  total = rim.sum(input => Int(field.reading(input) else panic("a rim has no insulators")))
+
+  <p>
+    "This piece of metal has {cells} and one voltage. It adds up what touches it, on {rim.size.with_noun("side", "sides")}, and takes the average."
+  </p>
+  <Average field={field} index={index} total={precisely(field, total)} count={rim.size}/>
+}
+
+view Average(field: Field, index: Size, total: Str, count: Int) {
+  next = field.next_reading(index) else return
+
+  <p class="sum">"{total} ÷ {count} = " <strong>{precisely(field, next)}</strong></p>
+  <p class="note">
+    if workspace.is_settled {
+      "It's already the average, so it stays."
+    } else {
+      "The next sweep writes that here."
+    }
+  </p>
+}

@@ -1,0 +1,49 @@
+import test_tabs { BrowserTab, css }
+import ./driving { await_settling, open_example, open_slope, select, set }
+
+with test_tabs
+
+fn headline_and_sum(tab: BrowserTab) -> List<Text> {
+  tab.texts(css("[aria-label='Selected cell'] .value, .sum"))
+}
+
+test "a blank cell shows its neighbors, each on its own side, and their average" {
+  tab = open_example("Small enough to check")
+  tab.click("Start over")
+  tab.click("Sweep once")
+  select(tab, "B2")
+  expect tab.texts(css(".cross .north, .cross .west, .cross .east, .cross .south"))
+    == ["100", "33.33", "25.00", "0.00"]
+  expect headline_and_sum(tab) == ["25.00 V", "(100 + 33.33 + 25.00 + 0.00) ÷ 4 = 39.58"]
+  expect tab.is_visible("The next sweep writes that here.")
+  tab.click("Sweep once")
+  expect headline_and_sum(tab)[0] == "39.58 V"
+}
+
+test "the sheet's edge and an insulator are left out of the sum" {
+  tab = open_slope()
+  set(tab, "A2:G2", "I")
+  set(tab, "C1", "-20")
+  await_settling(tab)
+  select(tab, "B1")
+  expect headline_and_sum(tab) == ["20.00 V", "(60 − 20) ÷ 2 = 20.00"]
+  expect tab.texts(css(".cross .missing")) == ["edge", "insulator"]
+  expect tab.is_visible("It's already the average, so it stays.")
+}
+
+test "metal averages its rim" {
+  tab = open_slope()
+  set(tab, "B1:C5", "M")
+  await_settling(tab)
+
+  // Five sides touch 60 V, and five touch 36 V.
+  expect headline_and_sum(tab) == ["48.00 V", "480.00 ÷ 10 = 48.00"]
+  expect tab.has_text(css("aside"), "has 10 cells and one voltage")
+}
+
+test "a cell that averages nothing has no sum" {
+  (cell, expected) = each(("A1", "100 V"), ("K1", "Insulator"), ("M13", "Undetermined"))
+  tab = open_example("A gap and a sealed room")
+  select(tab, cell)
+  expect headline_and_sum(tab) == [expected]
+}
