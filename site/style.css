@@ -32,7 +32,7 @@ aside {
   font-variant-numeric: tabular-nums;
 }
 
-aside section { display: grid; gap: 10px; padding: 14px 18px; border-bottom: 1px solid var(--border); }
+aside section { display: grid; grid-template-columns: minmax(0, 1fr); gap: 10px; padding: 14px 18px; border-bottom: 1px solid var(--border); }
 aside h2 { display: flex; align-items: baseline; justify-content: space-between; margin: 0; font-size: 1rem; }
 aside p { margin: 0; }
 aside .value { color: var(--primary-text); font-size: 1.3rem; }

@@ -5,6 +5,7 @@ import widgets/tooltips { Tooltips }
 import ./arithmetic { Arithmetic }
 import ./board { Board }
 import ./commands
+import ./contributions { Contributions }
 import ./edit_bar { EditBar }
 import ./layers { LayerBar }
 import ./scenes { Scene, lesson }
@@ -24,6 +25,7 @@ view Page() {
       <aside>
         <Lesson/>
         <Arithmetic/>
+        <Contributions/>
       </aside>
     </main>
     <ToastList/>
@@ -53,7 +55,9 @@ view Lesson() {
       <p>{lesson(scene)}</p>
     } else {
       <h2>"Your own sheet"</h2>
-      <p>"Drag over some cells, type a voltage and press Enter. Every blank cell then becomes the average of its neighbors."</p>
+      <p>
+        "Drag over some cells, type a voltage and press Enter. Every blank cell then becomes the average of its neighbors."
+      </p>
     }
   </section>
 }

@@ -18,7 +18,7 @@ text { text-anchor: middle; dominant-baseline: central; font-variant-numeric: ta
 .rules { stroke: rgb(8 10 20 / 0.3); stroke-width: 0.025; }
 
 /* A number is outlined in its cell's color, so that a contour doesn't strike it out. */
-.numbers { fill: #f4f1ff; stroke-width: 5px; stroke-linejoin: round; paint-order: stroke; }
+.numbers { fill: #f4f1ff; stroke-width: 2.5px; stroke-linejoin: round; paint-order: stroke; }
 .numbers :not(.open) { stroke: none; }
 .numbers .typed, .numbers .metal { fill: #10131f; font-weight: 700; }
 .numbers .metal { font-weight: 500; }

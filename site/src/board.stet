@@ -1,6 +1,7 @@
 // Draws the sheet. Inside the drawing, a cell is one unit square, and A1's corner is at the origin.
 import ./addresses { cell_name, column_name }
 import ./colors { Color, color_along, electrode_ramp, voltage_ramp }
+import ./contributions { WeightDiscs }
 import ./field { Field }
 import ./gestures { Spot }
 import ./layers { is_shown }
@@ -38,7 +39,8 @@ pub view Board(field: Field) {
       <Headings shape={shape}/>
       <Fills field={field}/>
       <Rules shape={shape}/>
-      if is_shown(:contours) { <Contours field={field}/> }
+      <WeightDiscs/>
+      if is_shown(:contours) { <Contours field={field} bands={layers.bands}/> }
       if is_shown(:arrows) { <Arrows field={field}/> }
       if is_shown(:numbers) { <Numbers field={field}/> }
       <Selection/>

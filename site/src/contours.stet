@@ -6,10 +6,8 @@ import ./field { Field }
 import ./span { Span }
 import ./volts { to_volts }
 
-const max_bands = 20
-
 // The voltage between one contour and the next, in nanovolts. It's a round number.
-pub fn contour_step(span: Span) -> Int {
+pub fn contour_step(span: Span, max_bands: Int) -> Int {
   var step = 1
   loop {
     for multiple in [1, 2, 5] {
@@ -20,8 +18,8 @@ pub fn contour_step(span: Span) -> Int {
   }
 }
 
-fn levels_of(span: Span) -> List<F64> {
-  step = contour_step(span)
+fn levels_of(span: Span, max_bands: Int) -> List<F64> {
+  step = contour_step(span, max_bands)
 
   // A flat patch that's just on a level differs from it in its last digits. Each level is lowered a
   // hair, so that its line goes round the patch and doesn't scribble over it.
@@ -38,8 +36,8 @@ pub data Segment { from: Point, to: Point }
 
 type Sample { point: Point, volts: F64 }
 
-pub fn contours_of(field: Field) -> List<Segment> {
-  levels = levels_of(field.span)
+pub fn contours_of(field: Field, max_bands: Int = 20) -> List<Segment> {
+  levels = levels_of(field.span, max_bands)
   var segments = List<Segment>()
   for cell in 0..field.wiring.sheet.cells.size {
     volts = field.volts_at(cell) else continue

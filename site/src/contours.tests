@@ -1,6 +1,6 @@
 import ./pictures { settled }
 
-fn step_in_volts(rows: [Str]) -> F64 { to_volts(contour_step(settled(rows).span)) }
+fn step_in_volts(rows: [Str]) -> F64 { to_volts(contour_step(settled(rows).span, 20)) }
 
 test "contours are a round number of volts apart" {
   expect step_in_volts(["0 100"]) == 5.0

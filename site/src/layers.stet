@@ -10,6 +10,9 @@ var hidden = Set<Layer>()
 
 pub fn is_shown(layer: Layer) -> Bool { not @hidden.has(layer) }
 
+// There are fewer contours while the numbers are showing, so that those can still be read.
+pub live bands = if is_shown(:numbers) { 12 } else { 25 }
+
 pub view LayerBar() {
   <div class="bar" role="group" aria-label="Layers">
     for layer in Layer.all {

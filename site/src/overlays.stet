@@ -4,10 +4,10 @@ import ./contours { contours_of }
 import ./drawing { path_through }
 import ./field { Field }
 
-pub view Contours(field: Field) {
+pub view Contours(field: Field, bands: Int) {
   <path
     class="contours"
-    d={contours_of(field).map(segment => path_through([segment.from, segment.to])).join("")}
+    d={contours_of(field, bands).map(segment => path_through([segment.from, segment.to])).join("")}
   />
 }
 

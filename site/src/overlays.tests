@@ -16,9 +16,13 @@ fn point_in(text: Str) -> Point {
   Point { x, y }
 }
 
+fn contour_positions(tab: BrowserTab) -> List<Text> {
+  points = lines_in(tab, ".contours").flat_map(line => line)
+  Set.of(points.map(point => point.x.to_fixed(1))).keys().sorted()
+}
+
 test "an even slope of 10 V a cell has upright contours, half a cell apart" {
-  points = lines_in(open_slope(), ".contours").flat_map(line => line)
-  expect Set.of(points.map(point => point.x.to_fixed(1))).keys().sorted()
+  expect contour_positions(open_slope())
     == ["1.0", "1.5", "2.0", "2.5", "3.0", "3.5", "4.0", "4.5", "5.0", "5.5", "6.0"]
 }
 

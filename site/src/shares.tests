@@ -19,3 +19,9 @@ test "plates that are apart are counted apart, and one that's walled off gives n
 test "a typed cell owes everything to its own electrode" {
   expect shares_at(2, ["8 . 3"]) == ["0.00 gives 0.0", "1.00 gives 3.0"]
 }
+
+test "only a rectangle is named as a range" {
+  sheet = sheet_of(["1 1 . 2 .", "1 1 . 2 2", ". 3 . . .", "3 3 3 . 4"])
+  expect electrodes_of(sheet).map(electrode => electrode.name(sheet.shape))
+    == ["A1:B2", "D1 and 2 more", "B3 and 3 more", "E4"]
+}

@@ -11,7 +11,8 @@ pub var is_settling = true
 pub var settles_after_edits = true
 
 pub live field = @run.field
-pub live sheet = @field.wiring.sheet
+pub live wiring = @field.wiring
+pub live sheet = @wiring.sheet
 pub live has_skipped = @run.has_skipped
 pub live next_change = @field.next_change()
 pub live is_settled = @next_change == 0

@@ -1,0 +1,84 @@
+// Shows how much each electrode contributes to the selected cell.
+import fields
+import extra/data_table
+import ./drawing { middle_of }
+import ./selection
+import ./shares { Share, electrodes_of, shares_of }
+import ./solver { Solver }
+import ./volts { figure }
+import ./workspace
+
+live solver = Solver(workspace.wiring)
+live electrodes = electrodes_of(workspace.sheet)
+
+live weights: List<F64>? = if workspace.wiring.has_voltage(selection.index) {
+  @solver.weights(workspace.wiring, selection.index)
+} else {
+  none
+}
+
+pub data Row { name: Text, voltage: Text, share: F64, gives: F64 }
+pub Row is fields.Fields
+
+live rows: List<Row> = if @weights is some(weights) {
+  shares_of(@electrodes, weights).map(share => row_for(share))
+} else {
+  []
+}
+
+fn row_for(share: Share) -> Row {
+  Row {
+    name: share.electrode.name(workspace.sheet.shape),
+    voltage: share.electrode.voltage.label(),
+    share: share.fraction,
+    gives: share.volts(),
+  }
+}
+
+const columns = [
+  data_table.column("name", "Electrode", sortable: false),
+  data_table.column("share", "Share", sortable: false),
+  data_table.column("voltage", "Voltage", sortable: false, numeric: true),
+  data_table.column("gives", "Gives", sortable: false),
+]
+
+pub view Contributions() {
+  live table = data_table.table(@rows, row => row.name, columns)
+  live places = workspace.field.span.places() + 1
+
+  if @rows.is_empty() { return }
+  <section aria-label="Contributions">
+    <h2>
+      if workspace.is_settled { "Where it comes from" } else { "Where it will settle" }
+      <span class="total">"{figure(@rows.sum(row => row.gives), @places)} V"</span>
+    </h2>
+    <data_table.Table table={@table} label="Each electrode's share" cards={false} class="shares">
+      view cell(row, column) {
+        match column {
+          "name" => "{row.name}"
+          "share" => <span class="share" style.--share={row.share}>
+            "{figure(row.share * 100.0, 2)}%"
+          </span>
+          "voltage" => "× {row.voltage} V"
+          else => "{figure(row.gives, @places)} V"
+        }
+      }
+    </data_table.Table>
+    if @table.page_count > 1 { <data_table.Footer table={@table}/> }
+    <p class="note">"The pink discs on the grid show which typed cells count the most."</p>
+  </section>
+}
+
+// A disc on each typed cell, whose area is in proportion to that cell's share.
+pub view WeightDiscs() {
+  shares = @weights else return
+  largest = shares.max() else return
+
+  <g class="weights">
+    for index, share in shares key index {
+      if share < largest / 25.0 { continue }
+      middle = middle_of(workspace.sheet.shape.cell(index))
+      <circle cx={middle.x} cy={middle.y} r={(0.46 * (share / largest).sqrt()).round_to(3)}/>
+    }
+  </g>
+}

@@ -1,0 +1,49 @@
+import test_tabs { BrowserTab, css }
+import ./driving { await_settling, numbers, open_example, open_slope, select, set }
+
+with test_tabs
+
+fn table_of(tab: BrowserTab) -> List<Text> {
+  tab.texts(css(".shares tbody td")).chunks(4).map(row => row.join(" | "))
+}
+
+test "a cell a third of the way across owes two thirds to the nearer plate" {
+  tab = open_slope()
+  set(tab, "G1:G5", "-30")
+  await_settling(tab)
+  select(tab, "C3")
+  expect table_of(tab)
+    == ["A1:A5 | 66.67% | × 60 V | 40.00 V", "G1:G5 | 33.33% | × −30 V | −10.00 V"]
+  expect tab.texts(css(".total")) == ["30.00 V"] and numbers(tab, "C3") == ["30.0"]
+}
+
+test "before it has settled, the table says where a cell is heading" {
+  tab = open_slope()
+  tab.click("Start over")
+  select(tab, "C3")
+  expect not tab.has_text(css("aside"), "Where it comes from")
+  expect tab.has_text(css("aside"), "Where it will settle")
+    and tab.texts(css(".total")) == ["40.00 V"]
+  tab.click("Settle")
+  await_settling(tab)
+  expect tab.has_text(css("aside"), "Where it comes from")
+}
+
+test "the discs' areas are in proportion to the typed cells' shares" {
+  tab = open_slope()
+  set(tab, "A2:G5", "I")
+  select(tab, "C1")
+  expect tab.count(css(".weights circle")) == 2
+
+  // A1 counts twice as much as G1, and 0.46 / √2 is 0.325.
+  expect tab.attribute(css(".weights [cx='0.5'][cy='0.5']"), "r") == "0.46"
+  expect tab.attribute(css(".weights [cx='6.5'][cy='0.5']"), "r") == "0.325"
+}
+
+test "an insulator and an undetermined cell have no table" {
+  tab = open_example("A gap and a sealed room")
+  select(tab, "B2")
+  expect table_of(tab).size == 2
+  select(tab, each("K1", "M13"))
+  expect tab.count(css(".shares, .weights")) == 0
+}
