@@ -8,6 +8,7 @@ import ./commands
 import ./contributions { Contributions }
 import ./edit_bar { EditBar }
 import ./layers { LayerBar }
+import ./lightning { StrongestField }
 import ./scenes { Scene, lesson }
 import ./selection
 import ./sweep_bar { SweepBar }
@@ -26,6 +27,7 @@ view Page() {
         <Lesson/>
         <Arithmetic/>
         <Contributions/>
+        <StrongestField/>
       </aside>
     </main>
     <ToastList/>

@@ -1,6 +1,7 @@
 // Arrows that point downhill. They stand at the cells' corners, where they hide no number.
 import ./drawing { Point, middle_of }
 import ./field { Field }
+import ./steepness { faintest_drop }
 import ./volts { to_volts }
 
 // `across` and `down` are how far the voltage falls in one cell's width, in each direction.
@@ -10,9 +11,7 @@ pub fn Arrow.strength(self) -> F64 { @across.hypot(@down) }
 
 pub fn arrows_of(field: Field) -> List<Arrow> {
   shape = field.wiring.sheet.shape
-
-  // Anything fainter is too small to see in the numbers, and may be only their last digits.
-  faintest = to_volts(Int(field.span.high) - field.span.low) / 2000.0
+  faintest = to_volts(faintest_drop(field.span))
   var arrows = List<Arrow>()
   for cell in 0..shape.count() {
     if shape.offset(cell, 1, 1) is none { continue }

@@ -5,6 +5,7 @@ import ./contributions { WeightDiscs }
 import ./field { Field }
 import ./gestures { Spot }
 import ./layers { is_shown }
+import ./lightning { Sparks }
 import ./overlays { Arrows, Contours }
 import ./selection
 import ./shape { Shape }
@@ -42,6 +43,7 @@ pub view Board(field: Field) {
       <WeightDiscs/>
       if is_shown(:contours) { <Contours field={field} bands={layers.bands}/> }
       if is_shown(:arrows) { <Arrows field={field}/> }
+      if is_shown(:spark) { <Sparks/> }
       if is_shown(:numbers) { <Numbers field={field}/> }
       <Selection/>
     </svg>

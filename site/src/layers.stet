@@ -4,6 +4,7 @@ pub table Layer | label: Str {
   numbers       | "Numbers"
   contours      | "Contours"
   arrows        | "Arrows"
+  spark         | "Spark"
 }
 
 var hidden = Set<Layer>()

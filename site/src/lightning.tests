@@ -1,0 +1,35 @@
+import test_tabs { css }
+import ./driving { await_settling, open_example, open_page, open_slope, select }
+
+with test_tabs
+
+test "lightning favors the rod, and the hill once the rod is gone" {
+  tab = open_page()
+  expect tab.count(css(".spark, .drop")) == 0
+  await_settling(tab)
+  expect tab.texts(css(".drop")) == ["16.72 V per cell"] and tab.is_visible("G11 to G12")
+  expect ["cx", "cy"].map(name => tab.attribute(css(".spark circle"), name) else "")
+    == ["6.5", "11"]
+  expect tab.attribute(css(".spark .glow"), "d") is some(bolt)
+    and bolt.starts_with("M6.5 1L")
+    and bolt.ends_with("L6.5 11")
+
+  select(tab, "G12:G18")
+  tab.click("Blank")
+  await_settling(tab)
+  tab.click("S11 to S12")
+  expect tab.value("Selected cells") == "S11"
+}
+
+test "an even slope favors no place, so it has no spark" {
+  tab = open_slope()
+  expect tab.texts(css(".drop")) == ["10.00 V per cell"] and tab.count(css(".spark")) == 0
+  expect tab.has_text(css("aside"), "as steeply in 29 other places.")
+}
+
+test "the spark can be hidden" {
+  tab = open_example("Small enough to check")
+  expect tab.count(css(".spark")) == 1
+  tab.click("Spark")
+  expect tab.count(css(".spark")) == 0
+}

@@ -1,0 +1,67 @@
+// Where the numbers fall most steeply, which is where the field is strongest and a spark would
+// start.
+import ./field { Field }
+import ./span { Span }
+
+// Two cells that touch, and how many nanovolts lower the second is.
+pub data Step { high: Size, low: Size, drop: Int }
+
+// Anything smaller is too small to see in the numbers, and may be only their last digits.
+pub fn faintest_drop(span: Span) -> Int { (Int(span.high) - span.low) / 2000 }
+
+// Every step down that's into or out of a blank cell, since a spark has to cross some air.
+fn steps_of(field: Field) -> List<Step> {
+  cells = field.wiring.sheet.cells
+  var steps = List<Step>()
+  for high in 0..cells.size {
+    from = field.reading(high) else continue
+    for low in field.wiring.sheet.shape.neighbors(high) {
+      drop = Int(from) - (field.reading(low) else continue)
+      is_in_air = cells[high] is :blank or cells[low] is :blank
+      if is_in_air and drop > faintest_drop(field.span) { steps.push(Step { high, low, drop }) }
+    }
+  }
+
+  steps
+}
+
+// The steepest step, with any that are level with it to one part in ten thousand.
+pub fn steepest_steps(field: Field) -> List<Step> {
+  steps = steps_of(field)
+  most = steps.map(step => step.drop).max() else return []
+  steps.filter(step => step.drop >= most - most / 10_000)
+}
+
+// For each cell, its steepest step as a fraction of the steepest on the sheet.
+pub fn steepness_of(field: Field) -> List<F64> {
+  var drops = List.filled(field.wiring.sheet.cells.size, 0)
+  for step in steps_of(field) {
+    for cell in [step.high, step.low] { drops[cell] = max(drops[cell], step.drop) }
+  }
+
+  most = max(drops.max() else 0, 1)
+  drops.map(drop => F64(drop) / F64(most))
+}
+
+// The cells that a spark runs through, from the highest. It goes both ways from the step, by the
+// steepest way, until it meets a conductor.
+pub fn spark_through(field: Field, step: Step) -> List<Size> {
+  climb(field, step.high, 1).reversed() + climb(field, step.low, -1)
+}
+
+// `sign` is 1 to go uphill, and -1 to go down.
+fn climb(field: Field, start: Size, sign: Int) -> List<Size> {
+  var path: List<Size> = [start], cell = start
+  while field.wiring.sheet.cells[cell] is :blank {
+    next = field.wiring.inputs[cell].max_by(other => sign * height(field, other)) else break
+    if sign * height(field, next) <= sign * height(field, cell) { break }
+    path.push(next)
+    cell = next
+  }
+
+  path
+}
+
+fn height(field: Field, cell: Size) -> Int {
+  field.reading(cell) else panic("a cell that has a number averages only others that do")
+}

@@ -1,0 +1,29 @@
+import ./pictures { settled }
+
+test "the steepest step is at a spike's tip, and the spark runs from there to the plate" {
+  field = settled(["90 90 90", ". . .", ". . .", ". 0 .", "0 0 0"])
+  [step] = steepest_steps(field) else panic("there's one steepest step")
+  expect (step.high, step.low) == (7, 10)
+  expect spark_through(field, step) == [1, 4, 7, 10]
+}
+
+test "on an even slope every step ties" {
+  expect steepest_steps(settled(["30 . . 0", "30 . . 0"])).size == 6
+}
+
+test "a spark stops at metal" {
+  field = settled(["30 . M M . 0"])
+  expect spark_through(field, steepest_steps(field)[0]) == [0, 1, 2]
+}
+
+test "a step between two electrodes doesn't count, and a flat sheet has none" {
+  expect steepest_steps(settled(["100 0 . 10"])).map(step => (step.high, step.low))
+    == [(2, 1), (3, 2)]
+  expect steepest_steps(settled(["5 . . I 0"])).is_empty()
+  expect steepness_of(settled(["5 . ."])) == [0.0, 0.0, 0.0]
+}
+
+test "a cell's steepness is a fraction of the steepest" {
+  expect steepness_of(settled(["8 . 0 . 4"])).map(part => part.round_to(3))
+    == [1.0, 1.0, 1.0, 0.5, 0.5]
+}
