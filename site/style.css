@@ -24,6 +24,8 @@ h1 svg { color: var(--primary-text); }
 .bar { display: flex; flex-wrap: wrap; align-items: center; gap: 6px; }
 
 aside {
+  display: flex;
+  flex-direction: column;
   flex: none;
   width: 24rem;
   overflow-y: auto;

@@ -11,6 +11,7 @@ import ./layers { LayerBar }
 import ./lightning { StrongestField }
 import ./scenes { Scene, lesson }
 import ./selection
+import ./shading { Key }
 import ./sweep_bar { SweepBar }
 import ./workspace
 
@@ -28,6 +29,7 @@ view Page() {
         <Arithmetic/>
         <Contributions/>
         <StrongestField/>
+        <Key/>
       </aside>
     </main>
     <ToastList/>

@@ -14,6 +14,8 @@ test "the first screen settles by itself" {
 test "a sealed room is marked as undetermined" {
   tab = open_example("A gap and a sealed room")
   expect tab.texts(css(".numbers .undetermined")) == List.filled(20, "?")
+  tab.click("Numbers")
+  expect tab.texts(css(".numbers text")) == List.filled(20, "?")
 }
 
 test "each sweep averages the numbers that were showing" {

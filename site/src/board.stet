@@ -1,6 +1,6 @@
 // Draws the sheet. Inside the drawing, a cell is one unit square, and A1's corner is at the origin.
 import ./addresses { cell_name, column_name }
-import ./colors { Color, color_along, electrode_ramp, voltage_ramp }
+import ./colors { Color }
 import ./contributions { WeightDiscs }
 import ./field { Field }
 import ./gestures { Spot }
@@ -8,6 +8,7 @@ import ./layers { is_shown }
 import ./lightning { Sparks }
 import ./overlays { Arrows, Contours }
 import ./selection
+import ./shading
 import ./shape { Shape }
 import ./volts { figure, to_volts }
 
@@ -38,13 +39,13 @@ pub view Board(field: Field) {
     >
       <Hatching/>
       <Headings shape={shape}/>
-      <Fills field={field}/>
+      <Fills field={field} colors={shading.cell_colors}/>
       <Rules shape={shape}/>
       <WeightDiscs/>
       if is_shown(:contours) { <Contours field={field} bands={layers.bands}/> }
       if is_shown(:arrows) { <Arrows field={field}/> }
       if is_shown(:spark) { <Sparks/> }
-      if is_shown(:numbers) { <Numbers field={field}/> }
+      <Numbers field={field} colors={shading.cell_colors}/>
       <Selection/>
     </svg>
   </div>
@@ -103,13 +104,13 @@ view Headings(shape: Shape) {
 
 fn middle(position: Int) -> F64 { (F64(position) + 0.5) * text_scale }
 
-view Fills(field: Field) {
+view Fills(field: Field, colors: [Color]) {
   sheet = field.wiring.sheet
 
   <g class="fills">
     for index in 0..sheet.cells.size {
       cell = sheet.shape.cell(index)
-      color = color_of(field, index)
+      color = colors[index]
       <rect
         x={cell.column}
         y={cell.line}
@@ -120,16 +121,6 @@ view Fills(field: Field) {
       />
     }
   </g>
-}
-
-fn color_of(field: Field, index: Size) -> Color {
-  ramp = if field.wiring.sheet.cells[index] is :typed(_) {
-    electrode_ramp[..]
-  } else {
-    voltage_ramp[..]
-  }
-
-  color_along(ramp, field.span.fraction(field.reading(index) else field.span.low))
 }
 
 fn look_of(field: Field, index: Size) -> Literal {
@@ -148,13 +139,15 @@ view Rules(shape: Shape) {
   </g>
 }
 
-view Numbers(field: Field) {
+view Numbers(field: Field, colors: [Color]) {
   shape = field.wiring.sheet.shape
 
   <g class="numbers" transform="scale({1.0 / text_scale})">
     for index in 0..shape.count() {
+      // An undetermined cell is always marked.
+      if not is_shown(:numbers) and not field.wiring.is_undetermined[index] { continue }
       cell = shape.cell(index)
-      (label, color) = (label_of(field, index), color_of(field, index))
+      (label, color) = (label_of(field, index), colors[index])
       <text
         x={middle(cell.column)}
         y={middle(cell.line)}

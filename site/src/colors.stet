@@ -13,7 +13,16 @@ pub const voltage_ramp = [
   rgb(180.0, 76.0, 36.0),
 ]
 
-// The same for electrodes, which are bright and have dark numbers.
+// From flat to steepest. It stays dark for most of the way, so that the steepest places stand out.
+pub const steepness_ramp = [
+  rgb(12.0, 14.0, 28.0),
+  rgb(22.0, 22.0, 56.0),
+  rgb(52.0, 26.0, 88.0),
+  rgb(140.0, 34.0, 92.0),
+  rgb(200.0, 84.0, 20.0),
+]
+
+// From the lowest voltage to the highest for electrodes, which are bright and have dark numbers.
 pub const electrode_ramp = [
   rgb(140.0, 208.0, 255.0), rgb(216.0, 184.0, 250.0), rgb(255.0, 200.0, 110.0),
 ]

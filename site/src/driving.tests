@@ -49,7 +49,7 @@ pub fn drag(tab: BrowserTab, from: (Int, Int), to: (Int, Int)) {
 
 pub fn set(tab: BrowserTab, range: Str, entry: Str) {
   select(tab, range)
-  tab.type("Voltage", entry)
+  tab.type("Voltage to set", entry)
   tab.press("enter")
 }
 

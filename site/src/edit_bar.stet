@@ -58,7 +58,7 @@ view EntryField() {
     <div class="input">
       <input
         id="entry"
-        aria-label="Voltage"
+        aria-label="Voltage to set"
         placeholder="Type a voltage"
         autocomplete="off"
         aria-invalid={editing.is_refused}

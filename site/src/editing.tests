@@ -13,7 +13,7 @@ test "typing on the grid sets the selected range, and isn't rounded" {
   for key in ["-", "1", ".", "2", "5", "enter"] { tab.press(key) }
   await_settling(tab)
   expect third_row(tab) == "60 39.6 19.2 −1.25 −0.8 −0.4 0"
-  expect tab.is_focused(css("#board")) and tab.value("Voltage") == "-1.25"
+  expect tab.is_focused(css("#board")) and tab.value("Voltage to set") == "-1.25"
 }
 
 test "a slab of metal has one voltage, and steepens the rest" {
@@ -47,9 +47,9 @@ test "with no voltage at all, everything is undetermined" {
 test "an entry that isn't a voltage stays to be mended, and Escape drops it" {
   tab = open_slope()
   set(tab, "A3", "12x")
-  expect tab.texts(css(".problem")) == [advice] and tab.value("Voltage") == "12x"
+  expect tab.texts(css(".problem")) == [advice] and tab.value("Voltage to set") == "12x"
   tab.press("escape")
-  expect tab.count(css(".problem")) == 0 and tab.value("Voltage") == "60"
+  expect tab.count(css(".problem")) == 0 and tab.value("Voltage to set") == "60"
   expect third_row(tab) == slope
 }
 
@@ -58,13 +58,13 @@ test "a click on another cell sets a half-typed entry where it was begun" {
   drag(tab, (2, 3), (2, 3))
   tab.press("7")
   drag(tab, (5, 3), (5, 3))
-  expect numbers(tab, "B3") == ["7"] and tab.value("Voltage") == ""
+  expect numbers(tab, "B3") == ["7"] and tab.value("Voltage to set") == ""
   expect tab.count(css(".numbers .typed")) == 11
 }
 
 test "a bad entry that's left behind is dropped, with a word of why" {
   tab = open_slope()
-  tab.type("Voltage", "20000")
+  tab.type("Voltage to set", "20000")
   select(tab, "B2")
   expect tab.is_visible("“20000” wasn't set. {advice}") and third_row(tab) == slope
 }
@@ -72,8 +72,8 @@ test "a bad entry that's left behind is dropped, with a word of why" {
 test "Enter on a mixed range changes nothing unless something was typed" {
   tab = open_slope()
   select(tab, "A3:G3")
-  expect tab.value("Voltage") == ""
-  tab.press_in("Voltage", "enter")
+  expect tab.value("Voltage to set") == ""
+  tab.press_in("Voltage to set", "enter")
   expect third_row(tab) == slope
 }
 

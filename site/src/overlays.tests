@@ -36,10 +36,10 @@ test "every arrow on it points to the right, and they're all one size" {
 
 test "each layer can be hidden and brought back" {
   (label, selector) =
-    each(("Numbers", ".numbers"), ("Contours", ".contours"), ("Arrows", ".arrows"))
+    each(("Numbers", "[data-cell=A1]"), ("Contours", ".contours"), ("Arrows", ".arrows"))
   tab = open_slope()
   tab.click(label)
-  expect tab.count(css(selector)) == 0 and tab.count(css(".numbers, .contours, .arrows")) == 2
+  expect tab.count(css(selector)) == 0 and tab.count(css("[data-cell=A1], .contours, .arrows")) == 2
   tab.click(label)
   expect tab.count(css(selector)) == 1
 }
