@@ -1,5 +1,4 @@
-import icons { Icon }
-import widgets/menus { Menu, MenuItem }
+import site
 import widgets/toasts { ToastList }
 import widgets/tooltips { Tooltips }
 import ./arithmetic { Arithmetic }
@@ -7,13 +6,15 @@ import ./board { Board }
 import ./commands
 import ./contributions { Contributions }
 import ./edit_bar { EditBar }
-import ./layers { LayerBar }
+import ./header { Header }
 import ./lightning { StrongestField }
 import ./scenes { Scene, lesson }
 import ./selection
 import ./shading { Key }
 import ./sweep_bar { SweepBar }
 import ./workspace
+
+const config = site.Config { base: "./" }
 
 view Page() {
   <div class="app dark" on.keydown={commands.hear(event)}>
@@ -35,19 +36,6 @@ view Page() {
     <ToastList/>
     <Tooltips/>
   </div>
-}
-
-view Header() {
-  <header>
-    <h1><Icon name={icons.zap}/>"Electric Field Number Grid"</h1>
-    <Menu class="ghost">
-      view label() { "Examples" <Icon name={icons.chevron_down}/> }
-      for scene in Scene.all {
-        <MenuItem on.click={workspace.open(scene.sheet())}>{scene.title}</MenuItem>
-      }
-    </Menu>
-    <LayerBar/>
-  </header>
 }
 
 view Lesson() {

@@ -1,11 +1,21 @@
 // The sheet that's open, and its numbers.
+import router
+import storage
 import extra/undo
+import widgets/toasts
 import ./field { Field }
 import ./scenes { Scene }
 import ./settling { Run }
 import ./sheet { Sheet }
+import ./sheet_code { code_for, read_code }
 
-var run = Run { field: Field(Scene.lightning.sheet()) }
+live saved_code = storage.slot("sheet", "", on.outside_change: follow_other_tab())
+live saved: Sheet? = read_code(@saved_code.value)
+
+// A sheet from a link leaves the saved one alone, until it's changed.
+live linked: Sheet? = read_code(router.query("sheet") else "")
+
+var run = Run { field: Field(@linked else @saved else Scene.lightning.sheet()) }
 var history = undo.History<Sheet>.new(max_steps: 200)
 pub var is_settling = true
 pub var settles_after_edits = true
@@ -21,29 +31,58 @@ pub live can_redo = @history.can_redo()
 
 // Opening a sheet is a step that Undo takes back, so that it can't cost anyone their work.
 pub fn open(take opened: Sheet) {
-  if opened != @sheet { @history.record(@sheet) }
-  show(Field(opened))
+  if opened == @sheet { return show(Field(opened)) }
+  begin_step()
+  show_and_save(Field(opened))
 }
 
 pub fn change(take changed: Sheet) {
   if changed == @sheet { return }
+  begin_step()
+  show_and_save(@field.carried_to(changed))
+}
+
+fn begin_step() {
+  if @linked is not none and @saved is some(own) and own != @sheet { @history.record(own) }
   @history.record(@sheet)
-  show(@field.carried_to(changed))
 }
 
 pub fn undo() {
   var earlier = @sheet
-  if @history.undo(edit earlier) { show(@field.carried_to(earlier)) }
+  if @history.undo(edit earlier) { show_and_save(@field.carried_to(earlier)) }
 }
 
 pub fn redo() {
   var later = @sheet
-  if @history.redo(edit later) { show(@field.carried_to(later)) }
+  if @history.redo(edit later) { show_and_save(@field.carried_to(later)) }
 }
 
 fn show(take next: Field) {
   @run = Run { field: next }
   @is_settling = @settles_after_edits
+}
+
+fn show_and_save(take next: Field) {
+  show(next)
+  @saved_code.set(code_for(@sheet))
+
+  // Otherwise a reload would bring back the link's sheet.
+  if router.query("sheet") is not none { router.replace("?") }
+}
+
+// This tab's history is dropped, or Undo here would erase the other's work.
+fn follow_other_tab() {
+  if @linked is not none { return }
+  show(@field.carried_to(@saved else return))
+  @history.clear()
+}
+
+task explain_link {
+  if router.query("sheet") is not none and @linked is none {
+    toasts.show("This link is damaged, so its sheet can't be opened.", kind: :error)
+  } else if @linked is not none and @saved is not none and @linked != @saved {
+    toasts.show("This sheet came from a link. If you change it, Undo can bring back your own.")
+  }
 }
 
 pub fn set_settles_after_edits(is_on: Bool) { @settles_after_edits = is_on }

@@ -1,0 +1,52 @@
+// The bar at the top of the page, which opens and shares sheets.
+import browser
+import icons { Icon }
+import widgets/menus { Menu, MenuItem }
+import widgets/toasts
+import ./layers { LayerBar }
+import ./scenes { Scene }
+import ./shape { Shape }
+import ./sheet { Sheet }
+import ./sheet_code { code_for }
+import ./workspace
+
+// The sides are odd, so that a spike can stand in the very middle.
+const blank_shapes = [
+  Shape { width: 9, height: 7 },
+  Shape { width: 17, height: 13 },
+  Shape { width: 27, height: 19 },
+  Shape { width: 41, height: 29 },
+]
+
+pub view Header() {
+  <header>
+    <h1><Icon name={icons.zap}/>"Electric Field Number Grid"</h1>
+    <Menu class="ghost">
+      view label() { "Examples" <Icon name={icons.chevron_down}/> }
+      for scene in Scene.all {
+        <MenuItem on.click={workspace.open(scene.sheet())}>{scene.title}</MenuItem>
+      }
+    </Menu>
+    <Menu class="ghost">
+      view label() { "New" <Icon name={icons.chevron_down}/> }
+      for shape in blank_shapes key shape.width {
+        <MenuItem on.click={workspace.open(Sheet(shape))}>
+          "{shape.width} × {shape.height} cells"
+        </MenuItem>
+      }
+    </Menu>
+    <button class="ghost" on.click={copy_link()}>"Copy link"</button>
+    <LayerBar/>
+  </header>
+}
+
+action copy_link() {
+  skip if running
+
+  (path, _) = Window.address().cut('#').0.cut('?')
+  if await Clipboard.write("{window.origin}{path}?sheet={code_for(workspace.sheet)}") {
+    toasts.show("A link to this sheet was copied.", kind: :success)
+  } else {
+    toasts.show("This browser wouldn't copy the link.", kind: :error)
+  }
+}

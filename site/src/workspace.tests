@@ -1,0 +1,74 @@
+import test_tabs { css }
+import ./driving { await_settling, numbers, open_page, open_slope, set, third_row }
+
+with test_tabs
+
+const slope = "60 50.0 40.0 30.0 20.0 10.0 0"
+const link = "/?sheet=3x1_8x1_x1_2x1"
+
+test "a sheet is still there after a reload" {
+  tab = open_slope()
+  tab.reload()
+  await_settling(tab)
+  expect third_row(tab) == slope
+}
+
+test "a new sheet is blank, and the selection comes onto it" {
+  tab = open_page()
+  tab.click("New")
+  tab.click("9 × 7 cells")
+  expect tab.texts(css(".numbers text")) == List.filled(63, "?")
+  expect tab.value("Selected cells") == "G7"
+}
+
+test "a copied link opens the same sheet in another browser" {
+  tab = open_slope()
+  tab.click("Copy link")
+  (_, some(query)) = (tab.copied() else "").cut('?') else panic("the link has no query")
+  friend = test_tabs.open_tab("/?{query}", browser: "friend")
+  await_settling(friend)
+  expect third_row(friend) == slope
+}
+
+test "just looking at a link leaves one's own sheet saved" {
+  tab = open_slope()
+  tab.visit(link)
+  await_settling(tab)
+  expect tab.texts(css(".numbers text")) == ["8", "5.00", "2"]
+  tab.visit("/")
+  await_settling(tab)
+  expect third_row(tab) == slope
+}
+
+test "a change to a link's sheet outlasts a reload" {
+  tab = open_page(link)
+  set(tab, "C1", "4")
+  tab.reload()
+  expect numbers(tab, "A1 C1") == ["8", "4"]
+}
+
+test "after a change to a link's sheet, Undo leads back to one's own" {
+  tab = open_slope()
+  tab.visit(link)
+  set(tab, "C1", "4")
+  for _ in 0..2 { tab.click("Undo") }
+  await_settling(tab)
+  expect third_row(tab) == slope and tab.is_disabled("Undo")
+}
+
+test "a damaged link or save gives the first example" {
+  tab = open_page()
+  tab.store(:local, "sheet", "\"3x3_oops\"")
+  tab.visit("/?sheet=3x1_8x1")
+  expect tab.is_visible("This link is damaged, so its sheet can't be opened.")
+  expect tab.is_visible("A rod and a hill")
+}
+
+test "two tabs take turns at one sheet, and neither undoes the other's work" {
+  first = open_slope()
+  second = open_page()
+  set(second, "D3", "7")
+  expect first.is_disabled("Undo")
+  set(first, "E3", "9")
+  expect numbers(first, "D3 E3") == ["7", "9"] and numbers(second, "D3 E3") == ["7", "9"]
+}
