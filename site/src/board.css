@@ -27,6 +27,7 @@ text { text-anchor: middle; dominant-baseline: central; font-variant-numeric: ta
 /* The selection shows where the focus is, so the board needs no ring of its own. */
 .board { outline: none; }
 svg { cursor: cell; touch-action: none; }
+.is-drawing svg { cursor: crosshair; }
 .headings .is-selected { fill: var(--primary-text); font-weight: 700; }
 
 .selection rect { fill: none; stroke: white; stroke-width: 2px; vector-effect: non-scaling-stroke; }

@@ -2,6 +2,7 @@
 import ./addresses { cell_name, column_name }
 import ./colors { Color }
 import ./contributions { WeightDiscs }
+import ./editing
 import ./field { Field }
 import ./gestures { Spot }
 import ./layers { is_shown }
@@ -24,6 +25,7 @@ pub view Board(field: Field) {
   <div
     id="board"
     class="board"
+    class.is-drawing={editing.is_drawing}
     role="application"
     aria-label="Grid. The arrow keys choose a cell, and a number sets its voltage."
     tabindex="0"

@@ -18,3 +18,6 @@ form { position: relative; display: flex; gap: 6px; margin-right: 10px; }
 .swatch.metal { border: none; background: #c3c9d6; }
 .swatch.insulator { background: repeating-linear-gradient(135deg, #15171f 0 3px, #8b91a7 3px 4px); }
 .swatch.blank { background: #421e5c; }
+
+.pen { color: var(--muted-foreground); text-align: right; }
+.fill[aria-pressed="true"] { box-shadow: inset 0 0 0 2px var(--primary); }

@@ -9,7 +9,15 @@ import ./workspace
 
 pub view EditBar() {
   <div class="bar" role="group" aria-label="Edit">
-    <RangeField/>
+    <div class="segmented" role="group" aria-label="Tool">
+      <Tool is_pen={false} label="Select" tip="Select a range, and then fill it">
+        <Icon name={icons.square_dashed}/>
+      </Tool>
+      <Tool is_pen={true} label="Draw" tip="Choose a voltage or a material, and then draw with it">
+        <Icon name={icons.pencil}/>
+      </Tool>
+    </div>
+    if editing.is_drawing { <span class="range pen">"Draw with"</span> } else { <RangeField/> }
     <EntryField/>
     <FillButton
       content={:metal}
@@ -53,6 +61,18 @@ pub view EditBar() {
   </div>
 }
 
+view Tool(is_pen: Bool, label: Str, tip: Str, children: view()) {
+  <button
+    class="icon"
+    aria-label={label}
+    data-tip={tip}
+    aria-pressed={editing.is_drawing == is_pen}
+    on.click={editing.set_drawing(is_pen)}
+  >
+    children()
+  </button>
+}
+
 view EntryField() {
   <form novalidate on.submit={editing.submit()}>
     <div class="input">
@@ -75,7 +95,15 @@ view EntryField() {
 }
 
 view FillButton(content: Content, swatch: Literal, label: Str, keys: Str, tip: Str) {
-  <button data-tip={tip} data-tip-keys={keys} on.click={editing.fill(content)}>
+  is_ink: Bool? = if editing.is_drawing { editing.ink == content } else { none }
+
+  <button
+    class="fill"
+    aria-pressed={is_ink}
+    data-tip={tip}
+    data-tip-keys={keys}
+    on.click={editing.fill(content)}
+  >
     <span class="swatch {swatch}"></span>{label}
   </button>
 }

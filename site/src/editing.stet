@@ -1,8 +1,8 @@
-// Putting things in the selected cells.
+// Putting things in the selected cells, or in the pen.
 import widgets/toasts
 import ./selection
 import ./sheet { Content }
-import ./volts { max_volts }
+import ./volts { Voltage, max_volts }
 import ./workspace
 
 pub const advice = "Type a voltage from −{max_volts} to {max_volts}, with up to two decimals."
@@ -11,7 +11,15 @@ pub const advice = "Type a voltage from −{max_volts} to {max_volts}, with up t
 var draft: Text? = none
 pub var is_refused = false
 
-pub live entry = @draft else shared_entry()
+pub var is_drawing = false
+pub var ink = Content.typed(Voltage { hundredths: 0 })
+
+pub live entry = @draft else if @is_drawing { @ink.entry() } else { shared_entry() }
+
+pub fn set_drawing(is_on: Bool) {
+  leave()
+  @is_drawing = is_on
+}
 
 // What the selected cells hold, if it's the same in all of them.
 fn shared_entry() -> Text {
@@ -25,6 +33,11 @@ fn shared_entry() -> Text {
 }
 
 pub fn fill(content: Content) {
+  if @is_drawing {
+    @ink = content
+    return
+  }
+
   var sheet = workspace.sheet
   sheet.fill(selection.block, content)
   workspace.change(sheet)

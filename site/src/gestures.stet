@@ -1,7 +1,8 @@
 // What a pointer does on the grid.
-import extra/data_table/cells { Cell }
+import extra/data_table/cells { Block, Cell }
 import ./editing
 import ./selection
+import ./strokes { cells_between }
 import ./workspace
 
 // Where a pointer is. The column letters are on line -1, and the row numbers are in column -1.
@@ -9,24 +10,31 @@ pub data Spot { line: Int, column: Int }
 
 fn Spot.nearest_cell(self) -> Cell { Cell { line: max(@line, 0), column: max(@column, 0) } }
 
-type Drag { pointer: Int, from: Spot }
+// `from` is where a selection began, or where the pen last was.
+type Drag { pointer: Int, from: Spot, is_drawing: Bool }
 
 var drag: Drag? = none
 
 pub fn press(event: PointerEvent, spot: Spot) {
   editing.leave()
-  from = if event.shift {
+  workspace.begin_stroke()
+  is_drawing = editing.is_drawing
+  from = if event.shift and not is_drawing {
     Spot { line: selection.cell.line, column: selection.cell.column }
   } else {
     spot
   }
 
-  @drag = Drag { pointer: event.id, from }
-  stretch(from, spot)
+  @drag = Drag { pointer: event.id, from, is_drawing }
+  move(event, spot)
 }
 
 pub fn move(event: PointerEvent, spot: Spot) {
-  if @drag is some(drag) and drag.pointer == event.id { stretch(drag.from, spot) }
+  held = @drag else return
+  if held.pointer != event.id { return }
+  if not held.is_drawing { return stretch(held.from, spot) }
+  draw(held.from, spot)
+  @drag = Drag { ..held, from: spot }
 }
 
 pub fn release(event: PointerEvent) {
@@ -39,4 +47,13 @@ fn stretch(from: Spot, to: Spot) {
   line = if from.line < 0 { last.line } else { reached.line }
   column = if from.column < 0 { last.column } else { reached.column }
   selection.select(from.nearest_cell(), Cell { line, column })
+}
+
+fn draw(from: Spot, to: Spot) {
+  var sheet = workspace.sheet
+  for cell in cells_between(from.nearest_cell(), to.nearest_cell()) {
+    sheet.fill(Block.between(cell, cell), editing.ink)
+  }
+
+  workspace.extend_stroke(sheet)
 }

@@ -17,6 +17,7 @@ live linked: Sheet? = read_code(router.query("sheet") else "")
 
 var run = Run { field: Field(@linked else @saved else Scene.lightning.sheet()) }
 var history = undo.History<Sheet>.new(max_steps: 200)
+var is_mid_stroke = false
 pub var is_settling = true
 pub var settles_after_edits = true
 
@@ -42,6 +43,16 @@ pub fn change(take changed: Sheet) {
   show_and_save(@field.carried_to(changed))
 }
 
+// A whole stroke is one step for Undo, unless something else changes the sheet partway through it.
+pub fn extend_stroke(take changed: Sheet) {
+  if changed == @sheet { return }
+  if not @is_mid_stroke { begin_step() }
+  show_and_save(@field.carried_to(changed))
+  @is_mid_stroke = true
+}
+
+pub fn begin_stroke() { @is_mid_stroke = false }
+
 fn begin_step() {
   if @linked is not none and @saved is some(own) and own != @sheet { @history.record(own) }
   @history.record(@sheet)
@@ -60,6 +71,7 @@ pub fn redo() {
 fn show(take next: Field) {
   @run = Run { field: next }
   @is_settling = @settles_after_edits
+  @is_mid_stroke = false
 }
 
 fn show_and_save(take next: Field) {
