@@ -4,13 +4,14 @@ import ./editing
 import ./selection
 import ./workspace
 
-pub type Action = metal | insulator | blank | select_all | undo | redo | start_over | sweep | settle
+pub type Action = metal | insulator | blank | select_all | copy_cells | undo | redo | start_over | sweep | settle
 
 pub const commands: List<Command<Action>> = [
   Command { id: :metal, label: "Make metal", keys: "m" },
   Command { id: :insulator, label: "Make an insulator", keys: "i" },
   Command { id: :blank, label: "Make blank", keys: "delete" },
   Command { id: :select_all, label: "Select everything", keys: "mod+a" },
+  Command { id: :copy_cells, label: "Copy the cells", keys: "mod+c" },
   Command { id: :undo, label: "Undo", keys: "mod+z" },
   Command { id: :redo, label: "Redo", keys: "mod+shift+z" },
   Command { id: :start_over, label: "Start over", keys: "r" },
@@ -45,6 +46,7 @@ fn run(id: Action) {
     :insulator => editing.fill(:insulator)
     :blank => editing.fill(:blank)
     :select_all => selection.select_all()
+    :copy_cells => editing.copy_selection()
     :undo => workspace.undo()
     :redo => workspace.redo()
     :start_over => workspace.start_over()

@@ -1,5 +1,6 @@
 // Putting things in the selected cells, or in the pen.
 import widgets/toasts
+import ./clipping
 import ./selection
 import ./sheet { Content }
 import ./volts { Voltage, max_volts }
@@ -76,3 +77,27 @@ fn try_to_set() -> Bool {
 }
 
 fn drop_draft() { (@draft, @is_refused) = (none, false) }
+
+pub action copy_selection() {
+  overlap if running
+
+  if not await Clipboard.write(clipping.copied(workspace.sheet, selection.block)) {
+    toasts.show("This browser wouldn't copy the cells.", kind: :error)
+  }
+}
+
+pub fn hear_paste(event: TextEvent) {
+  if event.in_text_field { return }
+  event.prevent_default()
+  sheet = clipping.pasted(workspace.sheet, selection.block, event.text) catch refusal {
+    reason = match refusal {
+      :too_large => "it runs off the sheet"
+      :unreadable(cell) => "what would go in {cell} isn't a voltage"
+    }
+
+    toasts.show("Nothing was pasted, since {reason}.", kind: :warning)
+    return
+  }
+
+  workspace.change(sheet)
+}

@@ -101,3 +101,21 @@ test "an edit waits for a sweep when settling after edits is off" {
   tab.press("n")
   expect third_row(tab) == "100 60.0 40.0 30.0 20.0 10.0 0"
 }
+
+test "a plate can be copied and pasted elsewhere" {
+  tab = open_slope()
+  select(tab, "A1:B5")
+  tab.press("ctrl+c")
+  select(tab, "D1")
+  tab.paste(css("#board"), tab.copied() else "")
+  await_settling(tab)
+  expect third_row(tab) == "60 60.0 60.0 60 40.0 20.0 0"
+}
+
+test "a paste that's partly unreadable changes nothing" {
+  tab = open_slope()
+  select(tab, "B3")
+  tab.paste(css("#board"), "5\tfive")
+  expect tab.is_visible("Nothing was pasted, since what would go in C3 isn't a voltage.")
+  expect third_row(tab) == slope
+}
