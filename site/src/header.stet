@@ -3,6 +3,7 @@ import browser
 import icons { Icon }
 import widgets/menus { Menu, MenuItem }
 import widgets/toasts
+import ./help { Help }
 import ./layers { LayerBar }
 import ./scenes { Scene }
 import ./shape { Shape }
@@ -36,6 +37,7 @@ pub view Header() {
       }
     </Menu>
     <button class="ghost" on.click={copy_link()}>"Copy link"</button>
+    <Help/>
     <LayerBar/>
   </header>
 }
