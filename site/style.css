@@ -2,7 +2,7 @@
 
 @palette { color: #ffc24d; gray: cool }
 
-:root { --font-size: 14px; --radius: 8px; --background: #0b0d16; }
+:root { --font-size: 14px; --radius: 8px; --background: light-dark(white, #0b0d16); }
 
 .app { display: grid; grid-template-rows: auto minmax(0, 1fr); height: 100dvh; }
 
@@ -40,3 +40,20 @@ aside p { margin: 0; }
 aside .value { color: var(--primary-text); font-size: 1.3rem; }
 aside .note { color: var(--muted-foreground); font-size: 0.85rem; }
 aside .lesson { gap: 4px; }
+
+@media (max-width: 1250px) {
+  aside { width: 22rem; }
+  aside section { padding-inline: 12px; }
+}
+
+@media (max-width: 900px) {
+  .app { display: block; height: auto; }
+  .app > main { display: block; }
+  .app > header, .sheet { padding-inline: 10px; }
+  .stage { overflow-x: auto; container-type: normal; }
+  aside { width: auto; border-top: 1px solid var(--border); border-left: none; }
+}
+
+@media (max-width: 560px) {
+  h1 { width: 100%; }
+}

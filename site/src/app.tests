@@ -50,3 +50,13 @@ test "Start over stops a run that's under way" {
   wait(10s)
   expect numbers(tab, "G2") == ["0.0"] and tab.is_enabled("Settle")
 }
+
+test "the page fits a phone, where Zoom makes the cells large enough to read" {
+  tab = open_page()
+  tab.resize(390, 800)
+  expect not tab.overflows_horizontally(css("html"))
+    and not tab.overflows_horizontally(css(".stage"))
+  tab.click("Zoom")
+  expect tab.bounding_box(css(".fills rect:first-child")).width > 35.0
+  expect not tab.overflows_horizontally(css("html"))
+}

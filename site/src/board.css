@@ -34,3 +34,11 @@ svg { cursor: cell; touch-action: none; }
 .selection .edge { stroke: #0b0d16; stroke-width: 5px; }
 .selection .range { fill: rgb(255 255 255 / 0.12); }
 .board:focus-visible .range { stroke-width: 3px; }
+
+@media (max-width: 900px) {
+  .board { flex: none; width: 100%; }
+  .board.is-enlarged { width: max(100%, var(--columns) * 36px); }
+
+  /* A finger then scrolls the sheet, unless it's drawing. */
+  .is-enlarged:not(.is-drawing) svg { touch-action: manipulation; }
+}

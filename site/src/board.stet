@@ -26,10 +26,12 @@ pub view Board(field: Field) {
     id="board"
     class="board"
     class.is-drawing={editing.is_drawing}
+    class.is-enlarged={layers.is_enlarged}
     role="application"
     aria-label="Grid. The arrow keys choose a cell, and a number sets its voltage."
     tabindex="0"
     style.--ratio={width / height}
+    style.--columns={width}
   >
     <svg
       viewBox="{-margin} {-margin} {width} {height}"

@@ -21,3 +21,14 @@ form { position: relative; display: flex; gap: 6px; margin-right: 10px; }
 
 .pen { color: var(--muted-foreground); text-align: right; }
 .fill[aria-pressed="true"] { box-shadow: inset 0 0 0 2px var(--primary); }
+
+@media (max-width: 1250px) {
+  .range { width: 5.5rem; }
+  form { flex: 1 1 9rem; margin: 0; }
+  .input { flex: 1; width: 0; }
+  .fill { padding-inline: 8px; }
+}
+
+@media (max-width: 560px) {
+  .problem { right: 0; }
+}

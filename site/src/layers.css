@@ -1,1 +1,8 @@
 .bar { gap: 4px 14px; margin-left: auto; }
+.enlarge { display: none; }
+
+@media (max-width: 900px) {
+  .bar { justify-content: space-between; gap: 4px; width: 100%; }
+  label { gap: 3px; font-size: 0.8rem; }
+  .enlarge { display: flex; }
+}

@@ -9,6 +9,9 @@ pub table Layer | label: Str {
 
 var hidden = Set<Layer>()
 
+// On a phone, a whole sheet's numbers are too small to read, so it can be drawn wider and scrolled.
+pub var is_enlarged = false
+
 pub fn is_shown(layer: Layer) -> Bool { not @hidden.has(layer) }
 
 // There are fewer contours while the numbers are showing, so that those can still be read.
@@ -26,5 +29,6 @@ pub view LayerBar() {
         {layer.label}
       </label>
     }
+    <label class="enlarge"><input type="checkbox" checked={edit @is_enlarged}/>"Zoom"</label>
   </div>
 }

@@ -92,7 +92,7 @@ pub fn Solver.weights(self, wiring: Wiring, cell: Size) -> List<F64> {
 }
 
 // A field that starts at the answer. It's only a guess, so sweeps still decide when it has settled.
-pub fn solved_field(wiring: Wiring) -> Field {
+pub fn solved_field(take wiring: Wiring) -> Field {
   typed = wiring.inputs.map(
     inputs => F64(inputs.sum(input => Int(wiring.sheet.cells[input].nanovolts() else 0)))
   )
