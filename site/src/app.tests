@@ -60,3 +60,22 @@ test "the page fits a phone, where Zoom makes the cells large enough to read" {
   expect tab.bounding_box(css(".fills rect:first-child")).width > 35.0
   expect not tab.overflows_horizontally(css("html"))
 }
+
+test "every example opens with its lesson, at the cell that it's about" {
+  scene = each(Scene.lightning, :small, :plates, :cage, :needles, :walls)
+  tab = open_example(scene.title)
+  expect tab.is_visible(lesson(scene)) and tab.value("Selected cells") == scene.focus
+  expect progress(tab).starts_with("Settled after ")
+}
+
+test "keys that are pressed in a menu don't change the sheet" {
+  tab = open_page()
+  tab.click("New")
+  for key in ["m", "9", "delete", "escape"] { tab.press(key) }
+  expect tab.is_disabled("Undo") and tab.value("Voltage to set") == ""
+}
+
+test "no run of clicks, keys and reloads makes the page panic" {
+  set_time_limit(120s)
+  open_example("Small enough to check").run_random_steps(80)
+}

@@ -3,9 +3,11 @@ import browser
 import icons { Icon }
 import widgets/menus { Menu, MenuItem }
 import widgets/toasts
+import ./addresses { read_corners }
 import ./help { Help }
 import ./layers { LayerBar }
 import ./scenes { Scene }
+import ./selection
 import ./shape { Shape }
 import ./sheet { Sheet }
 import ./sheet_code { code_for }
@@ -25,7 +27,7 @@ pub view Header() {
     <Menu class="ghost">
       view label() { "Examples" <Icon name={icons.chevron_down}/> }
       for scene in Scene.all {
-        <MenuItem on.click={workspace.open(scene.sheet())}>{scene.title}</MenuItem>
+        <MenuItem on.click={open_example(scene)}>{scene.title}</MenuItem>
       }
     </Menu>
     <Menu class="ghost">
@@ -40,6 +42,12 @@ pub view Header() {
     <Help/>
     <LayerBar/>
   </header>
+}
+
+fn open_example(scene: Scene) {
+  workspace.open(scene.sheet())
+  (cell, _) = read_corners(scene.focus, workspace.sheet.shape) else panic("a scene's focus is on its sheet")
+  selection.select(cell, cell)
 }
 
 action copy_link() {

@@ -3,13 +3,14 @@ import ./shape { Shape }
 import ./sheet { Content, Sheet }
 import ./volts { Voltage }
 
-pub table Scene | title: Str                | picture: Str {
-  lightning     | "A rod and a hill"        | lightning_rod
-  small         | "Small enough to check"   | small_spike
-  plates        | "Two plates"              | plates
-  cage          | "A Faraday cage"          | cage
-  needles       | "Two loose needles"       | needles
-  walls         | "A gap and a sealed room" | walls
+// `focus` is the cell that's selected when the example is opened.
+pub table Scene | title: Str                | picture: Str  | focus: Str {
+  lightning     | "A rod and a hill"        | lightning_rod | "G11"
+  small         | "Small enough to check"   | small_spike   | "D3"
+  plates        | "Two plates"              | plates        | "N9"
+  cage          | "A Faraday cage"          | cage          | "N10"
+  needles       | "Two loose needles"       | needles       | "F7"
+  walls         | "A gap and a sealed room" | walls         | "K8"
 }
 
 pub table lesson(scene: Scene) -> Str {
