@@ -79,3 +79,13 @@ test "no run of clicks, keys and reloads makes the page panic" {
   set_time_limit(120s)
   open_example("Small enough to check").run_random_steps(80)
 }
+
+test "the largest sheet settles, even with electrodes as small as they can be" {
+  set_time_limit(120s)
+  tab = open_page("/?sheet=41x29_10000x1_x1187_-10000x1")
+  tab.set_frame_rate(10)
+  await_settling(tab)
+
+  // The sheet is the same upside down but for its signs, so its middle is at zero.
+  expect numbers(tab, "A1 U15 AO29") == ["10000", "0", "−10000"]
+}
