@@ -89,3 +89,12 @@ test "the largest sheet settles, even with electrodes as small as they can be" {
   // The sheet is the same upside down but for its signs, so its middle is at zero.
   expect numbers(tab, "A1 U15 AO29") == ["10000", "0", "−10000"]
 }
+
+test "a winding passage is solved directly, and the page says so" {
+  set_time_limit(120s)
+  turns = "_x20_Ix20_x22_x1_Ix20_x1".repeat(3)
+  tab = open_page("/?sheet=21x13_100x1{turns}_x19_0x1")
+  await_settling(tab)
+  expect progress(tab) == "Sweeps were too slow here, so it was solved directly"
+  expect numbers(tab, "K7") == ["50.0"]
+}

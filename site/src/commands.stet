@@ -4,7 +4,17 @@ import ./editing
 import ./selection
 import ./workspace
 
-pub type Action = metal | insulator | blank | select_all | copy_cells | undo | redo | start_over | sweep | settle
+pub type Action =
+  | metal
+  | insulator
+  | blank
+  | select_all
+  | copy_cells
+  | undo
+  | redo
+  | start_over
+  | sweep
+  | settle
 
 pub const commands: List<Command<Action>> = [
   Command { id: :metal, label: "Make metal", keys: "m" },

@@ -1,4 +1,4 @@
-import ./pictures { settled, sheet_of }
+import ./pictures { Doodle, settled, sheet_of }
 import ./volts { figure }
 
 // The numbers in rows, with a dash for a cell that has none.
@@ -54,4 +54,39 @@ test "an edit keeps the numbers that are showing, within the new range" {
 
 test "the largest voltages don't overflow" {
   expect settled(["10000 M M -10000", "10000 M M -10000"]).shown()[0] == "10000.0 0.0 0.0 −10000.0"
+}
+
+// This finds a piece and its neighbors in its own slow way, so that it shares no slip with Wiring.
+fn piece_round(sheet: Sheet, start: Size) -> List<Size> {
+  var piece: List<Size> = [start], done = 0
+  while done < piece.size {
+    for other in beside(sheet, piece[done]) {
+      if sheet.cells[other] is :metal and not piece.has(other) { piece.push(other) }
+    }
+
+    done += 1
+  }
+
+  piece
+}
+
+fn beside(sheet: Sheet, cell: Size) -> List<Size> {
+  [(1, 0), (-1, 0), (0, 1), (0, -1)].filter_map(
+    ((across, down)) => sheet.shape.offset(cell, across, down)
+  )
+}
+
+test "once settled, as much field leaves each piece of metal as enters it" (doodle: Doodle) {
+  sheet = doodle.sheet()
+  var field = Field(sheet)
+  while field.sweep() {}
+  for cell, content in sheet.cells {
+    if content is not :metal { continue }
+    own = field.reading(cell) else continue
+    steps = piece_round(sheet, cell)
+      .flat_map(member => beside(sheet, member))
+      .filter_map(other => field.reading(other))
+      .map(value => Int(value) - own)
+    expect steps.sum().abs() < steps.size
+  }
 }

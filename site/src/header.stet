@@ -46,7 +46,8 @@ pub view Header() {
 
 fn open_example(scene: Scene) {
   workspace.open(scene.sheet())
-  (cell, _) = read_corners(scene.focus, workspace.sheet.shape) else panic("a scene's focus is on its sheet")
+  (cell, _) =
+    read_corners(scene.focus, workspace.sheet.shape) else panic("a scene's focus is on its sheet")
   selection.select(cell, cell)
 }
 

@@ -72,3 +72,11 @@ test "two tabs take turns at one sheet, and neither undoes the other's work" {
   set(first, "E3", "9")
   expect numbers(first, "D3 E3") == ["7", "9"] and numbers(second, "D3 E3") == ["7", "9"]
 }
+
+test "a tab that shows a link keeps it while another tab saves" {
+  own = open_slope()
+  visitor = open_page(link)
+  set(own, "D3", "7")
+  await_settling(visitor)
+  expect visitor.texts(css(".numbers text")) == ["8", "5.00", "2"]
+}
