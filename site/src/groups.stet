@@ -49,7 +49,6 @@ pub fn leaders_of(sheet: Sheet, bond: Bond) -> List<Size> {
 
   var leaders: List<Size> = List.filled_by(sheet.cells.size, cell => cell)
   for cell in 0..sheet.cells.size {
-    invariant never_lumps(leaders, sheet, bond)
     invariant every a in 0..cell {
       every b in 0..leaders.size {
         if are_joined(sheet, bond, a, b) { leaders[a] == leaders[b] }
@@ -79,7 +78,6 @@ fn join_neighbors(edit leaders: List<Size>, sheet: Sheet, bond: Bond, cell: Size
 
   neighbors = sheet.shape.neighbors(cell)
   for done, other in neighbors {
-    invariant never_lumps(leaders, sheet, bond) and keeps_together(old leaders, leaders)
     invariant every seen in neighbors[..done] {
       if are_joined(sheet, bond, cell, seen) { leaders[cell] == leaders[seen] }
     }

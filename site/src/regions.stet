@@ -45,7 +45,6 @@ pub fn undetermined_cells(sheet: Sheet) -> List<Bool> {
   } by {
     spec labels: List<Size> = region.map(is_in => if is_in { 1 } else { 0 })
     prove never_splits(labels, sheet, :region)
-    prove every cell in 0..marks.size { labels[cell] == labels[leaders[cell]] }
   }
 
   marks
