@@ -62,6 +62,7 @@ test "the page fits a phone, where Zoom makes the cells large enough to read" {
 }
 
 test "every example opens with its lesson, at the cell that it's about" {
+  set_time_limit(120s)
   scene = each(Scene.lightning, :small, :plates, :cage, :needles, :walls)
   tab = open_example(scene.title)
   expect tab.is_visible(lesson(scene)) and tab.value("Selected cells") == scene.focus

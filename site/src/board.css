@@ -15,7 +15,7 @@ text { text-anchor: middle; dominant-baseline: central; font-variant-numeric: ta
 .fills .insulator { fill: url(#hatching); }
 .fills .undetermined { fill: #1b1e29; }
 
-.rules { stroke: rgb(8 10 20 / 0.3); stroke-width: 0.025; }
+.rules line { stroke: rgb(8 10 20 / 0.3); stroke-width: 1px; vector-effect: non-scaling-stroke; }
 
 /* A number is outlined in its cell's color, so that a contour doesn't strike it out. */
 .numbers { fill: #f4f1ff; stroke-width: 2.5px; stroke-linejoin: round; paint-order: stroke; }

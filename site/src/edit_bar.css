@@ -19,14 +19,15 @@ form { position: relative; display: flex; gap: 6px; margin-right: 10px; }
 .swatch.insulator { background: repeating-linear-gradient(135deg, #15171f 0 3px, #8b91a7 3px 4px); }
 .swatch.blank { background: #421e5c; }
 
+.history { display: flex; }
 .pen { color: var(--muted-foreground); text-align: right; }
 .fill[aria-pressed="true"] { box-shadow: inset 0 0 0 2px var(--primary); }
 
 @media (max-width: 1250px) {
-  .range { width: 5.5rem; }
+  .range { width: 5.2rem; padding-inline: 6px; }
   form { flex: 1 1 9rem; margin: 0; }
   .input { flex: 1; width: 0; }
-  .fill { padding-inline: 8px; }
+  .fill { gap: 4px; padding-inline: 5px; }
 }
 
 @media (max-width: 560px) {

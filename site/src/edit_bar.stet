@@ -40,8 +40,14 @@ pub view EditBar() {
       keys="Delete"
       tip="Open air, which averages its neighbors"
     />
+    <History/>
+  </div>
+}
+
+view History() {
+  <div class="history end">
     <button
-      class="ghost icon end"
+      class="ghost icon"
       aria-label="Undo"
       data-tip="Undo"
       disabled={not workspace.can_undo}
