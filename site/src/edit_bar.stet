@@ -85,7 +85,7 @@ view EntryField() {
       <input
         id="entry"
         aria-label="Voltage to set"
-        placeholder="Type a voltage"
+        placeholder="Voltage"
         autocomplete="off"
         aria-invalid={editing.is_refused}
         value={editing.entry}
