@@ -55,6 +55,8 @@ The proofs are about the numbers that the page is given to draw. These are only 
 - The numbers have settled when a sweep changes none of them by a nanovolt. After 30,000 sweeps, as in
   a long winding passage, the page solves the averages directly, sweeps on from there, and says so.
 - Voltages run from −10,000 to 10,000, with two decimals. An entry with more is refused, not rounded.
+- A cell shows about three digits, but never fewer decimals than the lowest or the highest typed
+  voltage has, so that no number is rounded past them. The side panel shows one more.
 - The spark is an illustration. It runs the steepest way through the steepest step that has a blank
   cell at one end, and isn't drawn if more than four steps tie. The grid is a flat slice, so its rod
   is really the edge of a blade, and a round rod's tip would be favored more.

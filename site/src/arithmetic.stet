@@ -1,6 +1,7 @@
 // Shows how the selected cell gets its number.
 import ./addresses { cell_name }
 import ./field { Field }
+import ./labels { figure_in, next_figure_in, places_for }
 import ./selection
 import ./shape { Direction }
 import ./volts { figure, to_volts }
@@ -33,15 +34,7 @@ fn headline(field: Field, index: Size) -> Text {
   "{number_in(field, index) else return "Insulator"} V"
 }
 
-// A cell's number, with one more decimal than the grid has room for.
-fn number_in(field: Field, index: Size) -> Text? {
-  if field.wiring.sheet.cells[index] is :typed(voltage) { return voltage.label() }
-  precisely(field, try field.reading(index))
-}
-
-fn precisely(field: Field, nanovolts: Int) -> Text {
-  figure(to_volts(nanovolts), field.span.places() + 1)
-}
+fn number_in(field: Field, index: Size) -> Text? { figure_in(field, index, :panel)?.text() }
 
 view BlankCell(field: Field, index: Size) {
   terms = field.wiring.inputs[index].filter_map(input => number_in(field, input))
@@ -73,13 +66,18 @@ view MetalCell(field: Field, index: Size) {
   <p>
     "This piece of metal has {cells} and one voltage. It adds up what touches it, on {rim.size.with_noun("side", "sides")}, and takes the average."
   </p>
-  <Average field={field} index={index} total={precisely(field, total)} count={rim.size}/>
+  <Average
+    field={field}
+    index={index}
+    total={figure(to_volts(total), places_for(field.span, :panel))}
+    count={rim.size}
+  />
 }
 
 view Average(field: Field, index: Size, total: Str, count: Int) {
-  next = field.next_reading(index) else return
+  next = next_figure_in(field, index) else return
 
-  <p class="sum">"{total} ÷ {count} = " <strong>{precisely(field, next)}</strong></p>
+  <p class="sum">"{total} ÷ {count} = " <strong>{next.text()}</strong></p>
   <p class="note">
     if workspace.is_settled {
       "It's already the average, so it stays."

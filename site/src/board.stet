@@ -5,13 +5,13 @@ import ./contributions { WeightDiscs }
 import ./editing
 import ./field { Field }
 import ./gestures { Spot }
+import ./labels { label_of }
 import ./layers { is_shown }
 import ./lightning { Sparks }
 import ./overlays { Arrows, Contours }
 import ./selection
 import ./shading
 import ./shape { Shape }
-import ./volts { figure, to_volts }
 
 // Browsers lay out very small text badly, so text is drawn this many times too large and scaled
 // down.
@@ -164,13 +164,6 @@ view Numbers(field: Field, colors: [Color]) {
       </text>
     }
   </g>
-}
-
-// A typed voltage is never rounded.
-fn label_of(field: Field, index: Size) -> Text {
-  if field.wiring.sheet.cells[index] is :typed(voltage) { return voltage.label() }
-  if field.wiring.is_undetermined[index] { return "?" }
-  figure(to_volts(field.reading(index) else return ""), field.span.places())
 }
 
 view Selection() {

@@ -2,6 +2,7 @@
 import fields
 import extra/data_table
 import ./drawing { middle_of }
+import ./labels { places_for }
 import ./selection
 import ./shares { Share, electrodes_of, shares_of }
 import ./solver { Solver }
@@ -44,7 +45,7 @@ const columns = [
 
 pub view Contributions() {
   live table = data_table.table(@rows, row => row.name, columns)
-  live places = workspace.field.span.places() + 1
+  live places = places_for(workspace.field.span, :panel)
 
   if @rows.is_empty() { return }
   <section aria-label="Contributions">

@@ -12,7 +12,7 @@ test "typing on the grid sets the selected range, and isn't rounded" {
   select(tab, "D1:D5")
   for key in ["-", "1", ".", "2", "5", "enter"] { tab.press(key) }
   await_settling(tab)
-  expect third_row(tab) == "60 39.6 19.2 −1.25 −0.8 −0.4 0"
+  expect third_row(tab) == "60 39.58 19.17 −1.25 −0.83 −0.42 0"
   expect tab.is_focused(css("#board")) and tab.value("Voltage to set") == "-1.25"
 }
 

@@ -1,6 +1,7 @@
 // Says where the field is strongest, and draws a spark there.
 import ./addresses { cell_name }
 import ./drawing { Point, middle_of, path_through }
+import ./labels { places_for }
 import ./selection
 import ./steepness { Step, spark_through, steepest_steps }
 import ./volts { figure, to_volts }
@@ -22,7 +23,7 @@ pub view StrongestField() {
     <h2>
       "Strongest field"
       <span class="drop">
-        "{figure(to_volts(step.drop), workspace.field.span.places() + 1)} V per cell"
+        "{figure(to_volts(step.drop), places_for(workspace.field.span, :panel))} V per cell"
       </span>
     </h2>
     <p>

@@ -1,6 +1,6 @@
 // The lowest and the highest voltage that's typed on a sheet.
 import ./sheet { Sheet }
-import ./volts { Nanovolts, to_volts }
+import ./volts { Nanovolts }
 
 pub data Span { low: Nanovolts, high: Nanovolts } where low <= high
 
@@ -31,10 +31,4 @@ pub fn span_of(sheet: Sheet) -> Span {
 // How far a value is from the lowest voltage to the highest, from 0 to 1.
 pub fn Span.fraction(self, value: Int) -> F64 {
   if @low == @high { 0.5 } else { F64(value - @low) / F64(Int(@high) - @low) }
-}
-
-// How many decimals give the numbers about three digits, which is what fits in a cell.
-pub fn Span.places(self) -> Int {
-  largest = to_volts(max(@low.abs(), @high.abs()))
-  if largest > 100.0 { 0 } else if largest > 10.0 { 1 } else if largest > 1.0 { 2 } else { 3 }
 }

@@ -1,4 +1,5 @@
 // Voltages, as they're typed and as they're worked out.
+import ./figures { Figure, places_needed }
 
 pub const max_volts = 10_000
 const max_hundredths = max_volts * 100
@@ -27,11 +28,13 @@ pub fn Voltage.nanovolts(self) -> Nanovolts { @hundredths * nanovolts_in_hundred
 
 pub fn Voltage.volts(self) -> F64 { F64(@hundredths) / 100.0 }
 
-// Every digit that was typed, in a form that a spreadsheet reads too.
-pub fn Voltage.entry(self) -> Text { "{@volts()}" }
+// Every digit that was typed, but for zeros at the end of its decimals.
+pub fn Voltage.figure(self) -> Figure { Figure.nearest(@nanovolts(), places_needed(@nanovolts())) }
 
-// The same digits, with a true minus sign.
-pub fn Voltage.label(self) -> Text { @entry().replace("-", "−") }
+pub fn Voltage.label(self) -> Text { @figure().text() }
+
+// The same digits, with a minus sign that a spreadsheet reads too.
+pub fn Voltage.entry(self) -> Text { @label().replace("−", "-") }
 
 pub fn to_volts(nanovolts: Int) -> F64 { F64(nanovolts) / F64(nanovolts_in_volt) }
 

@@ -18,5 +18,11 @@ test "a voltage reads back as it's shown" (voltage: Voltage) {
   expect Voltage.read(voltage.label()) == voltage
 }
 
+// Links and saved sheets hold this spelling.
+test "a voltage is written with no more decimals than it needs" {
+  entry = each("0", "100", "-10000", "12.5", "-0.5", "0.07", "-9999.99")
+  expect Voltage.read(entry)?.entry() == entry
+}
+
 expect figure(-12.345, 1) == "−12.3"
 expect figure(-0.04, 1) == "0.0"

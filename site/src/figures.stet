@@ -1,0 +1,37 @@
+// Voltages as they're written for a viewer. They're rounded in whole numbers and not in floats, so
+// that what the digits say can be proved.
+import ./volts { Nanovolts, nanovolts_in_volt }
+
+pub type Places = Int where 0 <= it <= 4
+
+// How many nanovolts a figure's last digit counts.
+pub table last_digit(places: Places) -> Int {
+  0    => 1_000_000_000
+  1    => 100_000_000
+  2    => 10_000_000
+  3    => 1_000_000
+  else => 100_000
+}
+
+// A number of volts with so many decimals. In −12.50, `digits` is -1250 and `places` is 2.
+pub data Figure { digits: Int, places: Places }
+
+// A half is rounded away from zero.
+pub fn Figure.nearest(nanovolts: Nanovolts, places: Places) -> Figure {
+  unit = last_digit(places)
+  digits = (nanovolts.abs() + unit / 2) / unit
+  Figure { digits: if nanovolts < 0 { -digits } else { digits }, places }
+}
+
+// The fewest decimals that write a typed voltage without rounding it.
+pub fn places_needed(nanovolts: Nanovolts) -> Places {
+  if nanovolts % last_digit(0) == 0 { 0 } else if nanovolts % last_digit(1) == 0 { 1 } else { 2 }
+}
+
+// It has a true minus sign, and zero has none.
+pub fn Figure.text(self) -> Text {
+  sign = if @digits < 0 { "−" } else { "" }
+  if @places == 0 { return "{sign}{@digits.abs()}" }
+  in_volt = nanovolts_in_volt / last_digit(@places)
+  "{sign}{@digits.abs() / in_volt}.{(@digits.abs() % in_volt).zero_pad(@places)}"
+}

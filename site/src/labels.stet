@@ -1,0 +1,39 @@
+// What's written for a cell, in the grid and in the panel beside it.
+import ./field { Field }
+import ./figures { Figure, Places, places_needed }
+import ./span { Span }
+import ./volts { Nanovolts, nanovolts_in_volt }
+
+// The panel has room for one more decimal than a cell of the grid has.
+pub type Room = grid | panel
+
+// About three digits fit in a cell. But the lowest and the highest voltage always get all their
+// decimals, since otherwise a number that's near one of them could be rounded past it.
+pub fn places_for(span: Span, room: Room) -> Places {
+  fitting = places_that_fit(max(span.low.abs(), span.high.abs()))
+  in_grid = max(fitting, max(places_needed(span.low), places_needed(span.high)))
+  if room is :panel { in_grid + 1 } else { in_grid }
+}
+
+fn places_that_fit(largest: Nanovolts) -> Places {
+  if largest > 100 * nanovolts_in_volt { return 0 }
+  if largest > 10 * nanovolts_in_volt { return 1 }
+  if largest > nanovolts_in_volt { 2 } else { 3 }
+}
+
+// A typed voltage is never rounded.
+pub fn figure_in(field: Field, cell: Size, room: Room) -> Figure? {
+  if field.wiring.sheet.cells[cell] is :typed(voltage) { return voltage.figure() }
+  Figure.nearest(try field.reading(cell), places_for(field.span, room))
+}
+
+// What the next sweep will write in a cell, as the panel gives it.
+pub fn next_figure_in(field: Field, cell: Size) -> Figure? {
+  Figure.nearest(try field.next_reading(cell), places_for(field.span, :panel))
+}
+
+// The text in a cell of the grid.
+pub fn label_of(field: Field, cell: Size) -> Text {
+  if field.wiring.is_undetermined[cell] { return "?" }
+  (figure_in(field, cell, :grid) else return "").text()
+}

@@ -1,0 +1,54 @@
+import ./pictures { Doodle, settled, sheet_of }
+
+fn labels(field: Field) -> Text {
+  List.filled_by(field.wiring.leaders.size, cell => label_of(field, cell)).join(" ")
+}
+
+fn settled_row(row: Str) -> Text { labels(settled([row])) }
+
+test settled_row {
+  "120.5 . 120.9"    => "120.5 120.7 120.9"
+  "12.25 . M"        => "12.25 12.25 12.25"
+  "-120.9 . -120.5"  => "−120.9 −120.7 −120.5"
+  ". 0.01 . 10000"   => "0.01 0.01 5000.01 10000"
+  "0 . . 1"          => "0 0.333 0.667 1"
+  "0 . . 10"         => "0 3.33 6.67 10"
+  "0 . . 100"        => "0 33.3 66.7 100"
+  "0 . . -101"       => "0 −34 −67 −101"
+  "0 . 60.25 . 200"  => "0 30 60.25 130 200"
+  "-0.04 . 0 I 100"  => "−0.04 −0.02 0  100"
+  "-50 0 . -0.02 50" => "−50 0 0.0 −0.02 50"
+  "5 I . M"          => "5  ? ?"
+}
+
+type Volts = Decimal(9)
+
+fn read_back(text: Str) -> Int {
+  (Volts.read(text.replace("−", "-")) else panic("a figure is a number")).units
+}
+
+test "no figure reads as lower or higher than every typed voltage" (doodle: Doodle) {
+  var field = Field(doodle.sheet())
+  typed = field.wiring.sheet.cells.filter_map(content => content.nanovolts())
+  for _ in 0..4 {
+    for cell in 0..field.wiring.leaders.size {
+      shown = [
+        figure_in(field, cell, :grid),
+        figure_in(field, cell, :panel),
+        next_figure_in(field, cell),
+      ]
+      for text in shown.filter_map(figure => figure).map(figure => figure.text()) {
+        expect typed.any(low => low <= read_back(text))
+          and typed.any(high => read_back(text) <= high)
+      }
+    }
+
+    field.sweep()
+  }
+}
+
+test "the panel has one more decimal than the grid" {
+  field = Field(sheet_of(["120.5 . 120.9"]))
+  expect figure_in(field, 1, :panel)?.text() == "120.50"
+  expect next_figure_in(field, 1)?.text() == "120.70"
+}
