@@ -68,6 +68,7 @@ pub fn Field.next_reading(self, cell: Size) -> Nanovolts? {
   require cell < @wiring.leaders.size
   claim never panics
   claim (result is none) == (@reading(cell) is none)
+  claim if result is some(next) { @span.has(next) }
 
   if @wiring.has_voltage(cell) { next_value(@values, @wiring, @wiring.leaders[cell]) } else { none }
 }

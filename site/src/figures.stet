@@ -13,23 +13,44 @@ pub table last_digit(places: Places) -> Int {
   else => 100_000
 }
 
+claim every places: Places { last_digit(places) * pow10(places) == 1_000_000_000 }
+
 // A number of volts with so many decimals. In −12.50, `digits` is -1250 and `places` is 2.
 pub data Figure { digits: Int, places: Places }
 
+// What the figure says, which may not be just the number that it was made from.
+pub spec fn Figure.nanovolts(self) -> Int { @digits * last_digit(@places) }
+
 // A half is rounded away from zero.
 pub fn Figure.nearest(nanovolts: Nanovolts, places: Places) -> Figure {
+  claim never panics
+  claim result.places == places
+  claim 2 * (result.nanovolts() - nanovolts).abs() <= last_digit(places)
+
   unit = last_digit(places)
   digits = (nanovolts.abs() + unit / 2) / unit
   Figure { digits: if nanovolts < 0 { -digits } else { digits }, places }
 }
 
+// Rounding doesn't take a number past a bound that has no more decimals than the figure.
+pub proof fn rounding_stops_at(bound: Int, nanovolts: Nanovolts, places: Places) {
+  require bound % last_digit(places) == 0
+  claim if bound <= nanovolts { bound <= Figure.nearest(nanovolts, places).nanovolts() }
+  claim if nanovolts <= bound { Figure.nearest(nanovolts, places).nanovolts() <= bound }
+}
+
 // The fewest decimals that write a typed voltage without rounding it.
 pub fn places_needed(nanovolts: Nanovolts) -> Places {
+  claim result <= 2
+  claim if nanovolts % last_digit(2) == 0 { nanovolts % last_digit(result) == 0 }
+
   if nanovolts % last_digit(0) == 0 { 0 } else if nanovolts % last_digit(1) == 0 { 1 } else { 2 }
 }
 
 // It has a true minus sign, and zero has none.
 pub fn Figure.text(self) -> Text {
+  claim result == (if @digits < 0 { "−" } else { "" }) + fixed_point_text(@digits.abs(), @places)
+
   sign = if @digits < 0 { "−" } else { "" }
   if @places == 0 { return "{sign}{@digits.abs()}" }
   in_volt = nanovolts_in_volt / last_digit(@places)

@@ -1,6 +1,6 @@
 // What's written for a cell, in the grid and in the panel beside it.
 import ./field { Field }
-import ./figures { Figure, Places, places_needed }
+import ./figures { Figure, Places, last_digit, places_needed }
 import ./span { Span }
 import ./volts { Nanovolts, nanovolts_in_volt }
 
@@ -10,6 +10,10 @@ pub type Room = grid | panel
 // About three digits fit in a cell. But the lowest and the highest voltage always get all their
 // decimals, since otherwise a number that's near one of them could be rounded past it.
 pub fn places_for(span: Span, room: Room) -> Places {
+  claim every end in [span.low, span.high] {
+    if end % last_digit(2) == 0 { end % last_digit(result) == 0 }
+  }
+
   fitting = places_that_fit(max(span.low.abs(), span.high.abs()))
   in_grid = max(fitting, max(places_needed(span.low), places_needed(span.high)))
   if room is :panel { in_grid + 1 } else { in_grid }

@@ -24,12 +24,20 @@ pub fn Voltage.read(entry: Str) -> Voltage? {
   Voltage { hundredths: try Hundredths.of((try TwoPlaces.read(number)).units) }
 }
 
-pub fn Voltage.nanovolts(self) -> Nanovolts { @hundredths * nanovolts_in_hundredth }
+pub fn Voltage.nanovolts(self) -> Nanovolts {
+  claim result * 100 == @hundredths * 1_000_000_000
+
+  @hundredths * nanovolts_in_hundredth
+}
 
 pub fn Voltage.volts(self) -> F64 { F64(@hundredths) / 100.0 }
 
 // Every digit that was typed, but for zeros at the end of its decimals.
-pub fn Voltage.figure(self) -> Figure { Figure.nearest(@nanovolts(), places_needed(@nanovolts())) }
+pub fn Voltage.figure(self) -> Figure {
+  claim result.nanovolts() == @nanovolts()
+
+  Figure.nearest(@nanovolts(), places_needed(@nanovolts()))
+}
 
 pub fn Voltage.label(self) -> Text { @figure().text() }
 
