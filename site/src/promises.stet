@@ -3,7 +3,7 @@
 import ./field { Field }
 import ./regions { is_sealed_off }
 import ./span { is_typed_on }
-import ./wiring { open_neighbors }
+import ./surroundings { around_cell }
 
 pub proof fn a_typed_cell_shows_what_was_typed(field: Field, cell: Size) {
   require cell < field.wiring.sheet.cells.size
@@ -62,7 +62,7 @@ pub proof fn a_sweep_averages_each_blank_cell(field: Field, cell: Size) {
 
   require cell < sheet.cells.size and sheet.cells[cell] is :blank
 
-  spec neighbors = open_neighbors(sheet, cell)
+  spec neighbors = around_cell(sheet, cell)
   claim if not field.wiring.is_undetermined[cell] {
     field.next_reading(cell) is some(next)
       and is_average_of(next, neighbors, field)
@@ -91,7 +91,7 @@ pub proof fn a_settled_blank_cell_is_the_average(field: Field, cell: Size) {
   require cell < sheet.cells.size and sheet.cells[cell] is :blank and field.next_change() == 0
 
   claim if field.reading(cell) is some(value) {
-    is_average_of(value, open_neighbors(sheet, cell), field)
+    is_average_of(value, around_cell(sheet, cell), field)
   }
 
   a_sweep_averages_each_blank_cell(field, cell)

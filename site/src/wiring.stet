@@ -3,6 +3,7 @@ import ./groups { leaders_of, never_lumps, never_splits }
 import ./regions { marks_all_sealed_off, undetermined_cells }
 import ./shape { max_side }
 import ./sheet { Sheet }
+import ./surroundings { all_cells, around_cell, ascending_lists_match, is_ascending }
 
 // This many voltages can be added up without overflow.
 pub const max_inputs = 4 * max_side * max_side
@@ -51,7 +52,7 @@ pub fn inputs_of(sheet: Sheet, leaders: [Size], cell: Size) -> List<Size> {
   require cell < leaders.size == sheet.cells.size
   claim result.size <= max_inputs and every input in result { input < leaders.size }
   claim if sheet.cells[cell] is :typed(_) { result.is_empty() }
-  claim if sheet.cells[cell] is :blank { result == open_neighbors(sheet, cell) }
+  claim if sheet.cells[cell] is :blank { result == around_cell(sheet, cell) }
 
   match sheet.cells[cell] {
     :blank => open_neighbors(sheet, cell)
@@ -71,7 +72,15 @@ pub fn open_neighbors(sheet: Sheet, cell: Size) -> List<Size> {
     if sheet.shape.touch(cell, other) and sheet.cells[other] is not :insulator { result.has(other) }
   }
 
-  sheet.shape.neighbors(cell).filter(other => sheet.cells[other] is not :insulator)
+  claim result == around_cell(sheet, cell)
+
+  open = sheet.shape.neighbors(cell).filter(other => sheet.cells[other] is not :insulator)
+  prove every other in open { around_cell(sheet, cell).has(other) } by {
+    prove all_cells(sheet.cells.size)[other] == other
+  }
+
+  proof ascending_lists_match(open, around_cell(sheet, cell))
+  open
 }
 
 // The cells round a piece of metal, once for each side by which they touch it. To average those is
