@@ -55,6 +55,9 @@ pub fn Field.carried_to(self, take sheet: Sheet) -> Field {
 
 // A cell's number. An insulator and an undetermined cell have none.
 pub fn Field.reading(self, cell: Size) -> Nanovolts? {
+  require cell < @wiring.leaders.size
+  claim never panics
+
   if @wiring.has_voltage(cell) { @values[cell] } else { none }
 }
 

@@ -1,9 +1,10 @@
 // The page's rules, each stated for the numbers that it shows. They hold for every Field, however
 // it was made and however many sweeps it has had.
 import ./field { Field }
+import ./groups { never_lumps, never_splits }
 import ./regions { is_sealed_off }
 import ./span { is_typed_on }
-import ./surroundings { around_cell }
+import ./surroundings { around_cell, around_piece }
 
 pub proof fn a_typed_cell_shows_what_was_typed(field: Field, cell: Size) {
   require cell < field.wiring.sheet.cells.size
@@ -27,13 +28,33 @@ pub proof fn every_number_is_between_two_typed_voltages(field: Field, cell: Size
   }
 }
 
-// Any two cells of one piece are linked by such pairs.
 pub proof fn touching_metal_has_one_voltage(field: Field, a: Size, b: Size) {
   spec sheet = field.wiring.sheet
 
   require sheet.shape.touch(a, b) and sheet.cells[a] is :metal and sheet.cells[b] is :metal
 
   claim field.reading(a) == field.reading(b)
+}
+
+// `path` leads through a piece of metal, from any of its cells to any other.
+pub proof fn a_whole_piece_has_one_voltage(field: Field, path: [Size]) {
+  spec sheet = field.wiring.sheet
+
+  require every cell in path { cell < sheet.cells.size and sheet.cells[cell] is :metal }
+  require every at in 1..path.size { sheet.shape.touch(path[at - 1], path[at]) }
+
+  claim every cell in path { field.reading(cell) == field.reading(path[0]) }
+
+  if path.size > 1 {
+    a_whole_piece_has_one_voltage(field, path[..path.size - 1])
+    touching_metal_has_one_voltage(field, path[path.size - 2], path[path.size - 1])
+  }
+}
+
+// The promises about averages go by `leaders`, so this says that those name the true pieces.
+pub proof fn a_piece_is_just_the_metal_that_hangs_together(field: Field) {
+  claim never_splits(field.wiring.leaders, field.wiring.sheet, :metal)
+  claim never_lumps(field.wiring.leaders, field.wiring.sheet, :metal)
 }
 
 pub proof fn a_sealed_off_region_is_undetermined(field: Field, region: List<Bool>) {
@@ -95,4 +116,65 @@ pub proof fn a_settled_blank_cell_is_the_average(field: Field, cell: Size) {
   }
 
   a_sweep_averages_each_blank_cell(field, cell)
+}
+
+pub proof fn a_sweep_averages_each_piece_of_metal(field: Field, cell: Size) {
+  spec sheet = field.wiring.sheet
+  spec pieces = field.wiring.leaders
+
+  require cell < sheet.cells.size and sheet.cells[cell] is :metal
+  require not field.wiring.is_undetermined[cell]
+
+  spec piece = pieces[cell]
+  spec rim = around_piece(sheet, pieces, piece)
+  claim field.next_reading(cell) is some(next) and is_average_of(next, rim, field)
+  claim every other in rim { field.reading(other) is not none }
+
+  a_piece_is_undetermined_as_a_whole(field, cell)
+  prove field.wiring.inputs[piece] == rim
+  a_rim_has_numbers(field, piece)
+
+  // A piece with nothing to average would be sealed off by itself.
+  prove if rim.is_empty() { is_sealed_off(pieces.map(other => other == piece), sheet) }
+  prove rim.size > 0
+}
+
+proof fn a_rim_has_numbers(field: Field, piece: Size) {
+  spec wiring = field.wiring
+
+  require every member, leader in wiring.leaders {
+    if leader == piece { wiring.has_voltage(member) }
+  }
+
+  claim every other in around_piece(wiring.sheet, wiring.leaders, piece) {
+    wiring.has_voltage(other)
+  }
+}
+
+proof fn a_piece_is_undetermined_as_a_whole(field: Field, cell: Size) {
+  spec wiring = field.wiring
+
+  require cell < wiring.leaders.size
+
+  claim every other, piece in wiring.leaders {
+    if piece == wiring.leaders[cell] {
+      wiring.is_undetermined[other] == wiring.is_undetermined[cell]
+    }
+  }
+
+  spec labels: List<Size> = wiring.is_undetermined.map(is_marked => if is_marked { 1 } else { 0 })
+  prove never_splits(labels, wiring.sheet, :metal)
+}
+
+pub proof fn settled_metal_is_the_average(field: Field, cell: Size) {
+  spec sheet = field.wiring.sheet
+  spec pieces = field.wiring.leaders
+
+  require cell < sheet.cells.size and sheet.cells[cell] is :metal and field.next_change() == 0
+
+  claim if field.reading(cell) is some(value) {
+    is_average_of(value, around_piece(sheet, pieces, pieces[cell]), field)
+  }
+
+  if not field.wiring.is_undetermined[cell] { a_sweep_averages_each_piece_of_metal(field, cell) }
 }

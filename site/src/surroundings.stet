@@ -10,6 +10,24 @@ pub spec fn around_cell(sheet: Sheet, cell: Size) -> List<Size> {
     .filter(other => sheet.shape.touch(cell, other) and sheet.cells[other] is not :insulator)
 }
 
+// The cells that touch a piece of metal, once for each side that they share with it. `pieces` has
+// the name of each cell's piece.
+pub spec fn around_piece(sheet: Sheet, pieces: [Size], piece: Size) -> List<Size> {
+  require pieces.size == sheet.cells.size
+  claim every other in result {
+    other < pieces.size and sheet.cells[other] is not :insulator and any member in 0..pieces.size {
+      pieces[member] == piece and sheet.shape.touch(member, other)
+    }
+  }
+
+  all_cells(pieces.size).flat_map(member => outside_of(sheet, pieces, piece, member))
+}
+
+pub spec fn outside_of(sheet: Sheet, pieces: [Size], piece: Size, member: Size) -> List<Size> {
+  if pieces[member] != piece { return [] }
+  around_cell(sheet, member).filter(other => pieces[other] != piece)
+}
+
 pub spec fn is_ascending(cells: [Size]) -> Bool {
   every later in 0..cells.size {
     every earlier in 0..later { cells[earlier] < cells[later] }

@@ -3,7 +3,9 @@ import ./groups { leaders_of, never_lumps, never_splits }
 import ./regions { marks_all_sealed_off, undetermined_cells }
 import ./shape { max_side }
 import ./sheet { Sheet }
-import ./surroundings { all_cells, around_cell, ascending_lists_match, is_ascending }
+import ./surroundings {
+  all_cells, around_cell, around_piece, outside_of, ascending_lists_match, is_ascending,
+}
 
 // This many voltages can be added up without overflow.
 pub const max_inputs = 4 * max_side * max_side
@@ -53,6 +55,9 @@ pub fn inputs_of(sheet: Sheet, leaders: [Size], cell: Size) -> List<Size> {
   claim result.size <= max_inputs and every input in result { input < leaders.size }
   claim if sheet.cells[cell] is :typed(_) { result.is_empty() }
   claim if sheet.cells[cell] is :blank { result == around_cell(sheet, cell) }
+  claim if sheet.cells[cell] is :metal and leaders[cell] == cell {
+    result == around_piece(sheet, leaders, cell)
+  }
 
   match sheet.cells[cell] {
     :blank => open_neighbors(sheet, cell)
@@ -88,10 +93,13 @@ pub fn open_neighbors(sheet: Sheet, cell: Size) -> List<Size> {
 fn rim_of(sheet: Sheet, leaders: [Size], piece: Size) -> List<Size> {
   require leaders.size == sheet.cells.size
   claim result.size <= max_inputs and every other in result { other < leaders.size }
+  claim result == around_piece(sheet, leaders, piece)
 
   var rim = List<Size>()
   for cell, leader in leaders {
     invariant rim.size <= 4 * cell
+    invariant rim == all_cells(leaders.size)[..cell]
+      .flat_map(member => outside_of(sheet, leaders, piece, member))
 
     if leader != piece { continue }
     rim.extend(open_neighbors(sheet, cell).filter(other => leaders[other] != piece))
