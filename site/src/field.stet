@@ -2,7 +2,7 @@
 import ./sheet { Sheet }
 import ./span { Span, span_of }
 import ./volts { Nanovolts, to_volts }
-import ./wiring { Wiring, open_neighbors }
+import ./wiring { Wiring, a_cell_with_no_number_averages_nothing }
 
 // The rules hold at all times, and not just once the numbers have settled.
 pub type Field {
@@ -76,12 +76,19 @@ pub fn Field.next_reading(self, cell: Size) -> Nanovolts? {
   if @wiring.has_voltage(cell) { next_value(@values, @wiring, @wiring.leaders[cell]) } else { none }
 }
 
+// Whether a sweep would leave every number as it is.
+pub spec fn Field.is_at_rest(self) -> Bool {
+  every cell in 0..@wiring.leaders.size { @next_reading(cell) == @reading(cell) }
+}
+
 // Averages every cell at once, from the numbers that were there before. It returns false, and isn't
 // counted, if it changes nothing.
 pub fn Field.sweep(edit self) -> ignorable Bool {
   claim @wiring == old @wiring
   claim every cell in 0..@values.size { @reading(cell) == (old self).next_reading(cell) }
   claim result == (@values != old @values)
+  claim result == not (old self).is_at_rest()
+  claim if not result { identical(self, old self) }
   claim @sweeps == old @sweeps + if result { 1 } else { 0 }
 
   next = @next_values()
@@ -99,6 +106,14 @@ pub fn Field.next_change(self) -> Int {
     }
   }
 
+  claim result == 0 or any cell in 0..@values.size {
+    @reading(cell) is some(now)
+      and @next_reading(cell) is some(next)
+      and (next - now).abs() == result
+  }
+
+  claim (result == 0) == @is_at_rest()
+
   next = @next_values()
   var largest = 0
   for cell, value in @values { largest = max(largest, (Int(next[cell]) - value).abs()) }
@@ -108,7 +123,9 @@ pub fn Field.next_change(self) -> Int {
 fn Field.next_values(self) -> List<Nanovolts> {
   claim keeps_rules(result, @wiring, @span)
   claim every cell, value in result { value == next_value(@values, @wiring, @wiring.leaders[cell]) }
+  claim every cell, value in result { @wiring.has_voltage(cell) or value == @values[cell] }
 
+  proof a_cell_with_no_number_averages_nothing(@wiring)
   at_leaders: List<Nanovolts> =
     List.filled_by(@values.size, cell => next_value(@values, @wiring, cell))
   @wiring.leaders.map(leader => at_leaders[leader])

@@ -5,6 +5,7 @@ import ./groups { never_lumps, never_splits }
 import ./regions { is_sealed_off }
 import ./span { is_typed_on }
 import ./surroundings { around_cell, around_piece }
+import ./wiring { a_piece_is_undetermined_as_a_whole }
 
 pub proof fn a_typed_cell_shows_what_was_typed(field: Field, cell: Size) {
   require cell < field.wiring.sheet.cells.size
@@ -106,6 +107,13 @@ pub proof fn a_sweep_averages_each_blank_cell(field: Field, cell: Size) {
   }
 }
 
+// The page says "Settled" when `next_change` is zero.
+pub proof fn it_is_called_settled_just_when_a_sweep_changes_nothing(field: Field) {
+  claim (field.next_change() == 0) == every cell in 0..field.wiring.sheet.cells.size {
+    field.next_reading(cell) == field.reading(cell)
+  }
+}
+
 pub proof fn a_settled_blank_cell_is_the_average(field: Field, cell: Size) {
   spec sheet = field.wiring.sheet
 
@@ -130,7 +138,7 @@ pub proof fn a_sweep_averages_each_piece_of_metal(field: Field, cell: Size) {
   claim field.next_reading(cell) is some(next) and is_average_of(next, rim, field)
   claim every other in rim { field.reading(other) is not none }
 
-  a_piece_is_undetermined_as_a_whole(field, cell)
+  a_piece_is_undetermined_as_a_whole(field.wiring)
   prove field.wiring.inputs[piece] == rim
   a_rim_has_numbers(field, piece)
 
@@ -149,21 +157,6 @@ proof fn a_rim_has_numbers(field: Field, piece: Size) {
   claim every other in around_piece(wiring.sheet, wiring.leaders, piece) {
     wiring.has_voltage(other)
   }
-}
-
-proof fn a_piece_is_undetermined_as_a_whole(field: Field, cell: Size) {
-  spec wiring = field.wiring
-
-  require cell < wiring.leaders.size
-
-  claim every other, piece in wiring.leaders {
-    if piece == wiring.leaders[cell] {
-      wiring.is_undetermined[other] == wiring.is_undetermined[cell]
-    }
-  }
-
-  spec labels: List<Size> = wiring.is_undetermined.map(is_marked => if is_marked { 1 } else { 0 })
-  prove never_splits(labels, wiring.sheet, :metal)
 }
 
 pub proof fn settled_metal_is_the_average(field: Field, cell: Size) {

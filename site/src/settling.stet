@@ -19,7 +19,13 @@ pub fn Run.sweeps_in(self, milliseconds: F64) -> Int {
 
 // Makes up to `count` sweeps, and returns true if one of them changed nothing.
 pub fn Run.advance(edit self, count: Int) -> Bool {
+  require count > 0
   claim @field.wiring == old @field.wiring
+  claim if result { @field.is_at_rest() }
+  spec skips = old @field.sweeps >= patience and not old @has_skipped
+  claim @has_skipped == (old @has_skipped or skips)
+  claim if not skips and not result { @field.sweeps == old @field.sweeps + count }
+  claim if not skips and (old @field).is_at_rest() { result and identical(self, old self) }
 
   if @field.sweeps >= patience and not @has_skipped {
     @field = solved_field(@field.wiring)

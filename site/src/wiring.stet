@@ -50,10 +50,27 @@ pub fn Wiring.has_voltage(self, cell: Size) -> Bool {
   @sheet.cells[cell] is not :insulator and not @is_undetermined[cell]
 }
 
+pub proof fn a_piece_is_undetermined_as_a_whole(wiring: Wiring) {
+  claim every cell, leader in wiring.leaders {
+    wiring.is_undetermined[cell] == wiring.is_undetermined[leader]
+  }
+
+  spec labels: List<Size> = wiring.is_undetermined.map(is_marked => if is_marked { 1 } else { 0 })
+  prove never_splits(labels, wiring.sheet, :metal)
+}
+
+pub proof fn a_cell_with_no_number_averages_nothing(wiring: Wiring) {
+  claim every cell, leader in wiring.leaders {
+    wiring.has_voltage(cell) or wiring.inputs[leader].is_empty()
+  }
+
+  a_piece_is_undetermined_as_a_whole(wiring)
+}
+
 pub fn inputs_of(sheet: Sheet, leaders: [Size], cell: Size) -> List<Size> {
   require cell < leaders.size == sheet.cells.size
   claim result.size <= max_inputs and every input in result { input < leaders.size }
-  claim if sheet.cells[cell] is :typed(_) { result.is_empty() }
+  claim if sheet.cells[cell] is :typed(_) | :insulator { result.is_empty() }
   claim if sheet.cells[cell] is :blank { result == around_cell(sheet, cell) }
   claim if sheet.cells[cell] is :metal and leaders[cell] == cell {
     result == around_piece(sheet, leaders, cell)
