@@ -51,6 +51,8 @@ fn hear_typing(event: KeyEvent) {
 }
 
 fn run(id: Action) {
+  claim if id is :start_over | :sweep | :settle { workspace.keeps_the_sheet() }
+
   match id {
     :metal => editing.fill(:metal)
     :insulator => editing.fill(:insulator)

@@ -30,6 +30,13 @@ pub fn Field.new(take sheet: Sheet) -> Field {
   Field.from_guesses(Wiring(sheet), guesses)
 }
 
+// The same sheet, with its numbers as they were before any sweep.
+pub fn Field.restarted(self) -> Field {
+  claim result.wiring == @wiring and result.sweeps == 0
+
+  Field.from_guesses(copy @wiring, List.filled(@values.size, 0))
+}
+
 // Starts each cell as near to its guess, in nanovolts, as the rules allow.
 pub fn Field.from_guesses(take wiring: Wiring, guesses: [Int]) -> Field {
   require guesses.size == wiring.leaders.size

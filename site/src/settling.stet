@@ -17,6 +17,12 @@ pub fn Run.sweeps_in(self, milliseconds: F64) -> Int {
   wanted.to_int_clamped(1, max_cells_a_frame / @field.wiring.sheet.cells.size)
 }
 
+pub fn Run.start_over(edit self) {
+  claim @field.wiring == old @field.wiring and @field.sweeps == 0 and not @has_skipped
+
+  self = Run { field: @field.restarted() }
+}
+
 // Makes up to `count` sweeps, and returns true if one of them changed nothing.
 pub fn Run.advance(edit self, count: Int) -> Bool {
   require count > 0

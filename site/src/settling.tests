@@ -28,3 +28,11 @@ test "an ordinary sheet settles by sweeps alone" {
   expect not run.advance(3) and run.field.sweeps == 3
   expect run.advance(1000) and not run.has_skipped
 }
+
+test "starting over gives the numbers that the sheet opened with" {
+  sheet = sheet_of(["20 . M 60 I ."])
+  var run = Run { field: Field(sheet), has_skipped: true }
+  expect run.advance(1000) and run.field != Field(sheet)
+  run.start_over()
+  expect run == Run { field: Field(sheet) }
+}

@@ -1,9 +1,13 @@
 // The buttons that run the sweeps, and the line that says how far they've got.
 import icons { Icon }
 import ./volts { figure, to_volts }
+import ./wiring { Wiring }
 import ./workspace
 
 pub view SweepBar() {
+  // No control here replaces the sheet, which would take a new Wiring.
+  claim before Wiring.new(_) { false }
+
   <div class="bar" role="group" aria-label="Sweeps">
     <button on.click={workspace.start_over()}><Icon name={icons.rotate_ccw}/>"Start over"</button>
     <button disabled={workspace.is_settled} on.click={workspace.sweep_once()}>

@@ -8,6 +8,7 @@ import ./scenes { Scene }
 import ./settling { Run }
 import ./sheet { Sheet }
 import ./sheet_code { code_for, read_code }
+import ./wiring { Wiring }
 
 live saved_code = storage.slot("sheet", "", on.outside_change: follow_other_tab())
 live saved: Sheet? = read_code(@saved_code.value)
@@ -99,20 +100,35 @@ task explain_link {
 
 pub fn set_settles_after_edits(is_on: Bool) { @settles_after_edits = is_on }
 
+// The page's sheet is the one in its only Wiring, which nothing can edit. So code that makes no new
+// Wiring leaves what was typed alone.
+pub spec fn keeps_the_sheet() -> Bool { Wiring.new never called }
+
 pub fn start_over() {
-  @run = Run { field: Field(@sheet) }
+  claim keeps_the_sheet()
+
+  @run.start_over()
   @is_settling = false
 }
 
 pub fn sweep_once() {
+  claim keeps_the_sheet()
+
   @run.field.sweep()
   @is_settling = false
 }
 
-pub fn settle_or_pause() { @is_settling = not @is_settling and not @is_settled }
+pub fn settle_or_pause() {
+  claim keeps_the_sheet()
+
+  @is_settling = not @is_settling and not @is_settled
+}
 
 task settle {
   run while @is_settling
+
+  // This is `keeps_the_sheet`, in a form that also holds of a run that's paused partway.
+  claim before Wiring.new(_) { false }
 
   var last_frame = await Window.next_frame()
   while @is_settling {

@@ -80,3 +80,22 @@ test "a tab that shows a link keeps it while another tab saves" {
   await_settling(visitor)
   expect visitor.texts(css(".numbers text")) == ["8", "5.00", "2"]
 }
+
+test "Start over, Sweep once and Settle leave what was typed alone, by button or by key" {
+  by_key = each(false, true)
+  tab = open_page("/?sheet=6x1_-1.5x1_x1_Mx1_9x1_Ix1_x1")
+  await_settling(tab)
+  steps = [
+    ("Start over", "r", "−1.5 0.00 0.00 9  ?"),
+    ("Sweep once", "n", "−1.5 −0.75 4.50 9  ?"),
+    ("Settle", "s", "−1.5 2.00 5.50 9  ?"),
+  ]
+
+  for (button, key, expected) in steps {
+    if by_key { tab.press_in(css("#board"), key) } else { tab.click(button) }
+    if key == "s" { await_settling(tab) }
+    expect tab.texts(css(".numbers text")).join(" ") == expected and tab.is_disabled("Undo")
+    tab.click("Copy link")
+    expect (tab.copied() else "").ends_with("?sheet=6x1_-1.5x1_x1_Mx1_9x1_Ix1_x1")
+  }
+}
