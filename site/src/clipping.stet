@@ -18,6 +18,9 @@ pub type Refusal = too_large | unreadable(cell_name: Text)
 
 // One value fills the block, and more go in from its corner. It's all pasted, or none of it is.
 pub fn pasted(take sheet: Sheet, block: Block, text: Str) -> Sheet {
+  // That's all that the browser gives for a picture or a file. A copied blank cell has some text.
+  if text.is_empty() { return sheet }
+
   lines: List<Size> = List.filled_by(sheet.shape.height - block.top, down => block.top + down)
   (height, width) = (block.bottom - block.top + 1, block.right - block.left + 1)
   rows = cells.paste(

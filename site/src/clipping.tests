@@ -21,3 +21,10 @@ test "a paste that doesn't fit, or has a word in it, is refused" {
   expect pasted(sheet, top_left, "1\n2") fails Refusal.too_large
   expect pasted(sheet, top_left, "1\tvolts") fails Refusal.unreadable("B1")
 }
+
+test "no text pastes nothing, but a copied blank cell pastes a blank" {
+  sheet = sheet_of(["5 ."])
+  expect pasted(sheet, top_left, "") == sheet
+  blank = copied(sheet, Block { top: 0, bottom: 0, left: 1, right: 1 })
+  expect pasted(sheet, top_left, blank) == sheet_of([". ."])
+}

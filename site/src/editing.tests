@@ -119,3 +119,10 @@ test "a paste that's partly unreadable changes nothing" {
   expect tab.is_visible("Nothing was pasted, since what would go in C3 isn't a voltage.")
   expect third_row(tab) == slope
 }
+
+test "pasting something that has no text, such as a picture, erases nothing" {
+  tab = open_slope()
+  select(tab, "A1:A5")
+  tab.paste(css("#board"), "")
+  expect third_row(tab) == slope
+}
