@@ -3,8 +3,9 @@
 import ./field { Field }
 import ./groups { never_lumps, never_splits }
 import ./regions { is_sealed_off }
+import ./sheet { Sheet }
 import ./span { is_typed_on }
-import ./surroundings { around_cell, around_piece }
+import ./surroundings { all_cells, around_cell, around_piece, outside_of }
 import ./wiring { a_piece_is_undetermined_as_a_whole }
 
 pub proof fn a_typed_cell_shows_what_was_typed(field: Field, cell: Size) {
@@ -142,9 +143,18 @@ pub proof fn a_sweep_averages_each_piece_of_metal(field: Field, cell: Size) {
   prove field.wiring.inputs[piece] == rim
   a_rim_has_numbers(field, piece)
 
-  // A piece with nothing to average would be sealed off by itself.
-  prove if rim.is_empty() { is_sealed_off(pieces.map(other => other == piece), sheet) }
+  if rim.is_empty() { a_piece_with_no_rim_is_sealed_off(sheet, pieces, piece) }
   prove rim.size > 0
+}
+
+proof fn a_piece_with_no_rim_is_sealed_off(sheet: Sheet, pieces: [Size], piece: Size) {
+  require pieces.size == sheet.cells.size and around_piece(sheet, pieces, piece).is_empty()
+  require every member, name in pieces { name != piece or sheet.cells[member] is :metal }
+  claim is_sealed_off(pieces.map(name => name == piece), sheet)
+
+  prove every member in 0..pieces.size { outside_of(sheet, pieces, piece, member).is_empty() } by {
+    prove all_cells(pieces.size)[member] == member
+  }
 }
 
 proof fn a_rim_has_numbers(field: Field, piece: Size) {

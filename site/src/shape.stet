@@ -17,6 +17,8 @@ pub table Direction | across: Int | down: Int {
 pub fn Shape.count(self) -> Size { @width * @height }
 
 pub fn Shape.cell(self, index: Size) -> Cell {
+  claim result.column < @width and result.line * @width + result.column == index
+
   Cell { line: index / @width, column: index % @width }
 }
 
@@ -48,6 +50,7 @@ pub fn Shape.neighbors(self, index: Size) -> List<Size> {
   }
 
   claim every i in 1..result.size { result[i - 1] < result[i] }
+  claim result.size <= 4
 
   Cell { line, column } = @cell(index)
   var found = List<Size>()

@@ -6,6 +6,12 @@ pub spec fn all_cells(count: Size) -> List<Size> { List.filled_by(count, cell =>
 
 // Every cell that shares a side with this one and isn't an insulator, once each.
 pub spec fn around_cell(sheet: Sheet, cell: Size) -> List<Size> {
+  claim every other in 0..sheet.cells.size {
+    result.has(other) == (sheet.shape.touch(cell, other) and sheet.cells[other] is not :insulator)
+  } by {
+    prove all_cells(sheet.cells.size)[other] == other
+  }
+
   all_cells(sheet.cells.size)
     .filter(other => sheet.shape.touch(cell, other) and sheet.cells[other] is not :insulator)
 }
@@ -26,6 +32,15 @@ pub spec fn around_piece(sheet: Sheet, pieces: [Size], piece: Size) -> List<Size
 pub spec fn outside_of(sheet: Sheet, pieces: [Size], piece: Size, member: Size) -> List<Size> {
   if pieces[member] != piece { return [] }
   around_cell(sheet, member).filter(other => pieces[other] != piece)
+}
+
+// A piece of metal's average is kept at the cell that it's named by.
+pub spec fn averaged_by(sheet: Sheet, pieces: [Size], cell: Size) -> List<Size> {
+  match sheet.cells[cell] {
+    :blank => around_cell(sheet, cell)
+    :metal if pieces[cell] == cell => around_piece(sheet, pieces, cell)
+    else => []
+  }
 }
 
 pub spec fn is_ascending(cells: [Size]) -> Bool {

@@ -4,7 +4,8 @@ import ./regions { marks_all_sealed_off, undetermined_cells }
 import ./shape { max_side }
 import ./sheet { Sheet }
 import ./surroundings {
-  all_cells, around_cell, around_piece, outside_of, ascending_lists_match, is_ascending,
+  all_cells, around_cell, around_piece, averaged_by, outside_of, ascending_lists_match,
+  is_ascending,
 }
 
 // This many voltages can be added up without overflow.
@@ -22,7 +23,7 @@ pub type Wiring {
   claim marks_all_sealed_off(@is_undetermined, @sheet)
   claim @inputs.size == @sheet.cells.size
   claim every cell, inputs in @inputs {
-    inputs == if @is_undetermined[cell] { [] } else { inputs_of(@sheet, @leaders, cell) }
+    inputs == if @is_undetermined[cell] { [] } else { averaged_by(@sheet, @leaders, cell) }
   }
   claim every inputs in @inputs {
     every input in inputs { input < @inputs.size }
@@ -70,11 +71,7 @@ pub proof fn a_cell_with_no_number_averages_nothing(wiring: Wiring) {
 pub fn inputs_of(sheet: Sheet, leaders: [Size], cell: Size) -> List<Size> {
   require cell < leaders.size == sheet.cells.size
   claim result.size <= max_inputs and every input in result { input < leaders.size }
-  claim if sheet.cells[cell] is :typed(_) | :insulator { result.is_empty() }
-  claim if sheet.cells[cell] is :blank { result == around_cell(sheet, cell) }
-  claim if sheet.cells[cell] is :metal and leaders[cell] == cell {
-    result == around_piece(sheet, leaders, cell)
-  }
+  claim result == averaged_by(sheet, leaders, cell)
 
   match sheet.cells[cell] {
     :blank => open_neighbors(sheet, cell)
@@ -94,13 +91,9 @@ pub fn open_neighbors(sheet: Sheet, cell: Size) -> List<Size> {
     if sheet.shape.touch(cell, other) and sheet.cells[other] is not :insulator { result.has(other) }
   }
 
-  claim result == around_cell(sheet, cell)
+  claim result == around_cell(sheet, cell) and result.size <= 4
 
   open = sheet.shape.neighbors(cell).filter(other => sheet.cells[other] is not :insulator)
-  prove every other in open { around_cell(sheet, cell).has(other) } by {
-    prove all_cells(sheet.cells.size)[other] == other
-  }
-
   proof ascending_lists_match(open, around_cell(sheet, cell))
   open
 }
