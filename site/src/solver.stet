@@ -68,7 +68,16 @@ fn Solver.solve(self, take numbers: List<F64>) -> List<F64> {
 // For each typed cell, the fraction of its voltage that's in this cell's settled value. The matrix
 // is symmetric, so one solve gives them all.
 pub fn Solver.weights(self, wiring: Wiring, cell: Size) -> List<F64> {
-  require wiring.has_voltage(cell)
+  require wiring.has_voltage(cell) and @rows.size == wiring.sheet.cells.size
+  claim result.size == wiring.sheet.cells.size
+
+  // Only a typed cell contributes, and it owes everything to itself.
+  claim every other, content in wiring.sheet.cells { content is :typed(_) or result[other] == 0.0 }
+  claim if wiring.sheet.cells[cell] is :typed(_) {
+    every other, weight in result {
+      weight == if other == cell { 1.0 } else { 0.0 }
+    }
+  }
 
   var weights = List.filled(@rows.size, 0.0)
   if wiring.sheet.cells[cell] is :typed(_) {
