@@ -1,4 +1,6 @@
+import ./landscapes { Landscape, Terrain, largest, worst_imbalance }
 import ./pictures { sheet_of }
+import ./sheet { Sheet }
 
 // One passage, 21 cells wide, that winds down from 100 V to 0 V.
 fn maze() -> List<Text> {
@@ -35,4 +37,28 @@ test "starting over gives the numbers that the sheet opened with" {
   expect run.advance(1000) and run.field != Field(sheet)
   run.start_over()
   expect run == Run { field: Field(sheet) }
+}
+
+fn expect_to_settle(sheet: Sheet) {
+  var run = Run { field: Field(sheet) }
+  while not run.advance(500) { expect run.field.sweeps <= patience }
+  expect worst_imbalance(run.field) < 1.0
+
+  // No figure on the page has a digit as small as this.
+  tolerance = 50_000
+  solved = solved_field(run.field.wiring)
+  for cell in 0..solved.wiring.leaders.size {
+    value = run.field.reading(cell) else continue
+    expect solved.reading(cell) is some(answer) and (Int(answer) - value).abs() < tolerance
+  }
+}
+
+test "a sheet of any size settles, metal and all, at the solver's answer" (landscape: Landscape) {
+  set_time_limit(120s)
+  expect_to_settle(landscape.sheet())
+}
+
+test "the largest sheets settle at the solver's answer" {
+  set_time_limit(120s)
+  expect_to_settle(largest(each(Terrain.all), 7))
 }
