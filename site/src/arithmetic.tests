@@ -1,5 +1,5 @@
 import test_tabs { BrowserTab, css }
-import ./driving { await_settling, open_example, open_slope, select, set }
+import ./driving { await_settling, open_example, open_page, open_slope, select, set }
 
 with test_tabs
 
@@ -46,4 +46,14 @@ test "a cell that averages nothing has no sum" {
   tab = open_example("A gap and a sealed room")
   select(tab, cell)
   expect headline_and_sum(tab) == [expected]
+}
+
+test "the longest rim at the highest voltage adds up exactly in the browser" {
+  set_time_limit(120s)
+
+  // Forty rows of a comb have 40 sides each that touch 9999.99 V, and its back has 20 more.
+  teeth = "_Mx1_9999.99x1".repeat(20) + "_Mx1"
+  tab = open_page("/?sheet=41x41{teeth.repeat(40)}_Mx41")
+  select(tab, "A1")
+  expect headline_and_sum(tab) == ["9999.990 V", "16199983.800 ÷ 1620 = 9999.990"]
 }

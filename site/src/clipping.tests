@@ -1,3 +1,4 @@
+import ./landscapes { Landscape }
 import ./pictures { Doodle, sheet_of }
 
 const top_left = Block { top: 0, bottom: 0, left: 0, right: 0 }
@@ -27,4 +28,19 @@ test "no text pastes nothing, but a copied blank cell pastes a blank" {
   expect pasted(sheet, top_left, "") == sheet
   blank = copied(sheet, Block { top: 0, bottom: 0, left: 1, right: 1 })
   expect pasted(sheet, top_left, blank) == sheet_of([". ."])
+}
+
+test "a range that's copied lands in the same cells of another sheet" (
+  landscape: Landscape,
+  a: u16,
+  b: u16,
+) {
+  sheet = landscape.sheet()
+  shape = sheet.shape
+  block = Block.between(shape.cell(Int(a) % shape.count()), shape.cell(Int(b) % shape.count()))
+  var other = Sheet(shape)
+  other.fill(shape.whole(), :metal)
+  for index, content in pasted(other, block, copied(sheet, block)).cells {
+    expect content == if block.has(shape.cell(index)) { sheet.cells[index] } else { :metal }
+  }
 }

@@ -1,5 +1,5 @@
 import test_tabs { BrowserTab, css }
-import ./driving { await_settling, numbers, open_example, open_slope, select, set }
+import ./driving { await_settling, numbers, open_example, open_page, open_slope, select, set }
 
 with test_tabs
 
@@ -46,4 +46,13 @@ test "an insulator and an undetermined cell have no table" {
   expect table_of(tab).size == 2
   select(tab, each("K1", "M13"))
   expect tab.count(css(".shares, .weights")) == 0
+}
+
+test "the total counts every electrode, even when the table needs more than one page" {
+  // The top row has 41 electrodes, from 1 V to 41 V, over one long piece of metal.
+  top_row = List.filled_by(41, at => "_{at + 1}x1").join("")
+  tab = open_page("/?sheet=41x2{top_row}_Mx41")
+  await_settling(tab)
+  expect table_of(tab)[0] == "A1 | 2.44% | × 1 V | 0.02 V" and table_of(tab).size < 41
+  expect tab.texts(css(".value, .total")) == ["21.00 V", "21.00 V"]
 }

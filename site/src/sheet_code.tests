@@ -1,3 +1,4 @@
+import ./landscapes { Terrain, largest }
 import ./pictures { Doodle, sheet_of }
 
 // People have this form in their links and their browsers, so it has to go on being read.
@@ -5,6 +6,11 @@ expect read_code("3x2_-1.5x2_Ix1_x2_Mx1") == sheet_of(["-1.5 -1.5 I", ". . M"])
 
 test "a sheet reads back" (doodle: Doodle) {
   expect read_code(code_for(doodle.sheet())) == doodle.sheet()
+}
+
+test "the largest sheets read back" {
+  sheet = largest(each(Terrain.all), 1)
+  expect read_code(code_for(sheet)) == sheet
 }
 
 test "a code that's cut short, too long or too large is refused" {
