@@ -36,6 +36,16 @@ pub fn electrodes_of(sheet: Sheet) -> List<Electrode> {
   spec patches = leaders_of(sheet, :electrode)
   claim every electrode in result { is_patch(electrode, sheet, patches, patches.size) }
 
+  claim every electrode in result {
+    every cell in electrode.cells {
+      every other, content in sheet.cells {
+        if sheet.shape.touch(cell, other) and content == sheet.cells[cell] {
+          electrode.cells.has(other)
+        }
+      }
+    }
+  }
+
   // Each typed cell is in just one, so no voltage is left out of the shares or counted twice.
   claim every cell, content in sheet.cells {
     if content is :typed(_) {
