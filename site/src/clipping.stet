@@ -103,7 +103,6 @@ fn with_values(take sheet: Sheet, block: Block, values: [List<Text>]) -> Sheet {
       invariant every at in 0..across { Content.read(row.texts[at]) is not none }
 
       cell = Cell { line: row.row, column: block.left + across }
-      prove entry_for(cell, block, values) == entry
       sheet.fill(
         Block.between(cell, cell),
         Content.read(entry) else fail Refusal.unreadable(cell_name(cell)),

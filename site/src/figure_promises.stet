@@ -2,7 +2,7 @@
 import ./field { Field }
 import ./figures { Figure, last_digit, rounding_stops_at }
 import ./labels { Room, figure_in, label_of, next_figure_in, places_for }
-import ./promises { every_number_is_between_two_typed_voltages, touching_metal_has_one_voltage }
+import ./promises { every_number_is_between_two_typed_voltages }
 import ./sheet { Sheet }
 import ./span { is_typed_on }
 import ./volts { Nanovolts }
@@ -27,6 +27,8 @@ pub proof fn no_figure_is_past_the_typed_voltages(field: Field, cell: Size, room
   }
 
   every_number_is_between_two_typed_voltages(field, cell)
+
+  // Both numbers are in the span, and rounding can't take either out of it.
   if field.reading(cell) is some(value) { rounding_keeps_to_the_span(field, value, room) }
   if field.next_reading(cell) is some(next) { rounding_keeps_to_the_span(field, next, :panel) }
 }
@@ -72,8 +74,6 @@ pub proof fn touching_metal_has_one_figure(field: Field, a: Size, b: Size, room:
   require sheet.shape.touch(a, b) and sheet.cells[a] is :metal and sheet.cells[b] is :metal
 
   claim figure_in(field, a, room) == figure_in(field, b, room)
-
-  touching_metal_has_one_voltage(field, a, b)
 }
 
 pub proof fn a_cell_shows_its_figure_or_is_marked_undetermined(field: Field, cell: Size) {

@@ -1,8 +1,8 @@
 import random
 import ./landscapes { Landscape, Terrain, largest, worst_imbalance }
 import ./pictures { sheet_of }
-import ./solver { Solver, solved_field }
 import ./sheet { Content }
+import ./solver { Solver, solved_field }
 import ./wiring { Wiring }
 
 fn shares_at(cell: Size, rows: [Str]) -> List<Text> {

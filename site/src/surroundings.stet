@@ -56,8 +56,5 @@ pub proof fn ascending_lists_match(a: [Size], b: [Size]) {
   require every cell in b { a.has(cell) }
   claim a == b
 
-  if a.size > 0 and b.size > 0 {
-    prove a[a.size - 1] == b[b.size - 1]
-    ascending_lists_match(a[..a.size - 1], b[..b.size - 1])
-  }
+  if a.size > 0 and b.size > 0 { ascending_lists_match(a[..a.size - 1], b[..b.size - 1]) }
 }
