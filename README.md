@@ -25,22 +25,65 @@ tried only in Chromium.
 
 ## Its rules
 
-These are proved for every sheet, before and after every sweep (site/src/promises.stet).
+### Proved
+
+**The numbers** (promises.stet), on every sheet, before and after every sweep:
 
 - A typed cell's number is exactly what was typed.
 - Every number is between the lowest and the highest typed voltage.
-- Metal cells that share a side have exactly the same voltage, so a whole piece does.
+- All the cells in a piece of metal have exactly the same voltage.
 - A region that touches no typed voltage is undetermined, and has no number. Every other cell has
   one, unless it's an insulator.
-- A sweep gives each blank cell that has a number its neighbors' average, to within a nanovolt. So once
-  the numbers have settled, each is that average.
+- A sweep gives each blank cell that has a number the average of its neighbors, each counted once.
+  It gives each such piece of metal the average of what touches it, counted once for each side that
+  touches. Both are to within a nanovolt, so once the numbers have settled, each is that average.
+- The numbers count as settled just when a sweep would change none of them. Until then, the next
+  sweep's largest change is worked out exactly (field.stet).
 
-The proofs are about the numbers that the page is given to draw. These are only tested:
+**The figures that a viewer reads** (figure_promises.stet), for a cell in the grid, and for the
+selected cell, its neighbors and its next value in the side panel:
 
-- That a piece of metal settles at the *right* voltage, the average of what touches it.
-- That the sweeps come to rest, and agree with solving all the averages at once.
-- The electrodes' shares, the contours, the arrows, the steepest step and the spark.
-- Reading what's typed, rounding for show, the drawing, the controls, Undo, saving and links.
+- A typed voltage is never rounded, and any other figure is its number to the nearest last digit.
+- No figure is below the lowest typed voltage or above the highest.
+- Metal cells that touch have the same figure. In the grid, an undetermined cell's text is "?", an
+  insulator's is empty, and any other cell's spells its figure.
+
+**Changes to the sheet:**
+
+- Filling a range changes just that range (sheet.stet).
+- A paste changes only the cells that it's pasted into, and each gets what was pasted there. It's
+  refused only if it runs off the sheet or has an entry that can't be read (clipping.stet).
+- Start over, Sweep once and Settle leave the sheet alone, by button or by key. That's proved in two
+  halves: they never build a `Wiring`, which holds the sheet (workspace.stet, sweep_bar.stet,
+  commands.stet), and the methods that they call keep the one that's there (settling.stet,
+  field.stet). The first half rests on Stet's experimental model of a page.
+
+**The shares** (shares.stet, solver.stet):
+
+- Each typed cell is in exactly one electrode, which is the whole patch of its voltage.
+- Each electrode gets one share, which is the sum of its cells' weights. Only typed cells have any
+  weight, and a selected cell that's typed has all of it. How large the other weights are is only
+  tested.
+
+### Where the proofs stop
+
+They end at the text that the views are given, and say nothing of a call that panics. Indexes and
+sums that aren't proved safe are checked as the page runs. Being within a nanovolt of each average
+doesn't say how near the exact answer a settled sheet is.
+
+### Only tested
+
+- That the sweeps come to rest, within 50 µV of solving all the averages at once, and that the
+  direct solve is right. These run on generated sheets of up to 41 × 41, with mazes and long rims.
+- That the shares add up to 100%, that each is what its electrode alone would give, and that together
+  they give the cell's value, on such sheets too.
+- That the views put each text in its cell, and that typing, pasting, Undo and reloading act on the
+  right cells. A generated run of those checks the grid against the brief's rules after each step.
+- Reading a typed voltage, which is tried for every one that's allowed, and splitting the clipboard's
+  text into entries.
+- The side panel's other figures: a rim's total, the shares' table and its total, and the steepest
+  step.
+- The contours, the arrows, the colors, the spark, the pencil, copying, saving and links.
 
 ## Where the brief was silent
 
@@ -57,6 +100,7 @@ The proofs are about the numbers that the page is given to draw. These are only 
 - Voltages run from −10,000 to 10,000, with two decimals. An entry with more is refused, not rounded.
 - A cell shows about three digits, but never fewer decimals than the lowest or the highest typed
   voltage has, so that no number is rounded past them. The side panel shows one more.
+- Pasting something that has no text, such as a picture, changes nothing.
 - The spark is an illustration. It runs the steepest way through the steepest step that has a blank
   cell at one end, and isn't drawn if more than four steps tie. The grid is a flat slice, so its rod
   is really the edge of a blade, and a round rod's tip would be favored more.
@@ -69,7 +113,8 @@ It's all in site/src.
 | Part | Files |
 |-|-|
 | The sheet | volts, shape, sheet, span, addresses, sheet_code, clipping, strokes, scenes |
-| The numbers | groups, regions, wiring, field, promises, settling, solver, shares |
+| The numbers | groups, regions, wiring, field, settling, solver, shares, figures, labels |
+| What's promised of them | promises, figure_promises, surroundings |
 | The picture's geometry | drawing, contours, arrows, steepness, colors |
 | The page's state | workspace, selection, editing, gestures, commands |
 | The views | app, header, help, edit_bar, sweep_bar, layers, board, overlays, shading, lightning, arithmetic, contributions |
