@@ -8,10 +8,14 @@ pub fn open_page(address: Str = "/") -> BrowserTab {
   tab
 }
 
+pub fn choose(tab: BrowserTab, menu: Str, item: Str) {
+  tab.click(menu)
+  tab.click(item)
+}
+
 pub fn open_example(title: Str) -> BrowserTab {
   tab = open_page()
-  tab.click("Examples")
-  tab.click(title)
+  choose(tab, "Examples", title)
   await_settling(tab)
   tab
 }

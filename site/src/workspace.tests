@@ -1,5 +1,5 @@
 import test_tabs { css }
-import ./driving { await_settling, numbers, open_page, open_slope, set, third_row }
+import ./driving { await_settling, choose, numbers, open_page, open_slope, set, third_row }
 
 with test_tabs
 
@@ -98,4 +98,24 @@ test "Start over, Sweep once and Settle leave what was typed alone, by button or
     tab.click("Copy link")
     expect (tab.copied() else "").ends_with("?sheet=6x1_-1.5x1_x1_Mx1_9x1_Ix1_x1")
   }
+}
+
+type Displacer = example | new_sheet | changed_link | other_tab
+
+test "one's own sheet outlasts opening something else, and then a reload" {
+  tab = open_slope()
+  match each(Displacer.all) {
+    :example => choose(tab, "Examples", "Small enough to check")
+    :new_sheet => choose(tab, "New", "9 × 7 cells")
+    :changed_link => {
+      tab.visit(link)
+      set(tab, "C1", "4")
+    }
+    :other_tab => choose(open_page(), "New", "9 × 7 cells")
+  }
+
+  tab.reload()
+  choose(tab, "Earlier", "Sheet 1, 7 × 5 cells")
+  await_settling(tab)
+  expect third_row(tab) == slope
 }
