@@ -21,7 +21,8 @@ tried only in Chromium.
 - **Look.** Select a cell to see its sum, and each electrode's share of it. Contours, arrows and a
   spark are drawn on the grid, which is colored by voltage or by steepness.
 - **Keep.** The sheet is saved in the browser, and **Copy link** puts all of it in an address. Undo
-  takes back an edit, or the opening of an example.
+  takes back an edit, or the opening of an example. When you open another sheet, yours is kept under
+  **Earlier**.
 
 ## Its rules
 
@@ -79,6 +80,7 @@ doesn't say how near the exact answer a settled sheet is.
   they give the cell's value, on such sheets too.
 - That the views put each text in its cell, and that typing, pasting, Undo and reloading act on the
   right cells. A generated run of those checks the grid against the brief's rules after each step.
+- That no sheet is lost, through generated runs of edits, openings, links and reloads in two tabs.
 - Reading a typed voltage, which is tried for every one that's allowed, and splitting the clipboard's
   text into entries.
 - The side panel's other figures: a rim's total, the shares' table and its total, and the steepest
@@ -105,6 +107,8 @@ doesn't say how near the exact answer a settled sheet is.
   cell at one end, and isn't drawn if more than four steps tie. The grid is a flat slice, so its rod
   is really the edge of a blade, and a round rod's tip would be favored more.
 - Tabs share the one saved sheet. A link's sheet replaces it only once that's changed.
+- A sheet that's replaced is kept under Earlier for good, unless it's blank or an unchanged example.
+  If the browser has no room for that, the old sheet stays saved, and the new one isn't.
 
 ## The code
 
@@ -116,7 +120,7 @@ It's all in site/src.
 | The numbers | groups, regions, wiring, field, settling, solver, shares, figures, labels |
 | What's promised of them | promises, figure_promises, surroundings |
 | The picture's geometry | drawing, contours, arrows, steepness, colors |
-| The page's state | workspace, selection, editing, gestures, commands |
+| The page's state | workspace, earlier, selection, editing, gestures, commands |
 | The views | app, header, help, edit_bar, sweep_bar, layers, board, overlays, shading, lightning, arithmetic, contributions |
 
 It uses Stet's look, icons, menus, dialog, toasts, tooltips, shortcuts and undo, and extra/data_table

@@ -4,6 +4,7 @@ import icons { Icon }
 import widgets/menus { Menu, MenuItem }
 import widgets/toasts
 import ./addresses { read_corners }
+import ./earlier
 import ./help { Help }
 import ./layers { LayerBar }
 import ./scenes { Scene }
@@ -38,10 +39,22 @@ pub view Header() {
         </MenuItem>
       }
     </Menu>
+    if not earlier.sheets.is_empty() { <EarlierMenu/> }
     <button class="ghost" on.click={copy_link()}>"Copy link"</button>
     <Help/>
     <LayerBar/>
   </header>
+}
+
+view EarlierMenu() {
+  <Menu class="ghost">
+    view label() { "Earlier" <Icon name={icons.chevron_down}/> }
+    for at, sheet in reverse earlier.sheets key at {
+      <MenuItem on.click={workspace.open(sheet)}>
+        "Sheet {at + 1}, {sheet.shape.width} × {sheet.shape.height} cells"
+      </MenuItem>
+    }
+  </Menu>
 }
 
 fn open_example(scene: Scene) {

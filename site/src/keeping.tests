@@ -1,6 +1,6 @@
 // Works the page in two tabs, and then checks from a third that nobody's work has been lost. Each
 // edit types a new voltage in A1, so that's what a sheet is known by.
-import test_tabs { BrowserTab, css }
+import test_tabs { BrowserTab, css, role }
 import ./driving { choose, numbers, open_page, set }
 
 with test_tabs
@@ -28,7 +28,7 @@ fn Work.leave(edit self) {
 fn name_of_sheet(tab: BrowserTab) -> Text { numbers(tab, "A1")[0] }
 
 fn earlier_sheets(tab: BrowserTab) -> List<Text> {
-  if not tab.is_visible("Earlier") { return [] }
+  if not tab.is_visible(role(:button, "Earlier")) { return [] }
   tab.click("Earlier")
   labels = tab.texts(css("[role=menuitem]"))
   tab.press("escape")

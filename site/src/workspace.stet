@@ -3,6 +3,7 @@ import router
 import storage
 import extra/undo
 import widgets/toasts
+import ./earlier
 import ./field { Field }
 import ./scenes { Scene }
 import ./settling { Run }
@@ -19,6 +20,10 @@ live linked: Sheet? = read_code(router.query("sheet") else "")
 var run = Run { field: Field(@linked else @saved else Scene.lightning.sheet()) }
 var history = undo.History<Sheet>.new(max_steps: 200)
 var is_mid_stroke = false
+
+// Whether the open sheet is the saved one, or was made from it. If not, that's other work.
+var continues_saved = @linked is none and @saved is not none
+
 pub var is_settling = true
 pub var settles_after_edits = true
 
@@ -31,10 +36,11 @@ pub live is_settled = @next_change == 0
 pub live can_undo = @history.can_undo()
 pub live can_redo = @history.can_redo()
 
-// Opening a sheet is a step that Undo takes back, so that it can't cost anyone their work.
+// Opening a sheet is a step that Undo takes back.
 pub fn open(take opened: Sheet) {
   if opened == @sheet { return show(Field(opened)) }
   begin_step()
+  @continues_saved = false
   show_and_save(Field(opened))
 }
 
@@ -60,8 +66,8 @@ fn begin_step() {
 }
 
 pub fn undo() {
-  var earlier = @sheet
-  if @history.undo(edit earlier) { show_and_save(@field.carried_to(earlier)) }
+  var previous = @sheet
+  if @history.undo(edit previous) { show_and_save(@field.carried_to(previous)) }
 }
 
 pub fn redo() {
@@ -77,7 +83,10 @@ fn show(take next: Field) {
 
 fn show_and_save(take next: Field) {
   show(next)
-  @saved_code.set(code_for(@sheet))
+
+  // Other work is only saved over once there's a copy of it.
+  @continues_saved = @continues_saved or earlier.keep(@saved_code.value)
+  if @continues_saved { @saved_code.set(code_for(@sheet)) }
 
   // Otherwise a reload would bring back the link's sheet.
   if router.query("sheet") is not none { router.replace("?") }
@@ -88,13 +97,14 @@ fn follow_other_tab() {
   if @linked is not none { return }
   show(@field.carried_to(@saved else return))
   @history.clear()
+  @continues_saved = true
 }
 
 task explain_link {
   if router.query("sheet") is not none and @linked is none {
     toasts.show("This link is damaged, so its sheet can't be opened.", kind: :error)
   } else if @linked is not none and @saved is not none and @linked != @saved {
-    toasts.show("This sheet came from a link. If you change it, Undo can bring back your own.")
+    toasts.show("This sheet came from a link. If you change it, your own is kept under Earlier.")
   }
 }
 

@@ -1,5 +1,7 @@
 import test_tabs { css }
-import ./driving { await_settling, choose, numbers, open_page, open_slope, set, third_row }
+import ./driving {
+  await_settling, choose, numbers, open_example, open_page, open_slope, set, third_row,
+}
 
 with test_tabs
 
@@ -115,6 +117,38 @@ test "one's own sheet outlasts opening something else, and then a reload" {
   }
 
   tab.reload()
+  choose(tab, "Earlier", "Sheet 1, 7 × 5 cells")
+  await_settling(tab)
+  expect third_row(tab) == slope
+}
+
+test "Earlier lists each sheet that was made just once, newest first, and no examples" {
+  tab = open_example("Small enough to check")
+  choose(tab, "New", "17 × 13 cells")
+  choose(tab, "New", "9 × 7 cells")
+  expect not tab.is_visible("Earlier")
+  set(tab, "A1", "5")
+  choose(tab, "Examples", "Small enough to check")
+  set(tab, "A1", "6")
+  for _ in 0..2 {
+    choose(tab, "Earlier", "Sheet 1, 9 × 7 cells")
+    choose(tab, "Earlier", "Sheet 2, 7 × 5 cells")
+  }
+
+  tab.click("Earlier")
+  expect tab.texts(css("[role=menuitem]")) == ["Sheet 2, 7 × 5 cells", "Sheet 1, 9 × 7 cells"]
+}
+
+test "a sheet that there was no room to keep is kept once there is" {
+  tab = open_slope()
+  tab.set_storage_full(true)
+  choose(tab, "New", "9 × 7 cells")
+  set(tab, "A1", "5")
+  expect tab.is_visible("Your changes couldn't be saved on this device.")
+  tab.set_storage_full(false)
+  set(tab, "B1", "6")
+  tab.reload()
+  expect numbers(tab, "A1 B1") == ["5", "6"]
   choose(tab, "Earlier", "Sheet 1, 7 × 5 cells")
   await_settling(tab)
   expect third_row(tab) == slope
