@@ -57,3 +57,13 @@ test "the longest rim at the highest voltage adds up exactly in the browser" {
   select(tab, "A1")
   expect headline_and_sum(tab) == ["9999.990 V", "16199983.800 ÷ 1620 = 9999.990"]
 }
+
+test "a settled cell has one value, which doesn't depend on what was there before" {
+  tab = open_page("/?sheet=17x1_{each("50", "100")}x1_x15_0x1")
+  await_settling(tab)
+  set(tab, "A1", "50")
+  await_settling(tab)
+  select(tab, "B1")
+  expect tab.texts(css(".value, .sum, .total"))
+    == ["46.88 V", "(50 + 43.75) ÷ 2 = 46.88", "46.88 V"]
+}

@@ -33,3 +33,9 @@ test "the spark can be hidden" {
   tab.click("Spark")
   expect tab.count(css(".spark")) == 0
 }
+
+test "the faintest even slope is as steep all the way along" {
+  tab = open_page("/?sheet=41x1_0.01x1_x39_0x1")
+  await_settling(tab)
+  expect tab.has_text(css("aside"), "as steeply in 39 other places.")
+}

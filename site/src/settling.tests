@@ -62,3 +62,23 @@ test "the largest sheets settle at the solver's answer" {
   set_time_limit(120s)
   expect_to_settle(largest(each(Terrain.all), 7))
 }
+
+// A row falls from 0.01 V to 0 V in forty steps. From its last step, a passage winds down to a comb
+// of metal and ends there, so all of that is at 250 µV.
+fn dead_end() -> List<Text> {
+  (open, wall) = (". ".repeat(40), "I ".repeat(40))
+  var rows: List<Text> = ["0.01 {". ".repeat(39)}0", "{"I ".repeat(39)}. I"]
+  for turn in 0..4 {
+    rows.push("{open}.")
+    rows.push(if turn % 2 == 0 { ". {wall}" } else { "{wall}." })
+  }
+
+  rows + ["M ".repeat(41)] + List.filled(18, "M . ".repeat(20) + "M")
+}
+
+test "metal that's fed too slowly for a sweep to move it still settles at the answer" {
+  set_time_limit(120s)
+  var run = Run { field: Field(sheet_of(dead_end().map(row => row[..]))) }
+  while not run.advance(1000) {}
+  expect run.field.reading(29 * 41 - 1) == 250_000 and run.has_skipped
+}
