@@ -12,9 +12,9 @@ pub type Action =
   | copy_cells
   | undo
   | redo
-  | start_over
-  | sweep
-  | settle
+  | averaging(Averaging)
+
+pub type Averaging = start_over | sweep | settle
 
 pub const commands: List<Command<Action>> = [
   Command { id: :metal, label: "Make metal", keys: "m" },
@@ -24,9 +24,9 @@ pub const commands: List<Command<Action>> = [
   Command { id: :copy_cells, label: "Copy the cells", keys: "mod+c" },
   Command { id: :undo, label: "Undo", keys: "mod+z" },
   Command { id: :redo, label: "Redo", keys: "mod+shift+z" },
-  Command { id: :start_over, label: "Start over", keys: "r" },
-  Command { id: :sweep, label: "Sweep once", keys: "n" },
-  Command { id: :settle, label: "Settle or pause", keys: "s" },
+  Command { id: :averaging(:start_over), label: "Start over", keys: "r" },
+  Command { id: :averaging(:sweep), label: "Sweep once", keys: "n" },
+  Command { id: :averaging(:settle), label: "Settle or pause", keys: "s" },
 ]
 
 var listener = shortcuts.Listener()
@@ -51,8 +51,6 @@ fn hear_typing(event: KeyEvent) {
 }
 
 fn run(id: Action) {
-  claim if id is :start_over | :sweep | :settle { workspace.keeps_the_sheet() }
-
   match id {
     :metal => editing.fill(:metal)
     :insulator => editing.fill(:insulator)
@@ -61,6 +59,14 @@ fn run(id: Action) {
     :copy_cells => editing.copy_selection()
     :undo => workspace.undo()
     :redo => workspace.redo()
+    :averaging(step) => average(step)
+  }
+}
+
+fn average(step: Averaging) {
+  claim workspace.keeps_the_sheet()
+
+  match step {
     :start_over => workspace.start_over()
     :sweep => workspace.sweep_once()
     :settle => workspace.settle_or_pause()
