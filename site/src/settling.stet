@@ -1,6 +1,6 @@
 // How a field is run until it settles.
 import ./field { Field }
-import ./solver { solved_field }
+import ./solver { settled_field, solved_field }
 
 // A long, winding passage can need millions of sweeps, so after this many the rest are skipped.
 pub const patience = 30_000
@@ -9,7 +9,15 @@ pub const patience = 30_000
 const max_cells_a_frame = 250_000
 
 // A field, and whether it has skipped ahead to the solver's answer since its sheet last changed.
-pub data Run { field: Field, has_skipped: Bool = false }
+pub type Run { pub readonly field: Field, pub readonly has_skipped: Bool = false }
+  // A sheet always settles at the same numbers, whatever was showing before.
+  claim if @field.is_at_rest() {
+    every cell in 0..@field.wiring.leaders.size {
+      @field.reading(cell) == settled_field(@field.wiring).reading(cell)
+    }
+  }
+
+pub fn Run.new(take field: Field) -> Run { Run { field } }
 
 // The first sweeps go slowly enough to watch, and the later ones, which change little, go faster.
 pub fn Run.sweeps_in(self, milliseconds: F64) -> Int {
@@ -20,7 +28,7 @@ pub fn Run.sweeps_in(self, milliseconds: F64) -> Int {
 pub fn Run.start_over(edit self) {
   claim @field.wiring == old @field.wiring and @field.sweeps == 0 and not @has_skipped
 
-  self = Run { field: @field.restarted() }
+  self = Run(@field.restarted())
 }
 
 // Makes up to `count` sweeps, and returns true if one of them changed nothing.

@@ -1,6 +1,8 @@
 import ./landscapes { Landscape, Terrain, largest, worst_imbalance }
 import ./pictures { sheet_of }
+import ./shape { Side }
 import ./sheet { Sheet }
+import ./volts { Voltage }
 
 // One passage, 21 cells wide, that winds down from 100 V to 0 V.
 fn maze() -> List<Text> {
@@ -16,7 +18,7 @@ fn maze() -> List<Text> {
 
 test "a maze settles by skipping ahead, to a straight slope along its passage" {
   set_time_limit(120s)
-  var run = Run { field: Field(sheet_of(maze().map(row => row[..]))) }
+  var run = Run(Field(sheet_of(maze().map(row => row[..]))))
   while not run.advance(1000) { expect run.field.sweeps <= patience }
   expect run.has_skipped and run.field.next_change() == 0
 
@@ -25,7 +27,7 @@ test "a maze settles by skipping ahead, to a straight slope along its passage" {
 }
 
 test "an ordinary sheet settles by sweeps alone" {
-  var run = Run { field: Field(sheet_of(["100 . . 0"])) }
+  var run = Run(Field(sheet_of(["100 . . 0"])))
   expect run.sweeps_in(16.0) == 1
   expect not run.advance(3) and run.field.sweeps == 3
   expect run.advance(1000) and not run.has_skipped
@@ -40,7 +42,7 @@ test "starting over gives the numbers that the sheet opened with" {
 }
 
 fn expect_to_settle(sheet: Sheet) {
-  var run = Run { field: Field(sheet) }
+  var run = Run(Field(sheet))
   while not run.advance(500) { expect run.field.sweeps <= patience }
   expect worst_imbalance(run.field) < 1.0
 
@@ -78,7 +80,35 @@ fn dead_end() -> List<Text> {
 
 test "metal that's fed too slowly for a sweep to move it still settles at the answer" {
   set_time_limit(120s)
-  var run = Run { field: Field(sheet_of(dead_end().map(row => row[..]))) }
+  var run = Run(Field(sheet_of(dead_end().map(row => row[..]))))
   while not run.advance(1000) {}
   expect run.field.reading(29 * 41 - 1) == 250_000 and run.has_skipped
+}
+
+fn slope(from: Voltage, to: Voltage, blanks: Int, height: Int) -> Sheet {
+  row = "{from.entry()} {". ".repeat(blanks)}{to.entry()}"
+  sheet_of(List.filled(height, row[..]))
+}
+
+type Blanks = Int where 0 <= it <= 39
+
+// The answer is known here without a sweep or a solver.
+test "an even slope settles at the nearest nanovolts, whatever its plates were at before" (
+  before: Voltage,
+  from: Voltage,
+  to: Voltage,
+  blanks: Blanks,
+  height: Side,
+) {
+  set_time_limit(120s)
+  earlier = solved_field(Field(slope(before, before, blanks, height)).wiring)
+  var run = Run(earlier.carried_to(slope(from, to, blanks, height)))
+  while not run.advance(1000) {}
+  steps = blanks + 1
+  for cell in 0..(steps + 1) * height {
+    gone = cell % (steps + 1)
+    exact_times_steps = from.nanovolts() * (steps - gone) + to.nanovolts() * gone
+    expect run.field.reading(cell) is some(value)
+      and 2 * (value * steps - exact_times_steps).abs() <= steps
+  }
 }

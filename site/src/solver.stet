@@ -100,6 +100,15 @@ pub fn Solver.weights(self, wiring: Wiring, cell: Size) -> List<F64> {
   weights
 }
 
+// The numbers that a sheet settles at.
+pub fn settled_field(take wiring: Wiring) -> Field {
+  claim result.wiring == wiring and result.is_at_rest()
+
+  var field = solved_field(wiring)
+  while field.sweep() {}
+  field
+}
+
 // A field that starts at the answer. It's only a guess, so sweeps still decide when it has settled.
 pub fn solved_field(take wiring: Wiring) -> Field {
   typed = wiring.inputs.map(

@@ -17,7 +17,7 @@ live saved: Sheet? = read_code(@saved_code.value)
 // A sheet from a link leaves the saved one alone, until it's changed.
 live linked: Sheet? = read_code(router.query("sheet") else "")
 
-var run = Run { field: Field(@linked else @saved else Scene.lightning.sheet()) }
+var run = Run(Field(@linked else @saved else Scene.lightning.sheet()))
 var history = undo.History<Sheet>.new(max_steps: 200)
 var is_mid_stroke = false
 
@@ -76,7 +76,7 @@ pub fn redo() {
 }
 
 fn show(take next: Field) {
-  @run = Run { field: next }
+  @run = Run(next)
   @is_settling = @settles_after_edits
   @is_mid_stroke = false
 }
@@ -124,7 +124,7 @@ pub fn start_over() {
 pub fn sweep_once() {
   claim keeps_the_sheet()
 
-  @run.field.sweep()
+  _ = @run.advance(1)
   @is_settling = false
 }
 
