@@ -40,6 +40,9 @@ tried only in Chromium.
   touches. Both are to within a nanovolt, so once the numbers have settled, each is that average.
 - The numbers count as settled just when a sweep would change none of them. Until then, the next
   sweep's largest change is worked out exactly (field.stet).
+- A sheet always settles at the same numbers, whatever was showing before: those of the direct solve.
+  If taking them moves a number by 50 µV or more, the run is marked as solved directly
+  (settling.stet).
 
 **The figures that a viewer reads** (figure_promises.stet), for a cell in the grid, and for the
 selected cell, its neighbors and its next value in the side panel:
@@ -70,12 +73,12 @@ selected cell, its neighbors and its next value in the side panel:
 
 They end at the text that the views are given, and say nothing of a call that panics. Indexes and
 sums that aren't proved safe are checked as the page runs. Being within a nanovolt of each average
-doesn't say how near the exact answer a settled sheet is.
+doesn't say how near the exact answer a settled sheet is. That rests on the direct solve.
 
 ### Only tested
 
-- That the sweeps come to rest, within 50 µV of solving all the averages at once, and that the
-  direct solve is right. These run on generated sheets of up to 41 × 41, with mazes and long rims.
+- That the sweeps come to rest, and that the direct solve is right. These run on generated sheets of
+  up to 41 × 41, with mazes and long rims. Even slopes are checked to the nearest nanovolt.
 - That the shares add up to 100%, that each is what its electrode alone would give, and that together
   they give the cell's value, on such sheets too.
 - That the views put each text in its cell, and that typing, pasting, Undo and reloading act on the
@@ -97,8 +100,9 @@ doesn't say how near the exact answer a settled sheet is.
   that the selected cell settles at.
 - A sweep averages every cell at once, from the numbers that were showing, so a viewer can check it.
   Cells start at zero, or at the typed voltage nearest to zero if that's out of range.
-- The numbers have settled when a sweep changes none of them by a nanovolt. After 30,000 sweeps, as in
-  a long winding passage, the page solves the averages directly, sweeps on from there, and says so.
+- The numbers have settled when a sweep changes none of them by a nanovolt. Sweeps stop just short of
+  the answer, so the page then solves the averages directly for the last digits. It does that after
+  30,000 sweeps too, as in a long winding passage. It says so then, or if a number moves by 50 µV.
 - Voltages run from −10,000 to 10,000, with two decimals. An entry with more is refused, not rounded.
 - A cell shows about three digits, but never fewer decimals than the lowest or the highest typed
   voltage has, so that no number is rounded past them. The side panel shows one more.

@@ -60,6 +60,9 @@ pub fn Field.carried_to(self, take sheet: Sheet) -> Field {
   Field.from_guesses(Wiring(sheet), guesses)
 }
 
+// The same numbers, counted as having taken so many sweeps.
+pub fn Field.after_sweeps(take self, sweeps: Int) -> Field { Field { ..self, sweeps } }
+
 // A cell's number. An insulator and an undetermined cell have none.
 pub fn Field.reading(self, cell: Size) -> Nanovolts? {
   require cell < @wiring.leaders.size

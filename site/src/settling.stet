@@ -1,14 +1,17 @@
 // How a field is run until it settles.
 import ./field { Field }
-import ./solver { settled_field, solved_field }
+import ./solver { settled_field }
 
 // A long, winding passage can need millions of sweeps, so after this many the rest are skipped.
 pub const patience = 30_000
 
+// In nanovolts, half of the smallest digit that the page ever shows.
+const least_visible = 50_000
+
 // This keeps a frame short enough for the page to answer a click.
 const max_cells_a_frame = 250_000
 
-// A field, and whether it has skipped ahead to the solver's answer since its sheet last changed.
+// A field, and whether it has skipped ahead to numbers that its sweeps hadn't reached.
 pub type Run { pub readonly field: Field, pub readonly has_skipped: Bool = false }
   // A sheet always settles at the same numbers, whatever was showing before.
   claim if @field.is_at_rest() {
@@ -17,7 +20,37 @@ pub type Run { pub readonly field: Field, pub readonly has_skipped: Bool = false
     }
   }
 
-pub fn Run.new(take field: Field) -> Run { Run { field } }
+// A sweep drops any change of less than a nanovolt, so sweeps stop just short of the answer, on the
+// side that they came from. That can tip a figure's last digit, so the solver has the last word.
+pub fn Run.new(take field: Field) -> Run {
+  spec is_under_way = not (old field).is_at_rest() and (old field).sweeps < patience
+  claim result.field.wiring == field.wiring and result.field.sweeps == field.sweeps
+  claim if is_under_way {
+    result.field == field and not result.has_skipped
+  } else {
+    result.field.is_at_rest()
+  }
+
+  // No number jumps by enough to see unless the page says so.
+  claim result.has_skipped or every cell in 0..field.wiring.leaders.size {
+    ((result.field.reading(cell) else 0) - (field.reading(cell) else 0)).abs() < least_visible
+  }
+
+  is_moving = field.next_change() > 0
+  if is_moving and field.sweeps < patience { return Run { field } }
+  answer = settled_field(copy field.wiring).after_sweeps(field.sweeps)
+  Run { field: answer, has_skipped: is_moving or look_different(field, answer) }
+}
+
+fn look_different(a: Field, b: Field) -> Bool {
+  for cell in 0..a.wiring.leaders.size {
+    if (Int(a.reading(cell) else 0) - (b.reading(cell) else 0)).abs() >= least_visible {
+      return true
+    }
+  }
+
+  false
+}
 
 // The first sweeps go slowly enough to watch, and the later ones, which change little, go faster.
 pub fn Run.sweeps_in(self, milliseconds: F64) -> Int {
@@ -26,29 +59,30 @@ pub fn Run.sweeps_in(self, milliseconds: F64) -> Int {
 }
 
 pub fn Run.start_over(edit self) {
-  claim @field.wiring == old @field.wiring and @field.sweeps == 0 and not @has_skipped
+  claim @field.wiring == old @field.wiring and @field.sweeps == 0
+  claim @field.is_at_rest() or not @has_skipped
 
   self = Run(@field.restarted())
 }
 
-// Makes up to `count` sweeps, and returns true if one of them changed nothing.
-pub fn Run.advance(edit self, count: Int) -> Bool {
+// Makes up to `count` sweeps, and returns whether the field has settled.
+pub fn Run.advance(edit self, count: Int) -> ignorable Bool {
   require count > 0
   claim @field.wiring == old @field.wiring
-  claim if result { @field.is_at_rest() }
-  spec skips = old @field.sweeps >= patience and not old @has_skipped
-  claim @has_skipped == (old @has_skipped or skips)
-  claim if not skips and not result { @field.sweeps == old @field.sweeps + count }
-  claim if not skips and (old @field).is_at_rest() { result and identical(self, old self) }
-
-  if @field.sweeps >= patience and not @has_skipped {
-    @field = solved_field(@field.wiring)
-    @has_skipped = true
+  claim result == @field.is_at_rest()
+  claim if not result {
+    @field.sweeps == old @field.sweeps + count and not @has_skipped
   }
 
-  for _ in 0..count {
-    if not @field.sweep() { return true }
+  claim if (old @field).is_at_rest() { identical(self, old self) }
+
+  var field = copy @field
+  for done in 0..count {
+    if field.sweep() { continue }
+    if done == 0 { return true }
+    break
   }
 
-  false
+  self = Run(field)
+  @field.next_change() == 0
 }

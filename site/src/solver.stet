@@ -100,7 +100,7 @@ pub fn Solver.weights(self, wiring: Wiring, cell: Size) -> List<F64> {
   weights
 }
 
-// The numbers that a sheet settles at.
+// The numbers that a sheet settles at. Rounding the answer to nanovolts may leave a sweep to make.
 pub fn settled_field(take wiring: Wiring) -> Field {
   claim result.wiring == wiring and result.is_at_rest()
 
@@ -109,13 +109,30 @@ pub fn settled_field(take wiring: Wiring) -> Field {
   field
 }
 
-// A field that starts at the answer. It's only a guess, so sweeps still decide when it has settled.
+// A field that starts at the answer. At thousands of volts, floats leave one solve a nanovolt or so
+// out, which a second one mends.
 pub fn solved_field(take wiring: Wiring) -> Field {
-  typed = wiring.inputs.map(
-    inputs => F64(inputs.sum(input => Int(wiring.sheet.cells[input].nanovolts() else 0)))
+  claim result.wiring == wiring
+
+  solver = Solver(wiring)
+  start = Field.from_guesses(wiring, List.filled(solver.rows.size, 0))
+  solver.corrected(solver.corrected(start))
+}
+
+// Solves for how far each number is from the answer, and moves it there.
+fn Solver.corrected(self, field: Field) -> Field {
+  claim result.wiring == field.wiring
+
+  values: List<Int> = List.filled_by(@rows.size, cell => field.reading(cell) else 0)
+  errors = @solve(
+    List.filled_by(
+      values.size,
+      cell => F64(field.wiring.inputs[cell].sum(input => values[cell] - values[input])),
+    )
   )
+
   Field.from_guesses(
-    wiring,
-    Solver(wiring).solve(typed).map(value => value.round().to_int_clamped()),
+    copy field.wiring,
+    List.filled_by(values.size, cell => values[cell] - errors[cell].round().to_int_clamped()),
   )
 }

@@ -124,7 +124,7 @@ pub fn start_over() {
 pub fn sweep_once() {
   claim keeps_the_sheet()
 
-  _ = @run.advance(1)
+  @run.advance(1)
   @is_settling = false
 }
 
