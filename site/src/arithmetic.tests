@@ -67,3 +67,11 @@ test "a settled cell has one value, which doesn't depend on what was there befor
   expect tab.texts(css(".value, .sum, .total"))
     == ["46.88 V", "(50 + 43.75) ÷ 2 = 46.88", "46.88 V"]
 }
+
+test "a half is rounded the same way in a cell, in its rim's total and in its shares" {
+  tab = open_page("/?sheet=9x2_0.03x1_x7_0x1_Ix7_Mx1_Ix1")
+  await_settling(tab)
+  select(tab, "H2")
+  expect tab.texts(css(".value, .sum, .total, .drop"))
+    == ["0.0038 V", "0.0038 ÷ 1 = 0.0038", "0.0038 V", "0.0038 V per cell"]
+}
