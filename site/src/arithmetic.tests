@@ -1,5 +1,6 @@
 import test_tabs { BrowserTab, css }
 import ./driving { await_settling, open_example, open_page, open_slope, select, set }
+import ./volts { Voltage }
 
 with test_tabs
 
@@ -74,4 +75,19 @@ test "a half is rounded the same way in a cell, in its rim's total and in its sh
   select(tab, "H2")
   expect tab.texts(css(".value, .sum, .total, .drop"))
     == ["0.0038 V", "0.0038 ÷ 1 = 0.0038", "0.0038 V", "0.0038 V per cell"]
+}
+
+// A row falls to 0 V in equal steps, and some metal hangs from its last blank cell. So the metal's
+// voltage, its rim's total, its share of the plate and the steepest step are all one step.
+test "the panel gives one number one figure, wherever it's shown" (plate: Voltage, is_short: Bool) {
+  set_time_limit(120s)
+  if plate.hundredths == 0 { return }
+  blanks = if is_short { 3 } else { 19 }
+  tab = open_page("/?sheet={blanks + 2}x2_{plate.entry()}x1_x{blanks}_0x1_Ix{blanks}_Mx1_Ix1")
+  await_settling(tab)
+  select(tab, if is_short { "D2" } else { "T2" })
+  [value] = tab.texts(css(".value")) else panic("one cell is selected")
+  step = value.replace(" V", "")
+  expect tab.texts(css(".sum, .total, .shares tbody tr:first-child td:last-child, .drop"))
+    == ["{step} ÷ 1 = {step}", value, value, "{value.replace("−", "")} per cell"]
 }
