@@ -87,7 +87,7 @@ doesn't say how near the exact answer a settled sheet is. That rests on the dire
 - Reading a typed voltage, which is tried for every one that's allowed, and splitting the clipboard's
   text into entries.
 - The side panel's other figures: a rim's total, the shares' table and its total, and the steepest
-  step.
+  step. Their voltages are rounded as the cells' are.
 - The contours, the arrows, the colors, the spark, the pencil, copying, saving and links.
 
 ## Where the brief was silent

@@ -1,10 +1,9 @@
 // Shows how the selected cell gets its number.
 import ./addresses { cell_name }
 import ./field { Field }
-import ./labels { figure_in, next_figure_in, places_for }
+import ./labels { amount_in, figure_in, next_figure_in }
 import ./selection
 import ./shape { Direction }
-import ./volts { figure, to_volts }
 import ./workspace
 
 pub view Arithmetic() {
@@ -66,12 +65,7 @@ view MetalCell(field: Field, index: Size) {
   <p>
     "This piece of metal has {cells} and one voltage. It adds up what touches it, on {rim.size.with_noun("side", "sides")}, and takes the average."
   </p>
-  <Average
-    field={field}
-    index={index}
-    total={figure(to_volts(total), places_for(field.span, :panel))}
-    count={rim.size}
-  />
+  <Average field={field} index={index} total={amount_in(field, total)} count={rim.size}/>
 }
 
 view Average(field: Field, index: Size, total: Str, count: Int) {

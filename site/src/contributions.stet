@@ -2,11 +2,11 @@
 import fields
 import extra/data_table
 import ./drawing { middle_of }
-import ./labels { places_for }
+import ./labels { amount_in }
 import ./selection
 import ./shares { Share, electrodes_of, shares_of }
 import ./solver { Solver }
-import ./volts { figure }
+import ./volts { figure, nanovolts_in_volt }
 import ./workspace
 
 live solver = Solver(workspace.wiring)
@@ -36,6 +36,10 @@ fn row_for(share: Share) -> Row {
   }
 }
 
+fn volts_text(volts: F64) -> Text {
+  "{amount_in(workspace.field, (volts * F64(nanovolts_in_volt)).round().to_int_clamped())} V"
+}
+
 const columns = [
   data_table.column("name", "Electrode", sortable: false),
   data_table.column("share", "Share", sortable: false),
@@ -45,13 +49,12 @@ const columns = [
 
 pub view Contributions() {
   live table = data_table.table(@rows, row => row.name, columns)
-  live places = places_for(workspace.field.span, :panel)
 
   if @rows.is_empty() { return }
   <section aria-label="Contributions">
     <h2>
       if workspace.is_settled { "Where it comes from" } else { "Where it will settle" }
-      <span class="total">"{figure(@rows.sum(row => row.gives), @places)} V"</span>
+      <span class="total">{volts_text(@rows.sum(row => row.gives))}</span>
     </h2>
     <data_table.Table table={@table} label="Each electrode's share" cards={false} class="shares">
       view cell(row, column) {
@@ -61,7 +64,7 @@ pub view Contributions() {
             "{figure(row.share * 100.0, 2)}%"
           </span>
           "voltage" => "× {row.voltage} V"
-          else => "{figure(row.gives, @places)} V"
+          else => "{volts_text(row.gives)}"
         }
       }
     </data_table.Table>

@@ -1,6 +1,6 @@
 // Voltages as they're written for a viewer. They're rounded in whole numbers and not in floats, so
 // that what the digits say can be proved.
-import ./volts { Nanovolts, nanovolts_in_volt }
+import ./volts { Amount, Nanovolts, nanovolts_in_volt }
 
 pub type Places = Int where 0 <= it <= 4
 
@@ -22,7 +22,7 @@ pub data Figure { digits: Int, places: Places }
 pub spec fn Figure.nanovolts(self) -> Int { @digits * last_digit(@places) }
 
 // A half is rounded away from zero.
-pub fn Figure.nearest(nanovolts: Nanovolts, places: Places) -> Figure {
+pub fn Figure.nearest(nanovolts: Amount, places: Places) -> Figure {
   claim never panics
   claim result.places == places
   claim 2 * (result.nanovolts() - nanovolts).abs() <= last_digit(places)

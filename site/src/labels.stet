@@ -2,7 +2,7 @@
 import ./field { Field }
 import ./figures { Figure, Places, last_digit, places_needed }
 import ./span { Span }
-import ./volts { Nanovolts, nanovolts_in_volt }
+import ./volts { Amount, Nanovolts, nanovolts_in_volt }
 
 // The panel has room for one more decimal than a cell of the grid has.
 pub type Room = grid | panel
@@ -34,6 +34,11 @@ pub fn figure_in(field: Field, cell: Size, room: Room) -> Figure? {
 // What the next sweep will write in a cell, as the panel gives it.
 pub fn next_figure_in(field: Field, cell: Size) -> Figure? {
   Figure.nearest(try field.next_reading(cell), places_for(field.span, :panel))
+}
+
+// Any other voltage in the panel, which has to be rounded just as the cells' are.
+pub fn amount_in(field: Field, nanovolts: Amount) -> Text {
+  Figure.nearest(nanovolts, places_for(field.span, :panel)).text()
 }
 
 // The text in a cell of the grid.

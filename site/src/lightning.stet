@@ -1,10 +1,9 @@
 // Says where the field is strongest, and draws a spark there.
 import ./addresses { cell_name }
 import ./drawing { Point, middle_of, path_through }
-import ./labels { places_for }
+import ./labels { amount_in }
 import ./selection
 import ./steepness { Step, spark_through, steepest_steps }
-import ./volts { figure, to_volts }
 import ./workspace
 
 // If more steps than this are tied, no place is favored enough to draw a spark at.
@@ -22,9 +21,7 @@ pub view StrongestField() {
   <section aria-label="Strongest field">
     <h2>
       "Strongest field"
-      <span class="drop">
-        "{figure(to_volts(step.drop), places_for(workspace.field.span, :panel))} V per cell"
-      </span>
+      <span class="drop">"{amount_in(workspace.field, step.drop)} V per cell"</span>
     </h2>
     <p>
       "The numbers fall most steeply from "

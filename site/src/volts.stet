@@ -10,6 +10,9 @@ pub const nanovolts_in_volt = 100 * nanovolts_in_hundredth
 // and it stops changing altogether in the end.
 pub type Nanovolts = Int where -max_volts * nanovolts_in_volt <= it <= max_volts * nanovolts_in_volt
 
+// A sum or a difference of voltages, which may be far larger than any one of them.
+pub type Amount = Int where -1_000_000_000_000_000_000 <= it <= 1_000_000_000_000_000_000
+
 pub type Hundredths = Int where -max_hundredths <= it <= max_hundredths
 
 // A voltage that someone has typed.
@@ -46,7 +49,7 @@ pub fn Voltage.entry(self) -> Text { @label().replace("−", "-") }
 
 pub fn to_volts(nanovolts: Int) -> F64 { F64(nanovolts) / F64(nanovolts_in_volt) }
 
-// Rounds a figure for show. One that rounds to zero has no sign.
+// Rounds a float for show, such as a percentage. One that rounds to zero has no sign.
 pub fn figure(number: F64, places: Int) -> Text {
   digits = number.abs().to_fixed(places)
   if number < 0.0 and digits.bytes.any(byte => byte is '1'..='9') { "−{digits}" } else { digits }
