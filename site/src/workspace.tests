@@ -153,3 +153,13 @@ test "a sheet that there was no room to keep is kept once there is" {
   await_settling(tab)
   expect third_row(tab) == slope
 }
+
+test "a link to a sheet of pasted readings is short enough for a host to answer" {
+  set_time_limit(120s)
+  readings = List.filled_by(41 * 29, at => "_-{100 + at}.25x1").join("")
+  tab = open_page("/?sheet=41x29{readings}")
+  tab.click("Copy link")
+
+  // Common hosts refuse a request whose address is over 8 KB.
+  expect (tab.copied() else "").cut('#').0.size < 8000
+}
