@@ -67,8 +67,9 @@ fn open_example(scene: Scene) {
 action copy_link() {
   skip if running
 
+  // A browser doesn't send what follows the #, so no host can refuse it for its length.
   (path, _) = Window.address().cut('#').0.cut('?')
-  if await Clipboard.write("{window.origin}{path}?sheet={code_for(workspace.sheet)}") {
+  if await Clipboard.write("{window.origin}{path}#sheet={code_for(workspace.sheet)}") {
     toasts.show("A link to this sheet was copied.", kind: :success)
   } else {
     toasts.show("This browser wouldn't copy the link.", kind: :error)

@@ -48,7 +48,7 @@ fn take_step(tab: BrowserTab, edit work: Work, step: Step) {
     :open_earlier => choose(tab, "Earlier", earlier_sheets(tab).first() else return)
     :undo => tab.press_in(css("#board"), "ctrl+z")
     :redo => tab.press_in(css("#board"), "ctrl+shift+z")
-    :open_link => return tab.visit("/?sheet=2x1_-8x1_x1")
+    :open_link => return tab.visit("/#sheet=2x1_-8x1_x1")
     :reload => return tab.reload()
     :switch_tabs => return
   }

@@ -14,15 +14,17 @@ import ./wiring { Wiring }
 live saved_code = storage.slot("sheet", "", on.outside_change: follow_other_tab())
 live saved: Sheet? = read_code(@saved_code.value)
 
-// A sheet from a link leaves the saved one alone, until it's changed.
-live linked: Sheet? = read_code(router.query("sheet") else "")
+live link_code = code_in_address()
 
-var run = Run(Field(@linked else @saved else Scene.lightning.sheet()))
+// A sheet from a link leaves the saved one alone, until it's changed.
+live linked: Sheet? = read_code(@link_code else "")
+
+var run = Run(Field(first_sheet()))
 var history = undo.History<Sheet>.new(max_steps: 200)
 var is_mid_stroke = false
 
 // Whether the open sheet is the saved one, or was made from it. If not, that's other work.
-var continues_saved = @linked is none and @saved is not none
+var continues_saved = opens_on_saved()
 
 pub var is_settling = true
 pub var settles_after_edits = true
@@ -35,6 +37,16 @@ pub live next_change = @field.next_change()
 pub live is_settled = @next_change == 0
 pub live can_undo = @history.can_undo()
 pub live can_redo = @history.can_redo()
+
+// Older links have their sheet in the query.
+fn code_in_address() -> Text? {
+  fragment = router.fragment()
+  if fragment.strip_prefix("sheet=") is some(code) { code } else { router.query("sheet") }
+}
+
+fn first_sheet() -> Sheet { @linked else @saved else Scene.lightning.sheet() }
+
+fn opens_on_saved() -> Bool { @linked is none and @saved is not none }
 
 // Opening a sheet is a step that Undo takes back.
 pub fn open(take opened: Sheet) {
@@ -89,7 +101,7 @@ fn show_and_save(take next: Field) {
   if @continues_saved { @saved_code.set(code_for(@sheet)) }
 
   // Otherwise a reload would bring back the link's sheet.
-  if router.query("sheet") is not none { router.replace("?") }
+  if @link_code is not none { router.replace("?") }
 }
 
 // This tab's history is dropped, or Undo here would erase the other's work.
@@ -100,8 +112,17 @@ fn follow_other_tab() {
   @continues_saved = true
 }
 
-task explain_link {
-  if router.query("sheet") is not none and @linked is none {
+task follow_link {
+  restart on @link_code
+
+  // A link that's pasted into this tab's address doesn't load the page again, and nor does Back.
+  if router.arrival is :back_forward {
+    show(Field(first_sheet()))
+    @history.clear()
+    @continues_saved = opens_on_saved()
+  }
+
+  if @link_code is not none and @linked is none {
     toasts.show("This link is damaged, so its sheet can't be opened.", kind: :error)
   } else if @linked is not none and @saved is not none and @linked != @saved {
     toasts.show("This sheet came from a link. If you change it, your own is kept under Earlier.")

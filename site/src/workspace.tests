@@ -1,4 +1,4 @@
-import test_tabs { css }
+import test_tabs { css, role }
 import ./driving {
   await_settling, choose, numbers, open_example, open_page, open_slope, set, third_row,
 }
@@ -6,7 +6,7 @@ import ./driving {
 with test_tabs
 
 const slope = "60 50.0 40.0 30.0 20.0 10.0 0"
-const link = "/?sheet=3x1_8x1_x1_2x1"
+const link = "/#sheet=3x1_8x1_x1_2x1"
 
 test "a sheet is still there after a reload" {
   tab = open_slope()
@@ -26,8 +26,8 @@ test "a new sheet is blank, and the selection comes onto it" {
 test "a copied link opens the same sheet in another browser" {
   tab = open_slope()
   tab.click("Copy link")
-  (_, some(query)) = (tab.copied() else "").cut('?') else panic("the link has no query")
-  friend = test_tabs.open_tab("/?{query}", browser: "friend")
+  (_, some(fragment)) = (tab.copied() else "").cut('#') else panic("the link has no fragment")
+  friend = test_tabs.open_tab("/#{fragment}", browser: "friend")
   await_settling(friend)
   expect third_row(friend) == slope
 }
@@ -98,7 +98,7 @@ test "Start over, Sweep once and Settle leave what was typed alone, by button or
     if key == "s" { await_settling(tab) }
     expect tab.texts(css(".numbers text")).join(" ") == expected and tab.is_disabled("Undo")
     tab.click("Copy link")
-    expect (tab.copied() else "").ends_with("?sheet=6x1_-1.5x1_x1_Mx1_9x1_Ix1_x1")
+    expect (tab.copied() else "").ends_with("#sheet=6x1_-1.5x1_x1_Mx1_9x1_Ix1_x1")
   }
 }
 
@@ -126,7 +126,7 @@ test "Earlier lists each sheet that was made just once, newest first, and no exa
   tab = open_example("Small enough to check")
   choose(tab, "New", "17 × 13 cells")
   choose(tab, "New", "9 × 7 cells")
-  expect not tab.is_visible("Earlier")
+  expect not tab.is_visible(role(:button, "Earlier"))
   set(tab, "A1", "5")
   choose(tab, "Examples", "Small enough to check")
   set(tab, "A1", "6")
@@ -162,4 +162,16 @@ test "a link to a sheet of pasted readings is short enough for a host to answer"
 
   // Common hosts refuse a request whose address is over 8 KB.
   expect (tab.copied() else "").cut('#').0.size < 8000
+}
+
+test "a link that's pasted into an open tab shows its sheet, and Back shows one's own" {
+  tab = open_slope()
+  tab.visit("/")
+  tab.visit(link)
+  expect numbers(tab, "A1 C1") == ["8", "2"] and tab.is_disabled("Undo")
+  tab.visit("/#sheet=3x1_7x3")
+  expect numbers(tab, "A1 C1") == ["7", "7"]
+  for _ in 0..2 { tab.back() }
+  await_settling(tab)
+  expect third_row(tab) == slope and not tab.is_visible(role(:button, "Earlier"))
 }
