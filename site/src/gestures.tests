@@ -49,3 +49,15 @@ test "after Undo in the middle of a stroke, the rest of it is a step of its own"
   tab.click("Undo")
   expect tab.count(css(".numbers .metal")) == 0 and tab.count(css(".numbers .typed")) == 10
 }
+
+test "the pen doesn't draw from the headings, or from beyond the sheet's edge" {
+  tab = open_with_pen("Metal")
+  drag(tab, (0, 2), (0, 2))
+  expect numbers(tab, "A2") == ["60"]
+  point_at_cell(tab, 7, 1)
+  tab.pointer_down()
+  point_at_cell(tab, 8, 1)
+  point_at_cell(tab, 8, 5)
+  tab.pointer_up()
+  expect tab.count(css(".numbers .metal")) == 1 and numbers(tab, "G5") == ["0"]
+}
