@@ -1,5 +1,5 @@
 import test_tabs { BrowserTab, css }
-import ./driving { await_settling, drag, numbers, open_slope, point_at_cell }
+import ./driving { await_settling, drag, numbers, open_page, open_slope, point_at_cell }
 
 with test_tabs
 
@@ -60,4 +60,35 @@ test "the pen doesn't draw from the headings, or from beyond the sheet's edge" {
   point_at_cell(tab, 8, 5)
   tab.pointer_up()
   expect tab.count(css(".numbers .metal")) == 1 and numbers(tab, "G5") == ["0"]
+}
+
+// These run from the headings to one cell beyond the far edges.
+type Column = Int where 0 <= it <= 8
+type Line = Int where 0 <= it <= 6
+
+fn is_in_box(cell: (Int, Int), a: (Int, Int), b: (Int, Int)) -> Bool {
+  min(a.0, b.0) <= cell.0 <= max(a.0, b.0) and min(a.1, b.1) <= cell.1 <= max(a.1, b.1)
+}
+
+test "a stroke draws the cells that the pen is on, and none that it didn't pass" (
+  middle: (Column, Line),
+  end: (Column, Line),
+) {
+  set_time_limit(120s)
+  tab = open_page("/#sheet=7x5_x35")
+  tab.click("Draw")
+  start = (4, 3)
+  point_at_cell(tab, start.0, start.1)
+  tab.pointer_down()
+  for (column, line) in [middle, end] { point_at_cell(tab, column, line) }
+  tab.pointer_up()
+
+  // The pen begins with 0 V.
+  for at, label in tab.texts(css(".numbers text")) {
+    cell = (at % 7 + 1, at / 7 + 1)
+    if [start, middle, end].has(cell) { expect label == "0" }
+    if label == "0" {
+      expect is_in_box(cell, start, middle) or is_in_box(cell, middle, end)
+    }
+  }
 }
