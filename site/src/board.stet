@@ -4,7 +4,7 @@ import ./colors { Color }
 import ./contributions { WeightDiscs }
 import ./editing
 import ./field { Field }
-import ./gestures { Spot }
+import ./gestures
 import ./labels { label_of }
 import ./layers { is_shown }
 import ./lightning { Sparks }
@@ -12,6 +12,7 @@ import ./overlays { Arrows, Contours }
 import ./selection
 import ./shading
 import ./shape { Shape }
+import ./strokes { Spot }
 
 // Browsers lay out very small text badly, so text is drawn this many times too large and scaled
 // down.
@@ -55,12 +56,13 @@ pub view Board(field: Field) {
   </div>
 }
 
+// A pointer that's far off the sheet counts as just off it.
 fn spot_under(event: PointerEvent, shape: Shape) -> Spot {
   margin = margin_for(shape)
   scale = (F64(shape.width) + margin) / event.width
   Spot {
-    line: (event.y * scale - margin).floor().to_int_clamped(-1, shape.height - 1),
-    column: (event.x * scale - margin).floor().to_int_clamped(-1, shape.width - 1),
+    line: (event.y * scale - margin).floor().to_int_clamped(-1, shape.height),
+    column: (event.x * scale - margin).floor().to_int_clamped(-1, shape.width),
   }
 }
 

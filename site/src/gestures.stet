@@ -2,13 +2,8 @@
 import extra/data_table/cells { Block, Cell }
 import ./editing
 import ./selection
-import ./strokes { cells_between }
+import ./strokes { Spot, spots_between }
 import ./workspace
-
-// Where a pointer is. The column letters are on line -1, and the row numbers are in column -1.
-pub data Spot { line: Int, column: Int }
-
-fn Spot.nearest_cell(self) -> Cell { Cell { line: max(@line, 0), column: max(@column, 0) } }
 
 // `from` is where a selection began, or where the pen last was.
 type Drag { pointer: Int, from: Spot, is_drawing: Bool }
@@ -43,15 +38,17 @@ pub fn release(event: PointerEvent) {
 
 // A drag that began on a heading takes whole rows or columns.
 fn stretch(from: Spot, to: Spot) {
-  (reached, last) = (to.nearest_cell(), workspace.sheet.shape.last_cell())
+  shape = workspace.sheet.shape
+  (reached, last) = (to.nearest_cell(shape), shape.last_cell())
   line = if from.line < 0 { last.line } else { reached.line }
   column = if from.column < 0 { last.column } else { reached.column }
-  selection.select(from.nearest_cell(), Cell { line, column })
+  selection.select(from.nearest_cell(shape), Cell { line, column })
 }
 
 fn draw(from: Spot, to: Spot) {
   var sheet = workspace.sheet
-  for cell in cells_between(from.nearest_cell(), to.nearest_cell()) {
+  for spot in spots_between(from, to) {
+    cell = spot.cell_on(sheet.shape) else continue
     sheet.fill(Block.between(cell, cell), editing.ink)
   }
 
