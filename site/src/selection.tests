@@ -1,4 +1,4 @@
-import test_tabs { css }
+import test_tabs { BrowserTab, css }
 import ./driving { drag, open_example, open_page, point_at_cell }
 
 with test_tabs
@@ -44,4 +44,24 @@ test "a range can be named, unless it's off the sheet" {
   driving.select(tab, "A99")
   expect tab.value("Selected cells") == "B2:C4"
   expect tab.is_visible("Name a cell or a range within A1:AA19.")
+}
+
+fn open_zoomed() -> BrowserTab {
+  tab = open_page("/#sheet=27x19_x513")
+  tab.resize(700, 500)
+  tab.click("Zoom")
+  tab.focus(css("#board"))
+  tab
+}
+
+fn is_in_window(tab: BrowserTab, cell_name: Str) -> Bool {
+  box = tab.bounding_box(css("[data-cell={cell_name}]"))
+  0.0 <= box.x and box.x + box.width <= 700.0 and 0.0 <= box.y and box.y + box.height <= 500.0
+}
+
+test "the far side of a zoomed sheet can be seen with the keyboard alone" {
+  tab = open_zoomed()
+  expect not is_in_window(tab, "AA11")
+  tab.press("end")
+  expect tab.value("Selected cells") == "AA11" and is_in_window(tab, "AA11")
 }
