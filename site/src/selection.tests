@@ -65,3 +65,28 @@ test "the far side of a zoomed sheet can be seen with the keyboard alone" {
   tab.press("end")
   expect tab.value("Selected cells") == "AA11" and is_in_window(tab, "AA11")
 }
+
+test "every way to choose a cell by keyboard brings it into view" {
+  set_time_limit(120s)
+  tab = open_zoomed()
+  moves = [
+    ("ctrl+end", 1, "AA19"),
+    ("home", 1, "A19"),
+    ("pageup", 4, "A1"),
+    ("right", 24, "Y1"),
+    ("down", 18, "Y19"),
+    ("left", 23, "B19"),
+    ("up", 17, "B2"),
+    ("shift+end", 1, "AA2"),
+    ("shift+pagedown", 3, "AA17"),
+    ("ctrl+home", 1, "A1"),
+  ]
+
+  for (key, times, cell_name) in moves {
+    for _ in 0..times { tab.press(key) }
+    expect is_in_window(tab, cell_name)
+  }
+
+  driving.select(tab, "Z18")
+  expect is_in_window(tab, "Z18")
+}
