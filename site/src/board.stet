@@ -169,12 +169,13 @@ view Numbers(field: Field, colors: [Color]) {
 }
 
 view Selection() {
-  (block, cell) = (selection.block, selection.cell)
+  (block, cell, far) = (selection.block, selection.cell, selection.far_cell)
   (width, height) = (block.right - block.left + 1, block.bottom - block.top + 1)
 
   <g class="selection">
     <rect class="edge" x={block.left} y={block.top} width={width} height={height}/>
     <rect class="range" x={block.left} y={block.top} width={width} height={height}/>
     <rect x={cell.column} y={cell.line} width="1" height="1"/>
+    <rect id="far-cell" x={far.column} y={far.line} width="1" height="1" opacity="0"/>
   </g>
 }

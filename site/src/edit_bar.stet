@@ -133,5 +133,5 @@ fn select_named(name: Str) {
     return
   }
 
-  selection.select(from, to)
+  selection.select_and_show(from, to)
 }

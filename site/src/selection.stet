@@ -10,7 +10,8 @@ var end = Cell { line: 10, column: 6 }
 
 // A smaller sheet may have been opened since, so both are brought onto this one.
 pub live cell = on_sheet(@start)
-pub live block = Block.between(@cell, on_sheet(@end))
+pub live far_cell = on_sheet(@end)
+pub live block = Block.between(@cell, @far_cell)
 pub live index = workspace.sheet.shape.index(@cell)
 
 fn on_sheet(wanted: Cell) -> Cell {
@@ -19,6 +20,12 @@ fn on_sheet(wanted: Cell) -> Cell {
 }
 
 pub fn select(from: Cell, to: Cell) { (@start, @end) = (from, to) }
+
+// A sheet that's zoomed scrolls, and a cell that wasn't pointed at may be out of sight.
+pub fn select_and_show(from: Cell, to: Cell) {
+  select(from, to)
+  Window.scroll_into_view("far-cell")
+}
 
 pub fn select_all() {
   select(Cell { line: 0, column: 0 }, workspace.sheet.shape.last_cell())
@@ -29,7 +36,7 @@ pub fn hear_arrows(event: KeyEvent) {
   if event.in_text_field or event.alt { return }
   move = move_for(event.key, event.ctrl or event.meta, false) else return
   event.prevent_default()
-  from = if event.shift { on_sheet(@end) } else { @cell }
+  from = if event.shift { @far_cell } else { @cell }
   to = from.after(move, workspace.sheet.shape.last_cell(), page_rows)
-  select(if event.shift { @cell } else { to }, to)
+  select_and_show(if event.shift { @cell } else { to }, to)
 }
