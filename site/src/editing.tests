@@ -126,3 +126,17 @@ test "pasting something that has no text, such as a picture, erases nothing" {
   tab.paste(css("#board"), "")
   expect third_row(tab) == slope
 }
+
+test "Ctrl+C copies highlighted text, and cells again once the grid is clicked" {
+  tab = open_slope()
+  select(tab, "B3")
+  tab.point_at(css(".sum"), 1.0, 8.0)
+  tab.pointer_down()
+  tab.point_at(css(".sum"), tab.bounding_box(css(".sum")).width - 1.0, 8.0)
+  tab.pointer_up()
+  tab.press("ctrl+c")
+  expect tab.copied() == "(50.00 + 60 + 40.00 + 50.00) ÷ 4 = 50.00"
+  drag(tab, (1, 3), (1, 3))
+  tab.press("ctrl+c")
+  expect tab.copied()?.trim() == "60"
+}
