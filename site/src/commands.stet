@@ -1,4 +1,5 @@
 // The keyboard's shortcuts.
+import browser
 import widgets/shortcuts { Command }
 import ./editing
 import ./selection
@@ -32,12 +33,18 @@ pub const commands: List<Command<Action>> = [
 var listener = shortcuts.Listener()
 
 pub fn hear(event: KeyEvent) {
+  // Text that's highlighted, such as the sum in the side panel, is the browser's to copy.
+  if shortcuts.keys_of(event) == "mod+c" and is_text_highlighted() { return }
+
   if @listener.press(event, commands) is some(id) {
     run(id)
   } else if not (event.in_text_field or event.ctrl or event.meta or event.alt) {
     hear_typing(event)
   }
 }
+
+// What was left selected in a field doesn't count, since the page's own selection is collapsed then.
+fn is_text_highlighted() -> Bool { document.get_selection()?.is_collapsed == false }
 
 fn hear_typing(event: KeyEvent) {
   match event.key {

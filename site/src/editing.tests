@@ -127,7 +127,7 @@ test "pasting something that has no text, such as a picture, erases nothing" {
   expect third_row(tab) == slope
 }
 
-test "Ctrl+C copies highlighted text, and cells again once the grid is clicked" {
+test "Ctrl+C leaves highlighted text to the browser, and copies cells otherwise" {
   tab = open_slope()
   select(tab, "B3")
   tab.point_at(css(".sum"), 1.0, 8.0)
@@ -135,8 +135,15 @@ test "Ctrl+C copies highlighted text, and cells again once the grid is clicked" 
   tab.point_at(css(".sum"), tab.bounding_box(css(".sum")).width - 1.0, 8.0)
   tab.pointer_up()
   tab.press("ctrl+c")
-  expect tab.copied() == "(50.00 + 60 + 40.00 + 50.00) ÷ 4 = 50.00"
+
+  // A test sees only what the page itself has copied.
+  expect tab.copied() is none
   drag(tab, (1, 3), (1, 3))
   tab.press("ctrl+c")
   expect tab.copied()?.trim() == "60"
+
+  select(tab, "G3")
+  tab.double_click("Voltage to set")
+  for key in ["escape", "ctrl+c"] { tab.press(key) }
+  expect tab.copied()?.trim() == "0"
 }

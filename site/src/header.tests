@@ -1,14 +1,9 @@
-import test_tabs { BrowserTab, css, open_tab }
-import ./clipping
+import test_tabs { open_tab }
 import ./driving { open_page }
 import ./pictures { Doodle }
+import ./sheet_code { read_code }
 
 with test_tabs
-
-fn all_cells(tab: BrowserTab) -> Text? {
-  for key in ["ctrl+a", "ctrl+c"] { tab.press_in(css("#board"), key) }
-  tab.copied()
-}
 
 test "a link asks its host for just the page, and opens its sheet all the same" (doodle: Doodle) {
   set_time_limit(120s)
@@ -18,6 +13,7 @@ test "a link asks its host for just the page, and opens its sheet all the same" 
   (_, after_scheme) = (tab.copied() else "").cut_text("://")
   address = "/{(after_scheme else "").cut('/').1 else ""}"
   expect address.cut('#').0 == "/"
-  expect all_cells(open_tab(address, browser: "friend"))
-    == clipping.copied(sheet, sheet.shape.whole())
+  friend = open_tab(address, browser: "friend")
+  friend.click("Copy link")
+  expect read_code((friend.copied() else "").cut('=').1 else "") == sheet
 }
