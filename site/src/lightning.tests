@@ -1,5 +1,5 @@
 import test_tabs { css }
-import ./driving { await_settling, open_example, open_page, open_slope, select }
+import ./driving { await_settling, numbers, open_example, open_page, open_slope, select }
 
 with test_tabs
 
@@ -38,4 +38,11 @@ test "the faintest even slope is as steep all the way along" {
   tab = open_page("/?sheet=41x1_0.01x1_x39_0x1")
   await_settling(tab)
   expect tab.has_text(css("aside"), "as steeply in 39 other places.")
+}
+
+test "a steeper step that has no air in it doesn't make the panel wrong" {
+  tab = open_page("/#sheet=5x1_100x1_Mx1_0x1_x1_10x1")
+  await_settling(tab)
+  expect numbers(tab, "A1 B1 C1 D1") == ["100", "50.0", "0", "5.0"]
+  expect tab.has_text(css("aside"), "In the air, the numbers fall most steeply from D1 to C1")
 }
