@@ -1,5 +1,9 @@
 import test_tabs { css }
 import ./driving { await_settling, numbers, open_example, open_page, open_slope, select }
+import ./pictures { Doodle }
+import ./sheet_code { code_for }
+import ./solver { solved_field }
+import ./wiring { Wiring }
 
 with test_tabs
 
@@ -45,4 +49,24 @@ test "a steeper step that has no air in it doesn't make the panel wrong" {
   await_settling(tab)
   expect numbers(tab, "A1 B1 C1 D1") == ["100", "50.0", "0", "5.0"]
   expect tab.has_text(css("aside"), "In the air, the numbers fall most steeply from D1 to C1")
+}
+
+test "no step that the panel speaks of is steeper than the one that it names" (doodle: Doodle) {
+  set_time_limit(120s)
+  sheet = doodle.sheet()
+  tab = open_page("/#sheet={code_for(sheet)}")
+  await_settling(tab)
+  named = tab.texts(css(".drop")).first() else return
+  named_drop = named.cut(' ').0.to_float() else panic("the drop is a number")
+  is_about_air = tab.has_text(css("[aria-label='Strongest field']"), "In the air")
+  field = solved_field(Wiring(sheet))
+  for high in 0..sheet.cells.size {
+    for low in sheet.shape.neighbors(high) {
+      if is_about_air and sheet.cells[high] != :blank and sheet.cells[low] != :blank { continue }
+      drop = (field.volts_at(high) else continue) - (field.volts_at(low) else continue)
+
+      // The figure has at least one decimal, and steps tie to one part in ten thousand.
+      expect drop * 0.9999 <= named_drop + 0.05
+    }
+  }
 }
