@@ -24,7 +24,7 @@ pub view StrongestField() {
       <span class="drop">"{amount_in(workspace.field, step.drop)} V per cell"</span>
     </h2>
     <p>
-      "The numbers fall most steeply from "
+      "In the air, the numbers fall most steeply from "
       <button class="link" on.click={selection.select(in_air, in_air)}>
         "{cell_name(high)} to {cell_name(low)}"
       </button>
