@@ -43,7 +43,8 @@ pub fn hear(event: KeyEvent) {
   }
 }
 
-// What was left selected in a field doesn't count, since the page's own selection is collapsed then.
+// What was left selected in a field doesn't count, since the page's own selection is collapsed
+// then.
 fn is_text_highlighted() -> Bool { document.get_selection()?.is_collapsed == false }
 
 fn hear_typing(event: KeyEvent) {

@@ -76,6 +76,13 @@ pub fn Run.advance(edit self, count: Int) -> ignorable Bool {
 
   claim if (old @field).is_at_rest() { identical(self, old self) }
 
+  // Sweep once writes what the side panel said that it would.
+  claim if count == 1 and not result {
+    every cell in 0..@field.wiring.leaders.size {
+      @field.reading(cell) == (old @field).next_reading(cell)
+    }
+  }
+
   var field = copy @field
   for done in 0..count {
     if field.sweep() { continue }
