@@ -43,8 +43,7 @@ pub fn hear(event: KeyEvent) {
   }
 }
 
-// What was left selected in a field doesn't count, since the page's own selection is collapsed
-// then.
+// Text that was left selected in a field doesn't count, as the page's selection is then collapsed.
 fn is_text_highlighted() -> Bool { document.get_selection()?.is_collapsed == false }
 
 fn hear_typing(event: KeyEvent) {

@@ -83,11 +83,15 @@ pub fn Run.advance(edit self, count: Int) -> ignorable Bool {
     }
   }
 
+  if @field.next_change() == 0 { return true }
   var field = copy @field
   for done in 0..count {
-    if field.sweep() { continue }
-    if done == 0 { return true }
-    break
+    invariant done > 0 or field == @field
+    invariant done != 1 or every cell in 0..field.wiring.leaders.size {
+      field.reading(cell) == @field.next_reading(cell)
+    }
+
+    if not field.sweep() { break }
   }
 
   self = Run(field)
