@@ -12,6 +12,16 @@ tried only in Chromium.
     stet prove          # proves the claims
     stet release        # writes the site to site/dist
 
+## Questions for the owner
+
+- **Should metal that touches an electrode take its voltage?** Real metal would. Here it stays
+  unconnected, as the brief calls it, so in a row of `100 M 0` it's at 50.
+- **Should a crash be able to cost the last minute's edits?** Browsers write their storage late. Stet
+  has a safer place for the sheet, but an older build of the page wouldn't find it there.
+- **Should every typed voltage set the number of decimals?** Only the lowest and highest do, which
+  keeps the numbers short. So on a sheet of 0 to 200 V, a cell between two of 60.25 reads 60.
+- **Should the sheets under Earlier have names, and a way to delete them?** The list only grows.
+
 ## Using it
 
 - **Build.** Drag over some cells, type a voltage and press Enter. Or make them **Metal**, an
@@ -42,7 +52,7 @@ tried only in Chromium.
   sweep's largest change is worked out exactly (field.stet).
 - A sheet always settles at the same numbers, whatever was showing before: those of the direct solve.
   If taking them moves a number by 50 µV or more, the run is marked as solved directly
-  (settling.stet).
+  (settling.stet). Sweep once makes just one sweep, unless the sheet then settles.
 
 **The figures that a viewer reads** (figure_promises.stet), for a cell in the grid, and for the
 selected cell, its neighbors and its next value in the side panel:
@@ -60,7 +70,8 @@ selected cell, its neighbors and its next value in the side panel:
 - Start over, Sweep once and Settle leave the sheet alone, by button or by key. That's proved in two
   halves: they never build a `Wiring`, which holds the sheet (workspace.stet, sweep_bar.stet,
   commands.stet), and the methods that they call keep the one that's there (settling.stet,
-  field.stet). The first half rests on Stet's experimental model of a page.
+  field.stet). The first half rests on Stet's experimental model of a page. It's about the open
+  sheet, and says nothing of the saved one or of Undo.
 
 **The shares** (shares.stet, solver.stet):
 
