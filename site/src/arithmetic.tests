@@ -1,5 +1,5 @@
 import test_tabs { BrowserTab, css }
-import ./driving { await_settling, open_example, open_page, open_slope, select, set }
+import ./driving { await_settling, numbers, open_example, open_page, open_slope, select, set }
 import ./volts { Voltage }
 
 with test_tabs
@@ -67,6 +67,23 @@ test "a settled cell has one value, which doesn't depend on what was there befor
   select(tab, "B1")
   expect tab.texts(css(".value, .sum, .total"))
     == ["46.88 V", "(50 + 43.75) ÷ 2 = 46.88", "46.88 V"]
+}
+
+test "a cell between two equal voltages reads as they do, though others are higher and lower" {
+  tab = open_page("/?sheet=5x1_200x1_60.25x1_x1_60.25x1_0x1")
+  await_settling(tab)
+  select(tab, "C1")
+  expect numbers(tab, "C1") == ["60.25"]
+  expect headline_and_sum(tab) == ["60.250 V", "(60.25 + 60.25) ÷ 2 = 60.250"]
+}
+
+test "the decimals come and go with the voltage that needs them" {
+  tab = open_page("/?sheet=5x1_200x1_x1_60.5x1_x1_0x1")
+  await_settling(tab)
+  expect numbers(tab, "A1 B1 C1 D1 E1") == ["200", "130.3", "60.5", "30.3", "0"]
+  set(tab, "C1", "60")
+  await_settling(tab)
+  expect numbers(tab, "A1 B1 C1 D1 E1") == ["200", "130", "60", "30", "0"]
 }
 
 test "a half is rounded the same way in a cell, in its rim's total and in its shares" {
