@@ -45,6 +45,35 @@ proof fn rounding_keeps_to_the_span(field: Field, value: Nanovolts, room: Room) 
   rounding_stops_at(span.high, value, places_for(span, room))
 }
 
+spec fn stops_at(typed: Int, figure: Figure, value: Int) -> Bool {
+  (if typed <= value { typed <= figure.nanovolts() })
+    and if value <= typed { figure.nanovolts() <= typed }
+}
+
+pub proof fn no_figure_is_rounded_past_any_typed_voltage(
+  field: Field,
+  cell: Size,
+  room: Room,
+  typed: Nanovolts,
+) {
+  require cell < field.wiring.sheet.cells.size and is_typed_on(field.wiring.sheet, typed)
+  claim if field.reading(cell) is some(value) {
+    figure_in(field, cell, room) is some(figure) and stops_at(typed, figure, value)
+  }
+
+  claim if field.next_reading(cell) is some(next) {
+    next_figure_in(field, cell) is some(figure) and stops_at(typed, figure, next)
+  }
+
+  if field.reading(cell) is some(value) {
+    rounding_stops_at(typed, value, places_for(field.span, room))
+  }
+
+  if field.next_reading(cell) is some(next) {
+    rounding_stops_at(typed, next, places_for(field.span, :panel))
+  }
+}
+
 pub proof fn a_typed_voltage_is_never_rounded(field: Field, cell: Size, room: Room) {
   require cell < field.wiring.sheet.cells.size
   claim if field.wiring.sheet.cells[cell] is :typed(voltage) {
