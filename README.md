@@ -18,8 +18,6 @@ tried only in Chromium.
   unconnected, as the brief calls it, so in a row of `100 M 0` it's at 50.
 - **Should a crash be able to cost the last minute's edits?** Browsers write their storage late. Stet
   has a safer place for the sheet, but an older build of the page wouldn't find it there.
-- **Should every typed voltage set the number of decimals?** Only the lowest and highest do, which
-  keeps the numbers short. So on a sheet of 0 to 200 V, a cell between two of 60.25 reads 60.
 - **Should the sheets under Earlier have names, and a way to delete them?** The list only grows.
 
 ## Using it
@@ -58,7 +56,8 @@ tried only in Chromium.
 selected cell, its neighbors and its next value in the side panel:
 
 - A typed voltage is never rounded, and any other figure is its number to the nearest last digit.
-- No figure is below the lowest typed voltage or above the highest.
+- No figure is rounded past any typed voltage: if its number is at least that voltage, so is the
+  figure, and likewise for at most. So none is below the lowest or above the highest.
 - Metal cells that touch have the same figure. In the grid, an undetermined cell's text is "?", an
   insulator's is empty, and any other cell's spells its figure.
 
@@ -115,8 +114,8 @@ doesn't say how near the exact answer a settled sheet is. That rests on the dire
   the answer, so the page then solves the averages directly for the last digits. It does that after
   30,000 sweeps too, as in a long winding passage. It says so then, or if a number moves by 50 µV.
 - Voltages run from −10,000 to 10,000, with two decimals. An entry with more is refused, not rounded.
-- A cell shows about three digits, but never fewer decimals than the lowest or the highest typed
-  voltage has, so that no number is rounded past them. The side panel shows one more.
+- A cell shows about three digits, but never fewer decimals than any typed voltage has, so that no
+  number is rounded past one. The side panel shows one more.
 - Pasting something that has no text, such as a picture, changes nothing.
 - The spark is an illustration. It runs the steepest way through the steepest step that has a blank
   cell at one end, and isn't drawn if more than four steps tie. The grid is a flat slice, so its rod

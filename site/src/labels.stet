@@ -1,21 +1,19 @@
 // What's written for a cell, in the grid and in the panel beside it.
 import ./field { Field }
-import ./figures { Figure, Places, last_digit, places_needed }
+import ./figures { Figure, Places, last_digit }
 import ./span { Span }
 import ./volts { Amount, Nanovolts, nanovolts_in_volt }
 
 // The panel has room for one more decimal than a cell of the grid has.
 pub type Room = grid | panel
 
-// About three digits fit in a cell. But the lowest and the highest voltage always get all their
-// decimals, since otherwise a number that's near one of them could be rounded past it.
+// About three digits fit in a cell. But it never has fewer decimals than a typed voltage, since
+// a number that's near that voltage could then be rounded past it.
 pub fn places_for(span: Span, room: Room) -> Places {
-  claim every end in [span.low, span.high] {
-    if end % last_digit(2) == 0 { end % last_digit(result) == 0 }
-  }
+  claim last_digit(span.places) % last_digit(result) == 0
 
   fitting = places_that_fit(max(span.low.abs(), span.high.abs()))
-  in_grid = max(fitting, max(places_needed(span.low), places_needed(span.high)))
+  in_grid = max(fitting, span.places)
   if room is :panel { in_grid + 1 } else { in_grid }
 }
 

@@ -15,9 +15,11 @@ test settled_row {
   "0 . . 10"         => "0 3.33 6.67 10"
   "0 . . 100"        => "0 33.3 66.7 100"
   "0 . . -101"       => "0 −34 −67 −101"
-  "0 . 60.25 . 200"  => "0 30 60.25 130 200"
+  "0 . 60.25 . 200"  => "0 30.13 60.25 130.13 200"
+  "0 . 60 . 200"     => "0 30 60 130 200"
   "-0.04 . 0 I 100"  => "−0.04 −0.02 0  100"
-  "-50 0 . -0.02 50" => "−50 0 0.0 −0.02 50"
+  "-50 0 . -0.02 50" => "−50 0 −0.01 −0.02 50"
+  "-50 0 . . -0.01"  => "−50 0 0.00 −0.01 −0.01"
   "5 I . M"          => "5  ? ?"
 }
 

@@ -1,8 +1,9 @@
-// The lowest and the highest voltage that's typed on a sheet.
+// The lowest and the highest voltage that's typed on a sheet, and the most decimals that any has.
+import ./figures { Places, last_digit, places_needed }
 import ./sheet { Sheet }
 import ./volts { Nanovolts }
 
-pub data Span { low: Nanovolts, high: Nanovolts } where low <= high
+pub data Span { low: Nanovolts, high: Nanovolts, places: Places } where low <= high and places <= 2
 
 pub fn Span.has(self, value: Int) -> Bool { @low <= value <= @high }
 
@@ -15,7 +16,10 @@ pub spec fn is_typed_on(sheet: Sheet, value: Int) -> Bool {
 pub spec fn Span.fits(self, sheet: Sheet) -> Bool {
   every content in sheet.cells {
     if content is :typed(voltage) {
-      @has(voltage.nanovolts()) and is_typed_on(sheet, @low) and is_typed_on(sheet, @high)
+      @has(voltage.nanovolts())
+        and is_typed_on(sheet, @low)
+        and is_typed_on(sheet, @high)
+        and voltage.nanovolts() % last_digit(@places) == 0
     }
   }
 }
@@ -24,8 +28,14 @@ pub spec fn Span.fits(self, sheet: Sheet) -> Bool {
 pub fn span_of(sheet: Sheet) -> Span {
   claim result.fits(sheet)
 
+  // A sheet gets no more decimals than one of its voltages needs.
+  claim result.places == 0 or any content in sheet.cells {
+    content is :typed(voltage) and voltage.nanovolts() % last_digit(result.places - 1) != 0
+  }
+
   typed = sheet.cells.filter_map(content => content.nanovolts())
-  Span { low: typed.min() else 0, high: typed.max() else 0 }
+  places = typed.map(places_needed).max() else 0
+  Span { low: typed.min() else 0, high: typed.max() else 0, places }
 }
 
 // How far a value is from the lowest voltage to the highest, from 0 to 1.
