@@ -56,3 +56,24 @@ test "the total counts every electrode, even when the table needs more than one 
   expect table_of(tab)[0] == "A1 | 2.44% | × 1 V | 0.02 V" and table_of(tab).size < 41
   expect tab.texts(css(".value, .total")) == ["21.00 V", "21.00 V"]
 }
+
+fn expect_shares_in_sight(tab: BrowserTab) {
+  expect not tab.overflows_horizontally(css("html, aside, .shares, .shares th, .shares td"))
+  panel = tab.bounding_box(css("aside"))
+  for box in tab.bounding_boxes(css(".shares td, .total")) {
+    expect panel.x <= box.x and box.x + box.width <= panel.x + panel.width
+  }
+}
+
+test "the shares of a cloud at −9999.75 V can be read without scrolling sideways" {
+  set_time_limit(120s)
+  tab = open_page()
+  set(tab, "A1:AA1", "-9999.75")
+  await_settling(tab)
+  select(tab, "G11")
+  expect table_of(tab)[0] == "A1:AA1 | 16.72% | × −9999.75 V | −1672.059 V"
+  for (width, height) in [(1440, 900), (390, 800)] {
+    tab.resize(width, height)
+    expect_shares_in_sight(tab)
+  }
+}
