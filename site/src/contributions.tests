@@ -77,3 +77,21 @@ test "the shares of a cloud at −9999.75 V can be read without scrolling sidewa
     expect_shares_in_sight(tab)
   }
 }
+
+// Digits are all one width, so no sheet has a wider table than this, where each column has its
+// longest text. The last row's 41 electrodes bring in the buttons for the table's pages.
+test "the longest figures and names are in sight, in each layout at its narrowest" {
+  set_time_limit(120s)
+  last_row = List.filled_by(41, at => "_{at}x1").join("")
+  tab = open_page("/?sheet=41x29_-9999.99x1146_-10000x2{last_row}")
+  select(tab, "AO28")
+  expect table_of(tab)[..2] == [
+    "A1 and 1145 more | 0.00% | × −9999.99 V | 0.000 V",
+    "AN28:AO28 | 100.00% | × −10000 V | −10000.000 V",
+  ]
+
+  for width in [320, 360, 390, 901, 1251, 1440] {
+    tab.resize(width, 800)
+    expect_shares_in_sight(tab)
+  }
+}
