@@ -97,7 +97,8 @@ doesn't say how near the exact answer a settled sheet is. That rests on the dire
 - Reading a typed voltage, which is tried for every one that's allowed, and splitting the clipboard's
   text into entries.
 - The side panel's other figures: a rim's total, the shares' table and its total, and the steepest
-  step. Their voltages are rounded as the cells' are.
+  step. Their voltages are rounded as the cells' are. The widest table that there can be is in sight
+  in windows down to 320 pixels wide.
 - The contours, the arrows, the colors, the spark, the pencil, copying, saving and links.
 
 ## Where the brief was silent

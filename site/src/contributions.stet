@@ -59,7 +59,7 @@ pub view Contributions() {
     <data_table.Table table={@table} label="Each electrode's share" cards={false} class="shares">
       view cell(row, column) {
         match column {
-          "name" => "{row.name}"
+          "name" => <ElectrodeName name={row.name}/>
           "share" => <span class="share" style.--share={row.share}>
             "{figure(row.share * 100.0, 2)}%"
           </span>
@@ -71,6 +71,14 @@ pub view Contributions() {
     if @table.page_count > 1 { <data_table.Footer table={@table}/> }
     <p class="note">"The pink discs on the grid show which typed cells count the most."</p>
   </section>
+}
+
+// A range that has to wrap does so after its colon.
+view ElectrodeName(name: Str) {
+  (from, rest) = name.cut(':')
+
+  "{from}"
+  if rest is some(to) { ":" <wbr/> "{to}" }
 }
 
 // A disc on each typed cell, whose area is in proportion to that cell's share.
