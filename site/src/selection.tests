@@ -1,5 +1,5 @@
 import test_tabs { BrowserTab, css }
-import ./driving { drag, open_example, open_page, point_at_cell }
+import ./driving { choose, drag, open_example, open_page, point_at_cell }
 
 with test_tabs
 
@@ -35,6 +35,28 @@ test "the arrow keys move the selection, and with Shift they stretch it" {
   expect tab.value("Selected cells") == "G10:I11"
   for key in ["home", "left"] { tab.press(key) }
   expect tab.value("Selected cells") == "A10"
+}
+
+test "the arrow keys work before anything has been clicked" {
+  tab = open_page()
+  for key in ["up", "up", "m"] { tab.press(key) }
+  expect tab.count(css("[data-cell=G9].metal")) == 1 and tab.count(css("[data-cell=G11].open")) == 1
+}
+
+test "the arrow keys work after choosing an example or ticking a layer" {
+  tab = open_page()
+  choose(tab, "Examples", "Small enough to check")
+  if each(false, true) { tab.click("Arrows") }
+  for key in ["up", "shift+right"] { tab.press(key) }
+  expect tab.value("Selected cells") == "D2:E2"
+}
+
+test "an open menu keeps the arrow keys" {
+  tab = open_example("Small enough to check")
+  tab.click("Examples")
+  before = tab.texts(css("[role=menuitem]:focus"))
+  tab.press("down")
+  expect tab.texts(css("[role=menuitem]:focus")) != before and tab.value("Selected cells") == "D3"
 }
 
 test "a range can be named, unless it's off the sheet" {
