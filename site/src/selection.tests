@@ -59,6 +59,60 @@ test "an open menu keeps the arrow keys" {
   expect tab.texts(css("[role=menuitem]:focus")) != before and tab.value("Selected cells") == "D3"
 }
 
+// The sheet has 52 electrodes, so that the shares' table has pages, at any size that these keys
+// pick.
+test "wherever Tab can go, the arrows move the selection just if M would edit it" {
+  set_time_limit(5m)
+  electrodes = List.filled_by(26, at => "_{at}x1").join("")
+  tab = open_page("/?sheet=26x3{electrodes}_x26{electrodes}")
+  driving.set(tab, "A1", "-1")
+  choose(tab, "New", "9 × 7 cells")
+  choose(tab, "Earlier", "Sheet 1, 26 × 3 cells")
+  driving.select(tab, "B2")
+  var fields = 0, others = 0
+  loop {
+    tab.press("tab")
+    is_field = tab.count(css("input:not([type=checkbox]):focus, select:focus")) == 1
+    for (key, moved_to) in arrow_moves {
+      tab.press(key)
+      expect tab.value("Selected cells") == if is_field { "B2" } else { moved_to }
+      expect tab.count(css("[role=menu]")) == 0
+    }
+
+    if is_field {
+      fields += 1
+      continue
+    }
+
+    others += 1
+    tab.press("m")
+    expect tab.count(css("[data-cell=B2].metal")) == 1
+    tab.press("delete")
+    if tab.is_focused(css("#board")) { break }
+  }
+
+  expect fields >= 2 and others >= 20
+}
+
+const arrow_moves = [
+  ("up", "B1"),
+  ("left", "A1"),
+  ("down", "A2"),
+  ("right", "B2"),
+  ("shift+up", "B1:B2"),
+  ("shift+left", "A1:B2"),
+  ("shift+down", "A2:B2"),
+  ("shift+right", "B2"),
+]
+
+test "away from the grid and its bars, the keys that scroll a page are left to the browser" {
+  tab = open_example("Small enough to check")
+  for key in ["home", "end", "pageup", "pagedown", "ctrl+up", "alt+right"] {
+    tab.press_in("Steepness", key)
+    expect tab.value("Selected cells") == "D3"
+  }
+}
+
 test "a range can be named, unless it's off the sheet" {
   tab = open_page()
   driving.select(tab, "c4:b2")
