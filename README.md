@@ -23,7 +23,8 @@ tried only in Chromium.
 ## Using it
 
 - **Build.** Drag over some cells, type a voltage and press Enter. Or make them **Metal**, an
-  **Insulator** or **Blank**. The pencil draws freehand, and cells can be copied and pasted.
+  **Insulator** or **Blank**. The pencil draws freehand, and cells can be copied and pasted. The
+  arrow keys move the selection, and with Shift they stretch it.
 - **Average.** **Start over** resets the numbers, **Sweep once** averages every cell one time, and
   **Settle** goes on until nothing changes. Turn off **Settle after edits** to step through an edit.
 - **Look.** Select a cell to see its sum, and each electrode's share of it. Contours, arrows and a
@@ -117,6 +118,8 @@ doesn't say how near the exact answer a settled sheet is. That rests on the dire
 - Voltages run from −10,000 to 10,000, with two decimals. An entry with more is refused, not rounded.
 - A cell shows about three digits, but never fewer decimals than any typed voltage has, so that no
   number is rounded past one. The side panel shows one more.
+- The arrow keys move the selection wherever M would edit it, so a menu's button opens by Enter or
+  Space. Home, End, Page Up, Page Down and Ctrl with an arrow move it only from the grid and its bars.
 - Pasting something that has no text, such as a picture, changes nothing.
 - The spark is an illustration. It runs the steepest way through the steepest step that has a blank
   cell at one end, and isn't drawn if more than four steps tie. The grid is a flat slice, so its rod

@@ -21,7 +21,7 @@ view Page() {
   <div class="app dark" on.keydown={commands.hear(event)} on.paste={editing.hear_paste(event)}>
     <Header/>
     <main>
-      <section class="sheet" aria-label="Sheet" on.keydown={selection.hear_arrows(event)}>
+      <section class="sheet" aria-label="Sheet" on.keydown={selection.hear_moves(event)}>
         <EditBar/>
         <div class="stage"><Board field={workspace.field}/></div>
         <SweepBar/>

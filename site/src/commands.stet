@@ -38,6 +38,8 @@ pub fn hear(event: KeyEvent) {
 
   if @listener.press(event, commands) is some(id) {
     run(id)
+  } else if selection.is_arrow(event) {
+    selection.hear_moves(event)
   } else if not (event.in_text_field or event.ctrl or event.meta or event.alt) {
     hear_typing(event)
   }

@@ -25,20 +25,18 @@ const blank_shapes = [
 pub view Header() {
   <header>
     <h1><Icon name={icons.zap}/>"Electric Field Number Grid"</h1>
-    <Menu class="ghost">
-      view label() { "Examples" <Icon name={icons.chevron_down}/> }
+    <HeaderMenu title="Examples">
       for scene in Scene.all {
         <MenuItem on.click={open_example(scene)}>{scene.title}</MenuItem>
       }
-    </Menu>
-    <Menu class="ghost">
-      view label() { "New" <Icon name={icons.chevron_down}/> }
+    </HeaderMenu>
+    <HeaderMenu title="New">
       for shape in blank_shapes key shape.width {
         <MenuItem on.click={workspace.open(Sheet(shape))}>
           "{shape.width} × {shape.height} cells"
         </MenuItem>
       }
-    </Menu>
+    </HeaderMenu>
     if not earlier.sheets.is_empty() { <EarlierMenu/> }
     <button class="ghost" on.click={copy_link()}>"Copy link"</button>
     <Help/>
@@ -47,14 +45,28 @@ pub view Header() {
 }
 
 view EarlierMenu() {
-  <Menu class="ghost">
-    view label() { "Earlier" <Icon name={icons.chevron_down}/> }
+  <HeaderMenu title="Earlier">
     for at, sheet in reverse earlier.sheets key at {
       <MenuItem on.click={workspace.open(sheet)}>
         "Sheet {at + 1}, {sheet.shape.width} × {sheet.shape.height} cells"
       </MenuItem>
     }
+  </HeaderMenu>
+}
+
+view HeaderMenu(title: Str, children: view()) {
+  <Menu class="ghost" on.keydown={give_arrows_to_grid(event)}>
+    view label() { "{title}" <Icon name={icons.chevron_down}/> }
+    children()
   </Menu>
+}
+
+// A menu's button has the focus once an item is picked, and it opens the menu again on Up or Down.
+// That's taken back here, before it's drawn. Enter and Space still open it.
+fn give_arrows_to_grid(event: KeyEvent) {
+  if not selection.is_arrow(event) { return }
+  menus.close_menu()
+  selection.hear_moves(event)
 }
 
 fn open_example(scene: Scene) {

@@ -31,11 +31,20 @@ pub fn select_all() {
   select(Cell { line: 0, column: 0 }, workspace.sheet.shape.last_cell())
 }
 
+// These move the selection from anywhere on the page. Home, End and the rest do so only from the
+// grid and its bars, so that the keyboard can still scroll the side panel.
+pub fn is_arrow(event: KeyEvent) -> Bool {
+  event.key.starts_with("Arrow") and not (event.ctrl or event.meta or event.alt)
+}
+
 // The keys are a spreadsheet's, and with Shift they stretch the selection.
-pub fn hear_arrows(event: KeyEvent) {
+pub fn hear_moves(event: KeyEvent) {
   if event.in_text_field or event.alt { return }
   move = move_for(event.key, event.ctrl or event.meta, false) else return
   event.prevent_default()
+
+  // The whole page listens for the arrows too, and would make the move again.
+  event.stop_propagation()
   from = if event.shift { @far_cell } else { @cell }
   to = from.after(move, workspace.sheet.shape.last_cell(), page_rows)
   select_and_show(if event.shift { @cell } else { to }, to)
