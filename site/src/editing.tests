@@ -1,5 +1,7 @@
 import test_tabs { css, role, wait }
-import ./driving { await_settling, drag, numbers, open_slope, progress, select, set, third_row }
+import ./driving {
+  await_settling, drag, numbers, open_page, open_slope, progress, select, set, third_row,
+}
 
 with test_tabs
 
@@ -125,6 +127,18 @@ test "pasting something that has no text, such as a picture, erases nothing" {
   select(tab, "A1:A5")
   tab.paste(css("#board"), "")
   expect third_row(tab) == slope
+}
+
+test "a paste changes nothing while a menu is open" {
+  tab = open_page("/?sheet=3x1_8x1_x1_2x1")
+  select(tab, "C1")
+  tab.click("New")
+  tab.paste(role(:menu), "5")
+  expect numbers(tab, "C1") == ["2"] and tab.is_disabled("Undo")
+  tab.press("escape")
+  tab.paste("New", "5")
+  await_settling(tab)
+  expect numbers(tab, "B1 C1") == ["6.50", "5"]
 }
 
 test "Ctrl+C leaves highlighted text to the browser, and copies cells otherwise" {
