@@ -120,6 +120,7 @@ doesn't say how near the exact answer a settled sheet is. That rests on the dire
   number is rounded past one. The side panel shows one more.
 - The arrow keys move the selection wherever M would edit it, so a menu's button opens by Enter or
   Space. Home, End, Page Up, Page Down and Ctrl with an arrow move it only from the grid and its bars.
+- While a menu or the help is open, no key or paste changes the sheet or the selection.
 - Pasting something that has no text, such as a picture, changes nothing.
 - The spark is an illustration. It runs the steepest way through the steepest step that has a blank
   cell at one end, and isn't drawn if more than four steps tie. The grid is a flat slice, so its rod

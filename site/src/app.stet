@@ -6,7 +6,6 @@ import ./board { Board }
 import ./commands
 import ./contributions { Contributions }
 import ./edit_bar { EditBar }
-import ./editing
 import ./header { Header }
 import ./lightning { StrongestField }
 import ./scenes { Scene, lesson }
@@ -18,7 +17,7 @@ import ./workspace
 const config = site.Config { base: "./" }
 
 view Page() {
-  <div class="app dark" on.keydown={commands.hear(event)} on.paste={editing.hear_paste(event)}>
+  <div class="app dark" on.keydown={commands.hear(event)} on.paste={commands.hear_paste(event)}>
     <Header/>
     <main>
       <section class="sheet" aria-label="Sheet" on.keydown={selection.hear_moves(event)}>

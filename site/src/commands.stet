@@ -1,4 +1,4 @@
-// The keyboard's shortcuts.
+// The keys and pastes that the whole page hears.
 import browser
 import widgets/shortcuts { Command }
 import ./editing
@@ -36,13 +36,26 @@ pub fn hear(event: KeyEvent) {
   // Text that's highlighted, such as the sum in the side panel, is the browser's to copy.
   if shortcuts.keys_of(event) == "mod+c" and is_text_highlighted() { return }
 
-  if @listener.press(event, commands) is some(id) {
+  // This also keeps the key from the browser, whose own Ctrl+Z would reach a field behind a menu.
+  command = @listener.press(event, commands)
+  if is_covered() { return }
+
+  if command is some(id) {
     run(id)
   } else if selection.is_arrow(event) {
     selection.hear_moves(event)
   } else if not (event.in_text_field or event.ctrl or event.meta or event.alt) {
     hear_typing(event)
   }
+}
+
+pub fn hear_paste(event: TextEvent) {
+  if not is_covered() { editing.hear_paste(event) }
+}
+
+// Whether a menu or the help is open. By themselves they keep only some events from the page.
+fn is_covered() -> Bool {
+  not Window.find("[aria-haspopup][aria-expanded=true], dialog[open]", "").is_empty()
 }
 
 // Text that was left selected in a field doesn't count, as the page's selection is then collapsed.

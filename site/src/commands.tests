@@ -21,7 +21,8 @@ test "no shortcut, other key or paste gets past an open menu or the help" {
   select(tab, "B2")
   before = sheet_and_selection(tab)
 
-  tab.click(each("Examples", "New", "Earlier", "How it works"))
+  opener = each("Examples", "New", "Earlier", "How it works")
+  tab.click(opener)
   shortcuts = commands.map(command => command.keys.replace("mod", "ctrl"))
   for key in shortcuts + ["backspace", "5", "-", "left", "right", "shift+down", "end"] {
     tab.press(key)
@@ -29,7 +30,7 @@ test "no shortcut, other key or paste gets past an open menu or the help" {
   }
 
   // A browser may send a paste to where text was last selected, and not to what has the focus.
-  for target in [":focus", "h1"] {
+  for target in [":focus", if opener == "How it works" { "dialog ul" } else { "h1" }] {
     tab.paste(css(target), "7")
     expect sheet_and_selection(tab) == before
   }
