@@ -1,5 +1,5 @@
 // Steps and questions that the page tests share.
-import test_tabs { BrowserTab, becomes_true, css, open_tab }
+import test_tabs { BrowserTab, becomes_true, css, open_blank_tab, open_tab, role }
 
 // Frames are far apart, so that a test doesn't have to draw hundreds of them.
 pub fn open_page(address: Str = "/") -> BrowserTab {
@@ -8,9 +8,26 @@ pub fn open_page(address: Str = "/") -> BrowserTab {
   tab
 }
 
+// The page as the worst crash would leave it, in a browser that has only the area that outlasts one.
+pub fn open_after_crash(crashed: BrowserTab) -> BrowserTab {
+  tab = open_blank_tab(browser: "restarted")
+  for key in crashed.stored_keys(:unsent) { tab.store(:unsent, key, crashed.stored(:unsent, key)) }
+  tab.visit("/")
+  tab.set_frame_rate(1)
+  tab
+}
+
 pub fn choose(tab: BrowserTab, menu: Str, item: Str) {
   tab.click(menu)
   tab.click(item)
+}
+
+pub fn earlier_sheets(tab: BrowserTab) -> List<Text> {
+  if not tab.is_visible(role(:button, "Earlier")) { return [] }
+  tab.click("Earlier")
+  labels = tab.texts(css("[role=menuitem]"))
+  tab.press("escape")
+  labels
 }
 
 pub fn open_example(title: Str) -> BrowserTab {

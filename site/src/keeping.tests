@@ -1,7 +1,7 @@
-// Works the page in two tabs, and then checks from a third that nobody's work has been lost. Each
-// edit types a new voltage in A1, so that's what a sheet is known by.
-import test_tabs { BrowserTab, css, role }
-import ./driving { choose, numbers, open_page, set }
+// Works the page in two tabs, and then checks from a third that nobody's work has been lost, even
+// if the browser has crashed. Each edit types a new voltage in A1, which a sheet is known by.
+import test_tabs { BrowserTab, css }
+import ./driving { choose, earlier_sheets, numbers, open_after_crash, open_page, set }
 
 with test_tabs
 
@@ -26,14 +26,6 @@ fn Work.leave(edit self) {
 }
 
 fn name_of_sheet(tab: BrowserTab) -> Text { numbers(tab, "A1")[0] }
-
-fn earlier_sheets(tab: BrowserTab) -> List<Text> {
-  if not tab.is_visible(role(:button, "Earlier")) { return [] }
-  tab.click("Earlier")
-  labels = tab.texts(css("[role=menuitem]"))
-  tab.press("escape")
-  labels
-}
 
 fn take_step(tab: BrowserTab, edit work: Work, step: Step) {
   (before, was_on_link) = (name_of_sheet(tab), tab.address().contains("sheet="))
@@ -72,12 +64,13 @@ test "every sheet that was made can be opened again, unless it was changed or un
     take_step(tab, edit work, step)
   }
 
-  later = open_page()
-  expect name_of_sheet(later) == work.current
-  found = earlier_sheets(later).map(label => {
-    choose(later, "Earlier", label)
-    name_of_sheet(later)
-  })
+  for later in [open_after_crash(tab), open_page()] {
+    expect name_of_sheet(later) == work.current
+    found = earlier_sheets(later).map(label => {
+      choose(later, "Earlier", label)
+      name_of_sheet(later)
+    })
 
-  for sheet in work.left { expect found.has(sheet) }
+    for sheet in work.left { expect found.has(sheet) }
+  }
 }
