@@ -8,7 +8,7 @@ It's a web page with no server, written in Stet. Stet's pages are experimental, 
 tried only in Chromium.
 
     stet run --watch    # serves the page, and prints its address
-    stet test           # runs the tests
+    stet test           # runs the tests, and with --scripts the one that kills a browser
     stet prove          # proves the claims
     stet release        # writes the site to site/dist
 
@@ -16,9 +16,6 @@ tried only in Chromium.
 
 - **Should metal that touches an electrode take its voltage?** Real metal would. Here it stays
   unconnected, as the brief calls it, so in a row of `100 M 0` it's at 50.
-- **Should a crash be able to cost the last minute's edits?** Browsers write their storage late. Stet
-  has a safer place for the sheet, but an older build of the page wouldn't find it there.
-- **Should the sheets under Earlier have names, and a way to delete them?** The list only grows.
 
 ## Using it
 
@@ -32,6 +29,20 @@ tried only in Chromium.
 - **Keep.** The sheet is saved in the browser, and **Copy link** puts all of it in an address. Undo
   takes back an edit, or the opening of an example. When you open another sheet, yours is kept under
   **Earlier**.
+
+## What's saved
+
+The open sheet and Earlier are kept where they outlast a crash. These limits remain:
+
+- An edit takes a moment to reach the disk, so a crash in that moment loses it.
+- After a crash the page may open on an older sheet, until the latest comes back, which took a fifth
+  of a second in our runs. An edit that's made before then gives way to it.
+- The browser allows about 5 MB, and Earlier only grows. Clearing the site's data erases it all.
+- Older builds of the page don't find what this one saves. What they saved is left in place, and
+  opens here with its numbers. It's copied once, at the first save here, so it takes twice the room.
+  If there's no room for the copy, it all still opens, and the old open sheet is listed under Earlier.
+- If an older build goes on saving, in a tab that was left open, its sheet is listed under Earlier.
+  Its own Earlier comes first, so a sheet that it adds there moves the later numbers up by one.
 
 ## Its rules
 
@@ -94,7 +105,8 @@ doesn't say how near the exact answer a settled sheet is. That rests on the dire
   they give the cell's value, on such sheets too.
 - That the views put each text in its cell, and that typing, pasting, Undo and reloading act on the
   right cells. A generated run of those checks the grid against the brief's rules after each step.
-- That no sheet is lost, through generated runs of edits, openings, links and reloads in two tabs.
+- That no sheet is lost, through generated runs of edits, openings, links and reloads in two tabs,
+  with or without a crash at the end, and beside an older build. test/crash.mjs kills a real Chromium.
 - Reading a typed voltage, which is tried for every one that's allowed, and splitting the clipboard's
   text into entries.
 - The side panel's other figures: a rim's total, the shares' table and its total, and the steepest

@@ -1,5 +1,5 @@
 // Steps and questions that the page tests share.
-import test_tabs { BrowserTab, becomes_true, css, open_blank_tab, open_tab, role }
+import test_tabs { BrowserTab, becomes_true, css, open_tab, role }
 
 // Frames are far apart, so that a test doesn't have to draw hundreds of them.
 pub fn open_page(address: Str = "/") -> BrowserTab {
@@ -10,7 +10,7 @@ pub fn open_page(address: Str = "/") -> BrowserTab {
 
 // The page as the worst crash would leave it, in a browser that has only the area that outlasts one.
 pub fn open_after_crash(crashed: BrowserTab) -> BrowserTab {
-  tab = open_blank_tab(browser: "restarted")
+  tab = open_tab("/?sheet=1x1_x1", browser: "restarted")
   for key in crashed.stored_keys(:unsent) { tab.store(:unsent, key, crashed.stored(:unsent, key)) }
   tab.visit("/")
   tab.set_frame_rate(1)

@@ -5,19 +5,45 @@ import storage
 import ./scenes { Scene }
 import ./sheet { Sheet }
 import ./sheet_code { read_code }
+import ./workspace
 
 // Nothing is ever taken out, so a sheet keeps its number.
 data Kept { codes: List<Text> = [] }
 Kept is Json
 
-live kept = storage.slot("earlier sheets", Kept {})
+live kept = storage.slot("earlier sheets", Kept {}, area: :unsent)
 
-pub live sheets: List<Sheet> = @kept.value.codes.filter_map(read_code)
+// The list of the page's older builds, which this one reads and never writes.
+live older = storage.slot("earlier sheets", Kept {})
+
+// What those had saved when this build first did, copied to where it outlasts a crash.
+data Inherited { sheet_code: Text = "", codes: List<Text> = [] }
+Inherited is Json
+
+live inherited = storage.slot("inherited", Inherited {}, area: :unsent, shows_notice: false)
+
+// A sheet that an older build has saved since then, in a tab that was left open.
+live strays: List<Text> = [workspace.older_code].filter(
+  code => code != @inherited.value.sheet_code and is_someones_work(code)
+)
+
+// An older build's sheets come first, so they have the numbers that it gave them.
+live codes = Set.of(@inherited.value.codes + @older.value.codes + @kept.value.codes + @strays)
+
+pub live sheets: List<Sheet> = @codes.keys().filter_map(read_code)
+
+// If there's no room for the copy, the originals are still listed.
+pub fn inherit(sheet_code: Str) {
+  @inherited.set(Inherited { sheet_code, codes: @older.value.codes })
+}
 
 // Returns false if the browser wouldn't save it.
 pub fn keep(code: Str) -> Bool {
   if not is_someones_work(code) { return true }
-  @kept.change(it => if not it.codes.has(code) { it.codes.push(code) })
+
+  // A stray is kept first, or it would lose its number.
+  added = @strays + [Text(code)]
+  @kept.change(it => it.codes = Set.of(it.codes + added).into_list())
   not @kept.has_failed
 }
 

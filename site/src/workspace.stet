@@ -11,8 +11,17 @@ import ./sheet { Sheet }
 import ./sheet_code { code_for, read_code }
 import ./wiring { Wiring }
 
-live saved_code = storage.slot("sheet", "", on.outside_change: follow_other_tab())
-live saved: Sheet? = read_code(@saved_code.value)
+// Only `:unsent` outlasts a crash. What one took comes back as if another tab had saved it.
+live own_slot = storage.slot("sheet", "", area: :unsent, on.outside_change: follow_other_tab())
+
+// Older builds of the page save in the ordinary area, which this one reads and never writes.
+live older_slot = storage.slot("sheet", "", on.outside_change: follow_older_build())
+
+live saved_code = @own_slot.found else @older_slot.value
+live saved: Sheet? = read_code(@saved_code)
+
+// An older build's sheet, once this build has one of its own.
+pub live older_code = if @own_slot.found is none { "" } else { @older_slot.value }
 
 live link_code = code_in_address()
 
@@ -97,8 +106,11 @@ fn show_and_save(take next: Field) {
   show(next)
 
   // Other work is only saved over once there's a copy of it.
-  @continues_saved = @continues_saved or earlier.keep(@saved_code.value)
-  if @continues_saved { @saved_code.set(code_for(@sheet)) }
+  @continues_saved = @continues_saved or earlier.keep(@saved_code)
+  if @continues_saved {
+    if @own_slot.found is none { earlier.inherit(@older_slot.value) }
+    @own_slot.set(code_for(@sheet))
+  }
 
   // Otherwise a reload would bring back the link's sheet.
   if @link_code is not none { router.replace("?") }
@@ -110,6 +122,10 @@ fn follow_other_tab() {
   show(@field.carried_to(@saved else return))
   @history.clear()
   @continues_saved = true
+}
+
+fn follow_older_build() {
+  if @own_slot.found is none { follow_other_tab() }
 }
 
 task follow_link {
