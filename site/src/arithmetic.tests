@@ -42,6 +42,23 @@ test "metal averages its rim" {
   expect tab.has_text(css("aside"), "has 10 cells and one voltage")
 }
 
+const unwired =
+  "It touches a typed voltage, but isn't wired to it. To connect it, type that voltage in it."
+
+test "each cell of a piece of metal that touches a typed voltage says that it isn't wired to it" {
+  tab = open_page("/?sheet=5x1_100x1_Mx2_x1_0x1")
+  await_settling(tab)
+  select(tab, each("B1", "C1"))
+  expect numbers(tab, "B1 C1") == ["66.7", "66.7"] and tab.has_text(css("aside"), unwired)
+}
+
+test "metal that touches no typed voltage says nothing of wires, and nor does a blank cell" {
+  tab = open_page("/?sheet=5x1_100x1_x1_Mx1_x1_0x1")
+  await_settling(tab)
+  select(tab, each("B1", "C1"))
+  expect numbers(tab, "C1") == ["50.0"] and not tab.has_text(css("aside"), unwired)
+}
+
 test "a cell that averages nothing has no sum" {
   (cell, expected) = each(("A1", "100 V"), ("K1", "Insulator"), ("M13", "Undetermined"))
   tab = open_example("A gap and a sealed room")
