@@ -12,11 +12,6 @@ tried only in Chromium.
     stet prove          # proves the claims
     stet release        # writes the site to site/dist
 
-## Questions for the owner
-
-- **Should metal that touches an electrode take its voltage?** Real metal would. Here it stays
-  unconnected, as the brief calls it, so in a row of `100 M 0` it's at 50.
-
 ## Using it
 
 - **Build.** Drag over some cells, type a voltage and press Enter. Or make them **Metal**, an
@@ -60,6 +55,8 @@ The open sheet and Earlier are kept where they outlast a crash. These limits rem
   touches. Both are to within a nanovolt, so once the numbers have settled, each is that average.
 - The numbers count as settled just when a sweep would change none of them. Until then, the next
   sweep's largest change is worked out exactly (field.stet).
+- A piece of metal counts as touching a typed voltage, for the side panel's note, just when one of its
+  cells shares a side with a typed cell (wiring.stet).
 - A sheet always settles at the same numbers, whatever was showing before: those of the direct solve.
   If taking them moves a number by 50 µV or more, the run is marked as solved directly
   (settling.stet). Sweep once makes just one sweep, unless the sheet then settles.
@@ -119,7 +116,7 @@ doesn't say how near the exact answer a settled sheet is. That rests on the dire
 - Cells touch by their sides, and not by their corners. Insulators and the sheet's edge are left out
   of an average.
 - Metal is wired to nothing, even beside a typed cell, which is just one more neighbor to it. To
-  connect it, type the voltage in it.
+  connect it, type the voltage in it. The side panel says so of a piece that touches a typed cell.
 - An electrode is a patch of touching cells with the same typed voltage. Its share is of the value
   that the selected cell settles at.
 - A sweep averages every cell at once, from the numbers that were showing, so a viewer can check it.

@@ -65,6 +65,11 @@ view MetalCell(field: Field, index: Size) {
   <p>
     "This piece of metal has {cells} and one voltage. It adds up what touches it, on {rim.size.with_noun("side", "sides")}, and takes the average."
   </p>
+  if field.wiring.touches_typed(index) {
+    <p>
+      "It touches a typed voltage, but isn't wired to it. To connect it, type that voltage in it."
+    </p>
+  }
   <Average field={field} index={index} total={amount_in(field, total)} count={rim.size}/>
 }
 

@@ -8,7 +8,8 @@ pub fn open_page(address: Str = "/") -> BrowserTab {
   tab
 }
 
-// The page as the worst crash would leave it, in a browser that has only the area that outlasts one.
+// The page as the worst crash would leave it, in a browser that has only the area that outlasts
+// one.
 pub fn open_after_crash(crashed: BrowserTab) -> BrowserTab {
   tab = open_tab("/?sheet=1x1_x1", browser: "restarted")
   for key in crashed.stored_keys(:unsent) { tab.store(:unsent, key, crashed.stored(:unsent, key)) }

@@ -34,6 +34,27 @@ pub spec fn outside_of(sheet: Sheet, pieces: [Size], piece: Size, member: Size) 
   around_cell(sheet, member).filter(other => pieces[other] != piece)
 }
 
+pub proof fn a_rim_has_all_that_is_typed_beside_it(sheet: Sheet, pieces: [Size], piece: Size) {
+  require pieces.size == sheet.cells.size
+  require every member, name in pieces { name != piece or sheet.cells[member] is :metal }
+  claim every member in 0..pieces.size {
+    every other in 0..pieces.size {
+      if pieces[member] == piece
+          and sheet.cells[other] is :typed(_)
+          and sheet.shape.touch(member, other) {
+        around_piece(sheet, pieces, piece).has(other)
+      }
+    }
+  } by {
+    prove all_cells(pieces.size)[member] == member
+    prove if pieces[member] == piece
+        and sheet.cells[other] is :typed(_)
+        and sheet.shape.touch(member, other) {
+      outside_of(sheet, pieces, piece, member).has(other)
+    }
+  }
+}
+
 // A piece of metal's average is kept at the cell that it's named by.
 pub spec fn averaged_by(sheet: Sheet, pieces: [Size], cell: Size) -> List<Size> {
   match sheet.cells[cell] {

@@ -5,7 +5,7 @@ import ./shape { max_side }
 import ./sheet { Sheet }
 import ./surroundings {
   all_cells, around_cell, around_piece, averaged_by, outside_of, ascending_lists_match,
-  is_ascending,
+  is_ascending, a_rim_has_all_that_is_typed_beside_it,
 }
 
 // This many voltages can be added up without overflow.
@@ -49,6 +49,21 @@ pub fn Wiring.new(take sheet: Sheet) -> Wiring {
 
 pub fn Wiring.has_voltage(self, cell: Size) -> Bool {
   @sheet.cells[cell] is not :insulator and not @is_undetermined[cell]
+}
+
+// Whether the piece of metal that this cell is in shares a side with a typed cell.
+pub fn Wiring.touches_typed(self, cell: Size) -> Bool {
+  require cell < @sheet.cells.size and @sheet.cells[cell] is :metal
+  claim result == any member, leader in @leaders {
+    leader == @leaders[cell] and any other, content in @sheet.cells {
+      content is :typed(_) and @sheet.shape.touch(member, other)
+    }
+  }
+
+  piece = @leaders[cell]
+  proof a_piece_is_undetermined_as_a_whole(self)
+  proof a_rim_has_all_that_is_typed_beside_it(@sheet, @leaders, piece)
+  @inputs[piece].any(input => @sheet.cells[input] is :typed(_))
 }
 
 pub proof fn a_piece_is_undetermined_as_a_whole(wiring: Wiring) {
