@@ -59,7 +59,8 @@ The open sheet and Earlier are kept where they outlast a crash. These limits rem
   cells shares a side with a typed cell (wiring.stet).
 - A sheet always settles at the same numbers, whatever was showing before: those of the direct solve.
   If taking them moves a number by 50 µV or more, the run is marked as solved directly
-  (settling.stet). Sweep once makes just one sweep, unless the sheet then settles.
+  (settling.stet). Start over is the exception: it's never so marked, and that it has no such move to
+  report is only tested. Sweep once makes just one sweep, unless the sheet then settles.
 
 **The figures that a viewer reads** (figure_promises.stet), for a cell in the grid, and for the
 selected cell, its neighbors and its next value in the side panel:

@@ -51,6 +51,12 @@ test "Start over stops a run that's under way" {
   expect numbers(tab, "G2") == ["0.0"] and tab.is_enabled("Settle")
 }
 
+test "Start over on a sheet that needs no sweeps says just that it's settled" {
+  tab = open_page("/?sheet=3x1_5x1_x1_5x1")
+  tab.click("Start over")
+  expect numbers(tab, "A1 B1 C1") == ["5", "5.00", "5"] and progress(tab) == "Settled"
+}
+
 test "the page fits a phone, where Zoom makes the cells large enough to read" {
   tab = open_page()
   tab.resize(390, 800)

@@ -60,9 +60,10 @@ pub fn Run.sweeps_in(self, milliseconds: F64) -> Int {
 
 pub fn Run.start_over(edit self) {
   claim @field.wiring == old @field.wiring and @field.sweeps == 0
-  claim @field.is_at_rest() or not @has_skipped
+  claim not @has_skipped
 
-  self = Run(@field.restarted())
+  // Numbers that are at rest from the start are the answer already, so there's nothing to skip.
+  self = Run { field: Run(@field.restarted()).field }
 }
 
 // Makes up to `count` sweeps, and returns whether the field has settled.

@@ -1,7 +1,7 @@
 import ./landscapes { Landscape, Terrain, largest, worst_imbalance }
-import ./pictures { sheet_of }
+import ./pictures { Doodle, sheet_of }
 import ./shape { Side }
-import ./sheet { Sheet }
+import ./sheet { Content, Sheet }
 import ./solver { solved_field }
 import ./volts { Voltage }
 
@@ -40,6 +40,25 @@ test "starting over gives the numbers that the sheet opened with" {
   expect run.advance(1000) and run.field != Field(sheet)
   run.start_over()
   expect run == Run { field: Field(sheet) }
+}
+
+// Start over can't report a skip, so the solver mustn't move a sheet that starts at rest.
+fn expect_plain_start(sheet: Sheet) {
+  var run = Run { field: Field(sheet), has_skipped: true }
+  run.start_over()
+  expect run == Run { field: Field(sheet) }
+}
+
+test "starting over skips nothing, on any sheet" (doodle: Doodle) {
+  expect_plain_start(doodle.sheet())
+}
+
+test "starting over skips nothing on the largest sheets that start at rest" {
+  set_time_limit(120s)
+  sheet = largest(each(Terrain.all), 7)
+  level = Content.typed(Voltage { hundredths: each(-999_999, 1, 1_000_000) })
+  cells = sheet.cells.map(content => if content is :typed(_) { level } else { content })
+  expect_plain_start(Sheet.of(sheet.shape, cells) else panic("the shape is the same"))
 }
 
 fn expect_to_settle(sheet: Sheet) {
