@@ -76,11 +76,12 @@ selected cell, its neighbors and its next value in the side panel:
 - Filling a range changes just that range (sheet.stet).
 - A paste changes only the cells that it's pasted into, and each gets what was pasted there. It's
   refused only if it runs off the sheet or has an entry that can't be read (clipping.stet).
-- Start over, Sweep once and Settle leave the sheet alone, by button or by key. That's proved in two
+- Start over, Sweep once, Settle and Pause leave the sheet alone, by button or by key. That's proved in two
   halves: they never build a `Wiring`, which holds the sheet (workspace.stet, sweep_bar.stet,
   commands.stet), and the methods that they call keep the one that's there (settling.stet,
   field.stet). The first half rests on Stet's experimental model of a page. It's about the open
-  sheet, and says nothing of the saved one or of Undo.
+  sheet, and says nothing of the saved one or of Undo. The way from the keys R, N and S to those
+  commands is only tested, as below.
 
 **The shares** (shares.stet, solver.stet):
 
@@ -103,6 +104,10 @@ doesn't say how near the exact answer a settled sheet is. That rests on the dire
   they give the cell's value, on such sheets too.
 - That the views put each text in its cell, and that typing, pasting, Undo and reloading act on the
   right cells. A generated run of those checks the grid against the brief's rules after each step.
+- That the keys R, N and S do nothing to the sheet on the way to their commands. The prover won't try
+  `run` in commands.stet, since its other keys save, which may run a storage handler. So a test in
+  commands.tests presses each of them, and each button, at each stage of a run, Pause included.
+- That the arrow keys work wherever M does, and that no key or paste gets past a menu or the help.
 - That no sheet is lost, through generated runs of edits, openings, links and reloads in two tabs,
   with or without a crash at the end, and beside an older build. test/crash.mjs kills a real Chromium.
 - Reading a typed voltage, which is tried for every one that's allowed, and splitting the clipboard's

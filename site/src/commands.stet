@@ -72,6 +72,8 @@ fn hear_typing(event: KeyEvent) {
   event.prevent_default()
 }
 
+// The prover won't try `average`'s claim here, since an edit may run a storage handler. So a test
+// in commands.tests presses those keys at each stage of a run.
 fn run(id: Action) {
   match id {
     :metal => editing.fill(:metal)

@@ -1,5 +1,5 @@
-import test_tabs { BrowserTab, css }
-import ./driving { choose, open_page, progress, select, set }
+import test_tabs { BrowserTab, becomes_true, css, wait }
+import ./driving { await_settling, choose, open_page, progress, select, set }
 
 with test_tabs
 
@@ -34,4 +34,46 @@ test "no shortcut, other key or paste gets past an open menu or the help" {
     tab.paste(css(target), "7")
     expect sheet_and_selection(tab) == before
   }
+}
+
+fn await_a_sweep(tab: BrowserTab) {
+  expect becomes_true(1m, () => not progress(tab).starts_with("Sweep 0."))
+}
+
+test "S pauses the first example partway, and leaves its selected cell blank" {
+  tab = open_page()
+  await_a_sweep(tab)
+  tab.press("s")
+  paused = progress(tab)
+  wait(10s)
+  expect progress(tab) == paused and paused.starts_with("Sweep ") and tab.is_enabled("Settle")
+  expect tab.count(css("[data-cell=G11].open")) == 1 and tab.is_disabled("Undo")
+}
+
+type Stage = under_way | paused | started_over | swept_once | settled
+
+fn bring_to(tab: BrowserTab, stage: Stage) {
+  await_a_sweep(tab)
+  match stage {
+    :under_way => expect tab.is_enabled("Pause")
+    :paused => tab.click("Pause")
+    :started_over => tab.click("Start over")
+    :swept_once => tab.click("Sweep once")
+    :settled => await_settling(tab)
+  }
+}
+
+// The selection has a cell of each kind, so whatever it was filled with would show.
+test "at each stage of a run, its keys and its buttons leave what was typed alone" {
+  set_time_limit(120s)
+  code = "24x1_-1.5x1_x19_Mx1_9x1_Ix1_x1"
+  tab = open_page("/?sheet={code}")
+  tab.press("ctrl+a")
+  bring_to(tab, each(Stage.all))
+  (key, button) = each(("r", "Start over"), ("n", "Sweep once"), ("s", css(".settle")))
+  if each(false, true) { tab.press(key) } else if tab.is_enabled(button) { tab.click(button) }
+  wait(2s)
+  tab.click("Copy link")
+  expect (tab.copied() else "").ends_with("#sheet={code}")
+  expect tab.is_disabled("Undo") and tab.stored_keys(:unsent).is_empty()
 }
