@@ -76,12 +76,12 @@ selected cell, its neighbors and its next value in the side panel:
 - Filling a range changes just that range (sheet.stet).
 - A paste changes only the cells that it's pasted into, and each gets what was pasted there. It's
   refused only if it runs off the sheet or has an entry that can't be read (clipping.stet).
-- Start over, Sweep once, Settle and Pause leave the sheet alone, by button or by key. That's proved in two
-  halves: they never build a `Wiring`, which holds the sheet (workspace.stet, sweep_bar.stet,
-  commands.stet), and the methods that they call keep the one that's there (settling.stet,
-  field.stet). The first half rests on Stet's experimental model of a page. It's about the open
-  sheet, and says nothing of the saved one or of Undo. The way from the keys R, N and S to those
-  commands is only tested, as below.
+- Start over, Sweep once, Settle and Pause leave the sheet alone. That's proved in two halves: they
+  never build a `Wiring`, which holds the sheet (workspace.stet, sweep_bar.stet, commands.stet), and
+  the methods that they call keep the one that's there (settling.stet, field.stet). The first half
+  rests on Stet's experimental model of a page. It's about the open sheet, and says nothing of the
+  saved one or of Undo. It covers the buttons, but the way from the keys R, N and S to those commands
+  is only tested, as below.
 
 **The shares** (shares.stet, solver.stet):
 
@@ -108,6 +108,7 @@ doesn't say how near the exact answer a settled sheet is. That rests on the dire
   `run` in commands.stet, since its other keys save, which may run a storage handler. So a test in
   commands.tests presses each of them, and each button, at each stage of a run, Pause included.
 - That the arrow keys work wherever M does, and that no key or paste gets past a menu or the help.
+- That a cell has just the decimals that are described below, and no more.
 - That no sheet is lost, through generated runs of edits, openings, links and reloads in two tabs,
   with or without a crash at the end, and beside an older build. test/crash.mjs kills a real Chromium.
 - Reading a typed voltage, which is tried for every one that's allowed, and splitting the clipboard's
@@ -135,7 +136,7 @@ doesn't say how near the exact answer a settled sheet is. That rests on the dire
   number is rounded past one. The side panel shows one more.
 - The arrow keys move the selection wherever M would edit it, so a menu's button opens by Enter or
   Space. Home, End, Page Up, Page Down and Ctrl with an arrow move it only from the grid and its bars.
-- While a menu or the help is open, no key or paste changes the sheet or the selection.
+- While a menu or the help is open, no key or paste reaches the grid behind it.
 - Pasting something that has no text, such as a picture, changes nothing.
 - The spark is an illustration. It runs the steepest way through the steepest step that has a blank
   cell at one end, and isn't drawn if more than four steps tie. The grid is a flat slice, so its rod
@@ -146,7 +147,7 @@ doesn't say how near the exact answer a settled sheet is. That rests on the dire
 
 ## The code
 
-It's all in site/src.
+It's all in site/src, but for the script in test/.
 
 | Part | Files |
 |-|-|
