@@ -11,8 +11,7 @@ import { join } from "node:path";
 import { setTimeout as sleep } from "node:timers/promises";
 import { isDeepStrictEqual } from "node:util";
 
-const { SITE, PORT, CHROME_PATH, STET_NO_BROWSER_SANDBOX } = process.env;
-const origin = `http://127.0.0.1:${PORT}`;
+const { SITE, CHROME_PATH, STET_NO_BROWSER_SANDBOX } = process.env;
 const profile = mkdtempSync(join(tmpdir(), "crash-"));
 
 // An address that names no file gets an empty page, from which the test can set up the storage.
@@ -20,7 +19,9 @@ const server = createServer((request, response) => {
   const file = join(SITE, request.url === "/" ? "index.html" : request.url);
   response.setHeader("content-type", file.endsWith(".js") ? "text/javascript" : "text/html");
   response.end(existsSync(file) ? readFileSync(file) : "<!doctype html>");
-}).listen(PORT, "127.0.0.1");
+}).listen(0, "127.0.0.1");
+await once(server, "listening");
+const origin = `http://127.0.0.1:${server.address().port}`;
 
 let browser, send;
 
