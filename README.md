@@ -19,8 +19,12 @@ tried only in Chromium.
   arrow keys move the selection, and with Shift they stretch it.
 - **Average.** **Start over** resets the numbers, **Sweep once** averages every cell one time, and
   **Settle** goes on until nothing changes. Turn off **Settle after edits** to step through an edit.
-- **Look.** Select a cell to see its sum, and each electrode's share of it. Contours, arrows and a
-  spark are drawn on the grid, which is colored by voltage or by steepness.
+- **Name.** Select some typed or metal cells, type in the **Name** field and press Enter. An empty
+  entry removes their names. All the cells with one name are a part.
+- **Look.** Select a cell to see its sum, and each electrode's share of it. Contours, names, arrows,
+  discs and a spark are drawn on the grid, which is colored by voltage or by steepness.
+- **Compare.** **Field at each part** gives each part's steepest step, and its ratio to a baseline.
+  Click a part there to make it the baseline.
 - **Keep.** The sheet is saved in the browser, and **Copy link** puts all of it in an address. Undo
   takes back an edit, or the opening of an example. When you open another sheet, yours is kept under
   **Earlier**.
@@ -118,14 +122,35 @@ doesn't say how near the exact answer a settled sheet is. That rests on the dire
   in windows down to 320 pixels wide.
 - The contours, the arrows, the colors, the spark, the pencil, copying, saving and links.
 
+## Names and parts
+
+- A name is trimmed, has up to 20 characters of any kind, and differs by case. A letter with its
+  accents, or an emoji, counts as one. A longer name is refused, as is a selection with nothing to name.
+- A cell keeps its name while it's typed or metal. Copied cells carry no names.
+- Names and the baseline are saved, linked and kept with the sheet, and each change is one step for
+  Undo. None of that touches a cell, its number or the run, even in another tab.
+- A half-typed name is set when the field is left, as a voltage is. The field is off while drawing.
+- Named typed cells make one electrode for each name and voltage. Metal has no share.
+- A part's figure is its steepest step, up or down, to a blank neighbor. Of steps that round alike, the
+  first blank cell in reading order is named. The largest figure comes first, equal ones go by their
+  parts' first cells, and a part with no step has dashes and comes last.
+- A ratio divides the figures shown, to two decimals, with halves up. All are dashes if the baseline
+  shows zero or a dash. The top row is the baseline until one is chosen, and again if that one is
+  clicked a second time or its name leaves the sheet.
+- Until the sheet settles, the comparison lists just the parts, and a baseline can still be chosen.
+- A name is written once, on its part, wherever it hides least. If the part is too small for it, it
+  runs over the cells nearby.
+- An example keeps its lesson however it's named, but counts as changed, and is kept under Earlier.
+- Contours and the spark leave a gap round each number, and no contour is drawn on typed or metal cells.
+
 ## Where the brief was silent
 
 - Cells touch by their sides, and not by their corners. Insulators and the sheet's edge are left out
   of an average.
 - Metal is wired to nothing, even beside a typed cell, which is just one more neighbor to it. To
   connect it, type the voltage in it. The side panel says so of a piece that touches a typed cell.
-- An electrode is a patch of touching cells with the same typed voltage. Its share is of the value
-  that the selected cell settles at.
+- An electrode with no name is a patch of touching unnamed cells with the same typed voltage. A share
+  is of the value that the selected cell settles at.
 - A sweep averages every cell at once, from the numbers that were showing, so a viewer can check it.
   Cells start at zero, or at the typed voltage nearest to zero if that's out of range.
 - The numbers have settled when a sweep changes none of them by a nanovolt. Sweeps stop just short of
