@@ -1,5 +1,8 @@
 // Lets a test draw its sheet.
+import extra/data_table/cells { Block }
+import ./addresses { read_corners }
 import ./field { Field }
+import ./names { NamedSheet, unnamed }
 import ./shape { Shape }
 import ./sheet { Content, Sheet }
 
@@ -8,6 +11,21 @@ pub fn sheet_of(rows: [Str]) -> Sheet {
   cells = rows.flat_map(row => row.words().list().map(content_of))
   Sheet.of(Shape { width: cells.size / rows.size, height: rows.size }, cells)
     else panic("the rows are ragged")
+}
+
+pub fn block_at(range: Str, sheet: Sheet) -> Block {
+  (from, to) = read_corners(range, sheet.shape) else panic("the range is off the sheet")
+  Block.between(from, to)
+}
+
+// Each part is a range and a name, as in ("A1:C1", "Plate").
+pub fn named_of(rows: [Str], parts: [(Str, Str)]) -> NamedSheet {
+  var named = unnamed(sheet_of(rows))
+  for (range, name) in parts {
+    named = named.with_name(block_at(range, named.sheet), name) catch _ { panic("a name is refused") }
+  }
+
+  named
 }
 
 pub fn settled(rows: [Str]) -> Field {
