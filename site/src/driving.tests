@@ -31,6 +31,12 @@ pub fn earlier_sheets(tab: BrowserTab) -> List<Text> {
   labels
 }
 
+// The sheet's code, as Copy link gives it.
+pub fn linked_code(tab: BrowserTab) -> Text {
+  tab.click("Copy link")
+  (tab.copied() else "").cut_text("#sheet=").1 else panic("the link has no sheet")
+}
+
 pub fn open_example(title: Str) -> BrowserTab {
   tab = open_page()
   choose(tab, "Examples", title)

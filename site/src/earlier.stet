@@ -2,6 +2,7 @@
 // in the same tab, and only until it's reloaded.
 import json { Json }
 import storage
+import ./names { NamedSheet, unnamed }
 import ./scenes { Scene }
 import ./sheet { Sheet }
 import ./sheet_code { read_code }
@@ -30,7 +31,7 @@ live strays: List<Text> = [workspace.older_code].filter(
 // An older build's sheets come first, so they have the numbers that it gave them.
 live codes = Set.of(@inherited.value.codes + @older.value.codes + @kept.value.codes + @strays)
 
-pub live sheets: List<Sheet> = @codes.keys().filter_map(read_code)
+pub live sheets: List<NamedSheet> = @codes.keys().filter_map(read_code)
 
 // If there's no room for the copy, the originals are still listed.
 pub fn inherit(sheet_code: Str) {
@@ -49,6 +50,6 @@ pub fn keep(code: Str) -> Bool {
 
 // A code that can't be read is kept too, since another version of the page may have written it.
 fn is_someones_work(code: Str) -> Bool {
-  sheet = read_code(code) else return not code.is_empty()
-  sheet != Sheet(sheet.shape) and Scene.all.all(scene => scene.sheet() != sheet)
+  named = read_code(code) else return not code.is_empty()
+  named.sheet != Sheet(named.sheet.shape) and Scene.all.all(scene => unnamed(scene.sheet()) != named)
 }

@@ -41,7 +41,7 @@ pub fn fill(content: Content) {
 
   var sheet = workspace.sheet
   sheet.fill(selection.block, content)
-  workspace.change(sheet)
+  workspace.change_cells(sheet)
 }
 
 // As in a spreadsheet, typing on the grid replaces what was there.
@@ -99,5 +99,5 @@ pub fn hear_paste(event: TextEvent) {
     return
   }
 
-  workspace.change(sheet)
+  workspace.change_cells(sheet)
 }

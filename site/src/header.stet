@@ -7,6 +7,7 @@ import ./addresses { read_corners }
 import ./earlier
 import ./help { Help }
 import ./layers { LayerBar }
+import ./names { unnamed }
 import ./scenes { Scene }
 import ./selection
 import ./shape { Shape }
@@ -32,7 +33,7 @@ pub view Header() {
     </HeaderMenu>
     <HeaderMenu title="New">
       for shape in blank_shapes key shape.width {
-        <MenuItem on.click={workspace.open(Sheet(shape))}>
+        <MenuItem on.click={workspace.open(unnamed(Sheet(shape)))}>
           "{shape.width} × {shape.height} cells"
         </MenuItem>
       }
@@ -46,9 +47,9 @@ pub view Header() {
 
 view EarlierMenu() {
   <HeaderMenu title="Earlier">
-    for at, sheet in reverse earlier.sheets key at {
-      <MenuItem on.click={workspace.open(sheet)}>
-        "Sheet {at + 1}, {sheet.shape.width} × {sheet.shape.height} cells"
+    for at, named in reverse earlier.sheets key at {
+      <MenuItem on.click={workspace.open(named)}>
+        "Sheet {at + 1}, {named.sheet.shape.width} × {named.sheet.shape.height} cells"
       </MenuItem>
     }
   </HeaderMenu>
@@ -70,7 +71,7 @@ fn give_arrows_to_grid(event: KeyEvent) {
 }
 
 fn open_example(scene: Scene) {
-  workspace.open(scene.sheet())
+  workspace.open(unnamed(scene.sheet()))
   (cell, _) =
     read_corners(scene.focus, workspace.sheet.shape) else panic("a scene's focus is on its sheet")
   selection.select(cell, cell)
@@ -81,7 +82,7 @@ action copy_link() {
 
   // A browser doesn't send what follows the #, so no host can refuse it for its length.
   (path, _) = Window.address().cut('#').0.cut('?')
-  if await Clipboard.write("{window.origin}{path}#sheet={code_for(workspace.sheet)}") {
+  if await Clipboard.write("{window.origin}{path}#sheet={code_for(workspace.named)}") {
     toasts.show("A link to this sheet was copied.", kind: :success)
   } else {
     toasts.show("This browser wouldn't copy the link.", kind: :error)

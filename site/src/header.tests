@@ -7,7 +7,7 @@ with test_tabs
 
 test "a link asks its host for just the page, and opens its sheet all the same" (doodle: Doodle) {
   set_time_limit(120s)
-  sheet = doodle.sheet()
+  sheet = unnamed(doodle.sheet())
   tab = open_page("/?sheet={code_for(sheet)}")
   tab.click("Copy link")
   (_, after_scheme) = (tab.copied() else "").cut_text("://")

@@ -1,5 +1,6 @@
 import test_tabs { css }
 import ./driving { await_settling, numbers, open_example, open_page, open_slope, select }
+import ./names { unnamed }
 import ./pictures { Doodle }
 import ./sheet_code { code_for }
 import ./solver { solved_field }
@@ -54,7 +55,7 @@ test "a steeper step that has no air in it doesn't make the panel wrong" {
 test "no step that the panel speaks of is steeper than the one that it names" (doodle: Doodle) {
   set_time_limit(120s)
   sheet = doodle.sheet()
-  tab = open_page("/#sheet={code_for(sheet)}")
+  tab = open_page("/#sheet={code_for(unnamed(sheet))}")
   await_settling(tab)
   named = tab.texts(css(".drop")).first() else return
   named_drop = named.cut(' ').0.to_float() else panic("the drop is a number")

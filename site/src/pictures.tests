@@ -1,8 +1,9 @@
 // Lets a test draw its sheet.
+import random
 import extra/data_table/cells { Block }
 import ./addresses { read_corners }
 import ./field { Field }
-import ./names { NamedSheet, unnamed }
+import ./names { Name, NamedSheet, unnamed }
 import ./shape { Shape }
 import ./sheet { Content, Sheet }
 
@@ -48,4 +49,16 @@ pub fn Doodle.sheet(self) -> Sheet {
   var cells = List.filled(shape.count(), Content.blank)
   for (place, content) in @marks { cells[Int(place) % cells.size] = content }
   Sheet.of(shape, cells) else panic("there's a content for each cell")
+}
+
+// Names a sheet's cells from a few names, or leaves them without, as a seed decides. Half of the
+// cells take the name of the one before, so that parts have some size.
+pub fn named_at_random(take sheet: Sheet, seed: u32) -> NamedSheet {
+  var rng = random.new(seed), names = List<Name?>()
+  choices = ["", "a", "A", "A1", "~_x1 é%#"].map(Name.read)
+  for cell in 0..sheet.cells.size {
+    names.push(if cell > 0 and rng.below(2) == 0 { names[cell - 1] } else { choices[rng.below(choices.size)] })
+  }
+
+  NamedSheet(sheet, names, choices[rng.below(choices.size)])
 }

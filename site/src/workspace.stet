@@ -1,10 +1,11 @@
-// The sheet that's open, and its numbers.
+// The sheet that's open, with its names and its numbers.
 import router
 import storage
 import extra/undo
 import widgets/toasts
 import ./earlier
 import ./field { Field }
+import ./names { Name, NamedSheet, unnamed }
 import ./scenes { Scene }
 import ./settling { Run }
 import ./sheet { Sheet }
@@ -18,7 +19,7 @@ live own_slot = storage.slot("sheet", "", area: :unsent, on.outside_change: foll
 live older_slot = storage.slot("sheet", "", on.outside_change: follow_older_build())
 
 live saved_code = @own_slot.found else @older_slot.value
-live saved: Sheet? = read_code(@saved_code)
+live saved: NamedSheet? = read_code(@saved_code)
 
 // An older build's sheet, once this build has one of its own.
 pub live older_code = if @own_slot.found is none { "" } else { @older_slot.value }
@@ -26,10 +27,12 @@ pub live older_code = if @own_slot.found is none { "" } else { @older_slot.value
 live link_code = code_in_address()
 
 // A sheet from a link leaves the saved one alone, until it's changed.
-live linked: Sheet? = read_code(@link_code else "")
+live linked: NamedSheet? = read_code(@link_code else "")
 
-var run = Run(Field(first_sheet()))
-var history = undo.History<Sheet>.new(max_steps: 200)
+var run = Run(Field(first_sheet().sheet))
+var names: List<Name?> = first_sheet().names
+var baseline: Name? = first_sheet().baseline
+var history = undo.History<NamedSheet>.new(max_steps: 200)
 var is_mid_stroke = false
 
 // Whether the open sheet is the saved one, or was made from it. If not, that's other work.
@@ -41,6 +44,7 @@ pub var settles_after_edits = true
 pub live field = @run.field
 pub live wiring = @field.wiring
 pub live sheet = @wiring.sheet
+pub live named = NamedSheet(@sheet, @names, @baseline)
 pub live has_skipped = @run.has_skipped
 pub live next_change = @field.next_change()
 pub live is_settled = @next_change == 0
@@ -53,63 +57,91 @@ fn code_in_address() -> Text? {
   if fragment.strip_prefix("sheet=") is some(code) { code } else { router.query("sheet") }
 }
 
-fn first_sheet() -> Sheet { @linked else @saved else Scene.lightning.sheet() }
+fn first_sheet() -> NamedSheet { @linked else @saved else unnamed(Scene.lightning.sheet()) }
 
 fn opens_on_saved() -> Bool { @linked is none and @saved is not none }
 
 // Opening a sheet is a step that Undo takes back.
-pub fn open(take opened: Sheet) {
-  if opened == @sheet { return show(Field(opened)) }
+pub fn open(opened: NamedSheet) {
+  if opened == @named { return show_afresh(opened) }
   begin_step()
   @continues_saved = false
-  show_and_save(Field(opened))
+  show_afresh(opened)
+  save()
 }
 
-pub fn change(take changed: Sheet) {
-  if changed == @sheet { return }
+pub fn change(changed: NamedSheet) {
+  if changed == @named { return }
   begin_step()
-  show_and_save(@field.carried_to(changed))
+  show_and_save(changed)
 }
+
+pub fn change_cells(take changed: Sheet) { change(@named.with_sheet(changed)) }
 
 // A whole stroke is one step for Undo, unless something else changes the sheet partway through it.
 pub fn extend_stroke(take changed: Sheet) {
   if changed == @sheet { return }
   if not @is_mid_stroke { begin_step() }
-  show_and_save(@field.carried_to(changed))
+  show_and_save(@named.with_sheet(changed))
   @is_mid_stroke = true
 }
 
 pub fn begin_stroke() { @is_mid_stroke = false }
 
 fn begin_step() {
-  if @linked is not none and @saved is some(own) and own != @sheet { @history.record(own) }
-  @history.record(@sheet)
+  if @linked is not none and @saved is some(own) and own != @named { @history.record(own) }
+  @history.record(@named)
 }
 
 pub fn undo() {
-  var previous = @sheet
-  if @history.undo(edit previous) { show_and_save(@field.carried_to(previous)) }
+  var previous = copy @named
+  if @history.undo(edit previous) { show_and_save(previous) }
 }
 
 pub fn redo() {
-  var later = @sheet
-  if @history.redo(edit later) { show_and_save(@field.carried_to(later)) }
+  var later = copy @named
+  if @history.redo(edit later) { show_and_save(later) }
 }
 
-fn show(take next: Field) {
+// Goes on from the numbers that are showing. Every edit, Undo and Redo comes through here.
+fn show(next: NamedSheet) {
+  claim @sheet == next.sheet and @names == next.names and @baseline == next.baseline
+
+  // A change of names or baseline leaves the cells, their numbers and the run just as they were.
+  claim if next.sheet == old @sheet {
+    identical(@run, old @run) and @is_settling == old @is_settling
+  }
+
+  if next.sheet != @sheet { begin_run(@field.carried_to(next.sheet)) }
+  show_names(next)
+}
+
+fn show_afresh(next: NamedSheet) {
+  begin_run(Field(next.sheet))
+  show_names(next)
+}
+
+fn begin_run(take next: Field) {
   @run = Run(next)
   @is_settling = @settles_after_edits
+}
+
+fn show_names(next: NamedSheet) {
+  (@names, @baseline) = (next.names, next.baseline)
   @is_mid_stroke = false
 }
 
-fn show_and_save(take next: Field) {
+fn show_and_save(next: NamedSheet) {
   show(next)
+  save()
+}
 
+fn save() {
   // Other work is only saved over once there's a copy of it.
   @continues_saved = @continues_saved or earlier.keep(@saved_code)
   if @continues_saved {
     if @own_slot.found is none { earlier.inherit(@older_slot.value) }
-    @own_slot.set(code_for(@sheet))
+    @own_slot.set(code_for(@named))
   }
 
   // Otherwise a reload would bring back the link's sheet.
@@ -119,7 +151,7 @@ fn show_and_save(take next: Field) {
 // This tab's history is dropped, or Undo here would erase the other's work.
 fn follow_other_tab() {
   if @linked is not none { return }
-  show(@field.carried_to(@saved else return))
+  show(@saved else return)
   @history.clear()
   @continues_saved = true
 }
@@ -133,7 +165,7 @@ task follow_link {
 
   // A link that's pasted into this tab's address doesn't load the page again, and nor does Back.
   if router.arrival is :back_forward {
-    show(Field(first_sheet()))
+    show_afresh(first_sheet())
     @history.clear()
     @continues_saved = opens_on_saved()
   }

@@ -1,6 +1,6 @@
 import test_tabs { css, role }
 import ./driving {
-  await_settling, choose, numbers, open_example, open_page, open_slope, set, third_row,
+  await_settling, choose, linked_code, numbers, open_example, open_page, open_slope, set, third_row,
 }
 
 with test_tabs
@@ -174,4 +174,16 @@ test "a link that's pasted into an open tab shows its sheet, and Back shows one'
   for _ in 0..2 { tab.back() }
   await_settling(tab)
   expect third_row(tab) == slope and not tab.is_visible(role(:button, "Earlier"))
+}
+
+test "a link's names go with its cells through an edit, Undo, a reload and Earlier" {
+  tab = open_page("/#sheet=3x1_8x1_x1_2x1~42_41x1_x1_42x1")
+  set(tab, "A1", "M")
+  set(tab, "C1", " ")
+  expect linked_code(tab) == "3x1_Mx1_x2~_41x1_x2"
+  tab.click("Undo")
+  tab.reload()
+  choose(tab, "New", "9 × 7 cells")
+  choose(tab, "Earlier", "Sheet 1, 3 × 1 cells")
+  expect linked_code(tab) == "3x1_Mx1_x1_2x1~42_41x1_x1_42x1"
 }
