@@ -81,6 +81,21 @@ pub fn set(tab: BrowserTab, range: Str, entry: Str) {
   tab.press("enter")
 }
 
+pub fn name_cells(tab: BrowserTab, range: Str, entry: Str) {
+  select(tab, range)
+  tab.type("Name", entry)
+  tab.press("enter")
+}
+
+// Seven columns and five rows with no names, which have 100 V in row 1, and 0 V in D4 and row 5.
+pub const spike_code = "7x5_100x7_x17_0x1_x3_0x7"
+
+pub fn open_spike() -> BrowserTab {
+  tab = open_page("/#sheet={spike_code}")
+  await_settling(tab)
+  tab
+}
+
 // A sheet of seven columns and five rows, with 60 V down its left side and 0 V down its right.
 pub fn open_slope() -> BrowserTab {
   tab = open_example("Small enough to check")

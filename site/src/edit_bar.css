@@ -3,6 +3,10 @@
 form { position: relative; display: flex; gap: 6px; margin-right: 10px; }
 .input { width: 10rem; }
 
+.naming { flex: 1 1 7rem; max-width: 14rem; margin: 0 0 0 10px; }
+.naming input { flex: 1; width: 0; }
+.naming .problem { right: 0; }
+
 .problem {
   position: absolute;
   top: calc(100% + 6px);
@@ -26,6 +30,7 @@ form { position: relative; display: flex; gap: 6px; margin-right: 10px; }
 @media (max-width: 1250px) {
   .range { width: 5.2rem; padding-inline: 6px; }
   form { flex: 1 1 9rem; margin: 0; }
+  .naming { margin: 0; }
   .input { flex: 1; width: 0; }
   .fill { gap: 4px; padding-inline: 5px; }
 }

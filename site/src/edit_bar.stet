@@ -3,6 +3,7 @@ import icons { Icon }
 import widgets/toasts
 import ./addresses { block_name, read_corners }
 import ./editing
+import ./naming
 import ./selection
 import ./sheet { Content }
 import ./workspace
@@ -40,6 +41,7 @@ pub view EditBar() {
       keys="Delete"
       tip="Open air, which averages its neighbors"
     />
+    <NameField/>
     <History/>
   </div>
 }
@@ -97,6 +99,25 @@ view EntryField() {
     </div>
     <button>"Set"</button>
     if editing.is_refused { <p class="problem" role="alert">{editing.advice}</p> }
+  </form>
+}
+
+view NameField() {
+  <form class="naming" novalidate on.submit={naming.submit()}>
+    <input
+      aria-label="Name"
+      placeholder="Name these cells"
+      autocomplete="off"
+      spellcheck="false"
+      enterkeyhint="done"
+      disabled={editing.is_drawing}
+      aria-invalid={naming.problem is not none}
+      value={naming.entry}
+      on.input={naming.set_draft(value)}
+      on.keydown.escape={naming.finish()}
+      on.blur={naming.leave()}
+    />
+    if naming.problem is some(problem) { <p class="problem" role="alert">{problem}</p> }
   </form>
 }
 

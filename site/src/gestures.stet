@@ -1,6 +1,7 @@
 // What a pointer does on the grid.
 import extra/data_table/cells { Block, Cell }
 import ./editing
+import ./naming
 import ./selection
 import ./strokes { Spot, spots_between }
 import ./workspace
@@ -12,6 +13,7 @@ var drag: Drag? = none
 
 pub fn press(event: PointerEvent, spot: Spot) {
   editing.leave()
+  naming.leave()
   workspace.begin_stroke()
   is_drawing = editing.is_drawing
   from = if event.shift and not is_drawing {
