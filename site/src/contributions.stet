@@ -10,7 +10,7 @@ import ./volts { figure, nanovolts_in_volt }
 import ./workspace
 
 live solver = Solver(workspace.wiring)
-live electrodes = electrodes_of(workspace.sheet)
+live electrodes = electrodes_of(workspace.named)
 
 live weights: List<F64>? = if workspace.wiring.has_voltage(selection.index) {
   @solver.weights(workspace.wiring, selection.index)
@@ -18,7 +18,8 @@ live weights: List<F64>? = if workspace.wiring.has_voltage(selection.index) {
   none
 }
 
-pub data Row { name: Text, voltage: Text, share: F64, gives: F64 }
+// Rows may share a name, so each is known by its first cell.
+pub data Row { first_cell: Int, name: Text, voltage: Text, share: F64, gives: F64 }
 pub Row is fields.Fields
 
 live rows: List<Row> = if @weights is some(weights) {
@@ -29,6 +30,7 @@ live rows: List<Row> = if @weights is some(weights) {
 
 fn row_for(share: Share) -> Row {
   Row {
+    first_cell: share.electrode.cells[0],
     name: share.electrode.name(workspace.sheet.shape),
     voltage: share.electrode.voltage.label(),
     share: share.fraction,
@@ -48,7 +50,7 @@ const columns = [
 ]
 
 pub view Contributions() {
-  live table = data_table.table(@rows, row => row.name, columns)
+  live table = data_table.table(@rows, row => "{row.first_cell}", columns)
 
   if @rows.is_empty() { return }
   <section aria-label="Contributions">

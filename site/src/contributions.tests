@@ -1,5 +1,7 @@
 import test_tabs { BrowserTab, css }
-import ./driving { await_settling, numbers, open_example, open_page, open_slope, select, set }
+import ./driving {
+  await_settling, name_cells, numbers, open_example, open_page, open_slope, open_spike, select, set,
+}
 
 with test_tabs
 
@@ -15,6 +17,28 @@ test "a cell a third of the way across owes two thirds to the nearer plate" {
   expect table_of(tab)
     == ["A1:A5 | 66.67% | × 60 V | 40.00 V", "G1:G5 | 33.33% | × −30 V | −10.00 V"]
   expect tab.texts(css(".total")) == ["30.00 V"] and numbers(tab, "C3") == ["30.0"]
+}
+
+test "a named spike has a share of its own, and cuts the ground in two" {
+  tab = open_spike()
+  name_cells(tab, "D3:D5", " Spike ")
+  select(tab, "D3")
+  expect tab.texts(css(".shares td:nth-child(-n+2)")).join(" ")
+    == "A1:G1 39.39% Spike 42.43% A5:C5 9.09% E5:G5 9.09%"
+}
+
+test "a part has a share for each of its voltages" {
+  tab = open_page("/#sheet=6x1_100x1_x1_40x1_x2_10x1")
+  for (cell, name) in [("A1", "Ends"), ("F1", "Ends"), ("C1", "Mid")] {
+    name_cells(tab, cell, name)
+  }
+
+  select(tab, "D1")
+  expect table_of(tab) == [
+    "Ends | 0.00% | × 100 V | 0.00 V",
+    "Mid | 66.67% | × 40 V | 26.67 V",
+    "Ends | 33.33% | × 10 V | 3.33 V",
+  ]
 }
 
 test "before it has settled, the table says where a cell is heading" {
