@@ -19,6 +19,15 @@ test "a cell a third of the way across owes two thirds to the nearer plate" {
   expect tab.texts(css(".total")) == ["30.00 V"] and numbers(tab, "C3") == ["30.0"]
 }
 
+test "the first example's shares are its four parts, and retyped cells have lost their name" {
+  set_time_limit(120s)
+  tab = open_page()
+  expect tab.texts(css(".shares td:nth-child(-n+2)")).join(" ")
+    == "Cloud 16.72% Rod 71.82% Hill 6.09% Ground 5.37%"
+  for entry in [" ", "0"] { set(tab, "G12:G14", entry) }
+  expect tab.texts(css(".shares td:first-child")) == ["Cloud", "G12:G14", "Hill", "Rod", "Ground"]
+}
+
 test "a named spike has a share of its own, and cuts the ground in two" {
   tab = open_spike()
   name_cells(tab, "D3:D5", " Spike ")
@@ -95,7 +104,7 @@ test "the shares of a cloud at −9999.75 V can be read without scrolling sidewa
   set(tab, "A1:AA1", "-9999.75")
   await_settling(tab)
   select(tab, "G11")
-  expect table_of(tab)[0] == "A1:AA1 | 16.72% | × −9999.75 V | −1672.059 V"
+  expect table_of(tab)[0] == "Cloud | 16.72% | × −9999.75 V | −1672.059 V"
   for (width, height) in [(1440, 900), (390, 800)] {
     tab.resize(width, height)
     expect_shares_in_sight(tab)

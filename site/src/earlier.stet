@@ -5,7 +5,7 @@ import storage
 import ./names { NamedSheet, unnamed }
 import ./scenes { Scene }
 import ./sheet { Sheet }
-import ./sheet_code { read_code }
+import ./sheet_code { code_for, code_for_names, read_code }
 import ./workspace
 
 // Nothing is ever taken out, so a sheet keeps its number.
@@ -51,5 +51,20 @@ pub fn keep(code: Str) -> Bool {
 // A code that can't be read is kept too, since another version of the page may have written it.
 fn is_someones_work(code: Str) -> Bool {
   named = read_code(code) else return not code.is_empty()
-  named.sheet != Sheet(named.sheet.shape) and Scene.all.all(scene => unnamed(scene.sheet()) != named)
+  named.sheet != Sheet(named.sheet.shape) and not example_codes.has(code)
+}
+
+// Older builds saved an unchanged example without names.
+const example_codes: List<Text> =
+  Scene.all.flat_map(scene => [scene.named(), unnamed(scene.sheet())].map(code_for))
+
+// An example that has had all its names removed is someone's work. Its code spells out that it has
+// none, to tell it from one that an older build saved.
+pub fn code_to_save(named: NamedSheet) -> Text {
+  code = code_for(named)
+  if example_codes.has(code) and not named.has_parts() {
+    code + code_for_names(named)
+  } else {
+    code
+  }
 }

@@ -1,7 +1,8 @@
 // What an older build of the page has saved, before this one was opened or in a tab beside it.
 import test_tabs { BrowserTab, css, open_blank_tab }
 import ./driving {
-  await_settling, choose, earlier_sheets, numbers, open_after_crash, open_page, set,
+  await_settling, choose, earlier_sheets, linked_code, name_cells, numbers, open_after_crash,
+  open_example, open_page, set, spike_code,
 }
 
 with test_tabs
@@ -51,6 +52,25 @@ test "an older build's sheet goes under Earlier when another is opened" {
   tab = open_upgraded()
   choose(tab, "New", "9 × 7 cells")
   expect rows_under_earlier(open_after_crash(tab)) == ["−1", "−2 −2", "8 5.00 2"]
+}
+
+test "an example that an older build saved opens without names, and still isn't kept" {
+  tab = open_page("/?sheet=1x1_x1")
+  tab.store(each(test_tabs.TabStorageArea.local, :unsent), "sheet", "\"{spike_code}\"")
+  tab.visit("/")
+  expect linked_code(tab) == spike_code and tab.is_visible("Small enough to check")
+  choose(tab, "New", "9 × 7 cells")
+  expect earlier_sheets(tab).is_empty()
+}
+
+test "an example is kept once its names are changed, or even all removed" {
+  tab = open_example("Small enough to check")
+  name_cells(tab, "A1:G5", each("All", " "))
+  changed = linked_code(tab)
+  tab.reload()
+  choose(tab, "New", "9 × 7 cells")
+  choose(tab, "Earlier", "Sheet 1, 7 × 5 cells")
+  expect linked_code(tab) == changed
 }
 
 // After a crash the page opens on stale storage, and a save would hide what's about to come back.

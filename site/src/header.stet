@@ -71,7 +71,7 @@ fn give_arrows_to_grid(event: KeyEvent) {
 }
 
 fn open_example(scene: Scene) {
-  workspace.open(unnamed(scene.sheet()))
+  workspace.open(scene.named())
   (cell, _) =
     read_corners(scene.focus, workspace.sheet.shape) else panic("a scene's focus is on its sheet")
   selection.select(cell, cell)

@@ -23,7 +23,9 @@ pub fn block_at(range: Str, sheet: Sheet) -> Block {
 pub fn named_of(rows: [Str], parts: [(Str, Str)]) -> NamedSheet {
   var named = unnamed(sheet_of(rows))
   for (range, name) in parts {
-    named = named.with_name(block_at(range, named.sheet), name) catch _ { panic("a name is refused") }
+    named = named.with_name(block_at(range, named.sheet), name) catch _ {
+      panic("a name is refused")
+    }
   }
 
   named
@@ -57,7 +59,13 @@ pub fn named_at_random(take sheet: Sheet, seed: u32) -> NamedSheet {
   var rng = random.new(seed), names = List<Name?>()
   choices = ["", "a", "A", "A1", "~_x1 é%#"].map(Name.read)
   for cell in 0..sheet.cells.size {
-    names.push(if cell > 0 and rng.below(2) == 0 { names[cell - 1] } else { choices[rng.below(choices.size)] })
+    names.push(
+      if cell > 0 and rng.below(2) == 0 {
+        names[cell - 1]
+      } else {
+        choices[rng.below(choices.size)]
+      }
+    )
   }
 
   NamedSheet(sheet, names, choices[rng.below(choices.size)])

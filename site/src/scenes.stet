@@ -1,4 +1,7 @@
 // The examples. In their pictures, + is 100 V, - is −100 V, M is metal and I is an insulator.
+import extra/data_table/cells { Block }
+import ./addresses { read_corners }
+import ./names { Name, NamedSheet, unnamed }
 import ./shape { Shape }
 import ./sheet { Content, Sheet }
 import ./volts { Voltage }
@@ -27,6 +30,35 @@ pub fn Scene.sheet(self) -> Sheet {
   cells = rows.flat_map(row => row.words().list().map(content_for))
   Sheet.of(Shape { width: cells.size / rows.size, height: rows.size }, cells)
     else panic("a scene's rows are all the same length")
+}
+
+// Each name goes on the typed and metal cells in its range, in place of an earlier one.
+table parts_of(scene: Scene) -> List<(Str, Str)> {
+  :lightning => [("Cloud", "A1:AA1"), ("Hill", "A12:AA18"), ("Rod", "G12:G18"), ("Ground", "A19:AA19")]
+  :small     => [("Cloud", "A1:G1"), ("Spike", "D4"), ("Ground", "A5:G5")]
+  :plates    => [("Top plate", "H7:T7"), ("Bottom plate", "H13:T13")]
+  :cage      => [("Left plate", "A1:A19"), ("Cage", "I5:S15"), ("Right plate", "AA1:AA19")]
+  :needles   => [("Cloud", "A1:U1"), ("Along", "F4:F10"), ("Across", "M7:S7"), ("Ground", "A15:U15")]
+  :walls     => [("Left plate", "A1:A15"), ("Right plate", "U1:U15")]
+}
+
+table baseline_of(scene: Scene) -> Str {
+  :lightning => "Hill"
+  :needles   => "Across"
+  else       => ""
+}
+
+pub fn Scene.named(self) -> NamedSheet {
+  var named = unnamed(@sheet())
+  for (name, range) in parts_of(self) {
+    (from, to) =
+      read_corners(range, named.sheet.shape) else panic("a scene's parts are on its sheet")
+    named = named.with_name(Block.between(from, to), name) catch _ {
+      panic("a scene's parts can be named")
+    }
+  }
+
+  named.with_baseline(Name.read(baseline_of(self)))
 }
 
 table content_for(symbol: Str) -> Content {

@@ -1,6 +1,7 @@
 // Each lesson says something about its example's numbers, and these check that it's true.
 import ./addresses { read_corners }
 import ./field { Field }
+import ./names { is_conductor }
 import ./solver { solved_field }
 import ./steepness { steepest_steps }
 import ./wiring { Wiring }
@@ -42,4 +43,9 @@ test "the upright needle gathers the field, and the flat one hardly does" {
     .all(step => step.high == index_of(field, "F3") or step.low == index_of(field, "F11"))
   expect fall(field, "F3", "F4") > 2.0 * even
   expect (fall(field, "P6", "P7") - even).abs() < 0.15 * even
+}
+
+test "every typed or metal cell of an example is in a part" {
+  named = each(Scene.all).named()
+  expect named.names.map(name => name is not none) == named.sheet.cells.map(is_conductor)
 }

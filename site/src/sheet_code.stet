@@ -14,7 +14,7 @@ pub fn code_for(named: NamedSheet) -> Text {
   if named.has_parts() { cells + code_for_names(named) } else { cells }
 }
 
-fn code_for_names(named: NamedSheet) -> Text {
+pub fn code_for_names(named: NamedSheet) -> Text {
   "~{hex_for(named.baseline)}{runs_of(named.names.map(hex_for))}"
 }
 

@@ -5,11 +5,11 @@ import extra/undo
 import widgets/toasts
 import ./earlier
 import ./field { Field }
-import ./names { Name, NamedSheet, unnamed }
+import ./names { Name, NamedSheet }
 import ./scenes { Scene }
 import ./settling { Run }
 import ./sheet { Sheet }
-import ./sheet_code { code_for, read_code }
+import ./sheet_code { read_code }
 import ./wiring { Wiring }
 
 // Only `:unsent` outlasts a crash. What one took comes back as if another tab had saved it.
@@ -57,7 +57,7 @@ fn code_in_address() -> Text? {
   if fragment.strip_prefix("sheet=") is some(code) { code } else { router.query("sheet") }
 }
 
-fn first_sheet() -> NamedSheet { @linked else @saved else unnamed(Scene.lightning.sheet()) }
+fn first_sheet() -> NamedSheet { @linked else @saved else Scene.lightning.named() }
 
 fn opens_on_saved() -> Bool { @linked is none and @saved is not none }
 
@@ -141,7 +141,7 @@ fn save() {
   @continues_saved = @continues_saved or earlier.keep(@saved_code)
   if @continues_saved {
     if @own_slot.found is none { earlier.inherit(@older_slot.value) }
-    @own_slot.set(code_for(@named))
+    @own_slot.set(earlier.code_to_save(@named))
   }
 
   // Otherwise a reload would bring back the link's sheet.
