@@ -53,6 +53,18 @@ pub fn unnamed(take sheet: Sheet) -> NamedSheet {
 
 pub fn NamedSheet.has_parts(self) -> Bool { @names.any(name => name is not none) }
 
+// Each name once, in order of its first cell.
+pub fn parts_in(names: [Name?]) -> List<Name> {
+  claim every name in result { names.has(name) }
+  claim every name in names {
+    if name is some(part) { result.has(part) }
+  }
+
+  var parts = Set<Name>()
+  for name in names { parts.add(name else continue) }
+  parts.into_list()
+}
+
 // The same names, once the cells have been edited.
 pub fn NamedSheet.with_sheet(self, take sheet: Sheet) -> NamedSheet {
   require sheet.shape == @sheet.shape
@@ -111,5 +123,5 @@ pub fn NamedSheet.with_name(self, block: Block, entry: Str) -> NamedSheet {
     @names[cell]
   })
 
-  NamedSheet(@sheet, names, @baseline)
+  NamedSheet(copy @sheet, names, @baseline)
 }
