@@ -4,6 +4,7 @@ import widgets/tooltips { Tooltips }
 import ./arithmetic { Arithmetic }
 import ./board { Board }
 import ./commands
+import ./comparison { Comparison }
 import ./contributions { Contributions }
 import ./edit_bar { EditBar }
 import ./header { Header }
@@ -27,6 +28,7 @@ view Page() {
       </section>
       <aside>
         <Lesson/>
+        <Comparison/>
         <Arithmetic/>
         <Contributions/>
         <StrongestField/>

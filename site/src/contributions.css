@@ -1,5 +1,5 @@
 .shares { --background: #10131f; container-type: inline-size; }
-.shares :global(:is(th, td)) { padding-inline: 5px; }
+.shares :global(:is(th, td)) { height: auto; padding: 4px 5px; }
 
 /* The figures never wrap. To make room for them the names do, and a narrow panel has smaller type. */
 .shares :global(:is(th, td):first-child) { white-space: normal; overflow-wrap: anywhere; }

@@ -87,6 +87,13 @@ pub fn name_cells(tab: BrowserTab, range: Str, entry: Str) {
   tab.press("enter")
 }
 
+// The rows of "Field at each part".
+pub fn comparison_of(tab: BrowserTab) -> List<Text> {
+  tab.texts(css(".comparison tbody td")).chunks(4).map(row => row.join(" ").trim())
+}
+
+pub fn choose_baseline(tab: BrowserTab, name: Str) { tab.click("Use {name} as the baseline") }
+
 // Seven columns and five rows with no names, which have 100 V in row 1, and 0 V in D4 and row 5.
 pub const spike_code = "7x5_100x7_x17_0x1_x3_0x7"
 
