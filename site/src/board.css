@@ -24,6 +24,9 @@ text { text-anchor: middle; dominant-baseline: central; font-variant-numeric: ta
 .numbers .metal { font-weight: 500; }
 .numbers .undetermined { fill: #8b91a7; }
 
+.tags rect { fill: white; stroke: #10131f; stroke-width: 1px; vector-effect: non-scaling-stroke; }
+.tags text { fill: #10131f; font-weight: 700; white-space: pre; }
+
 /* The selection shows where the focus is, so the board needs no ring of its own. */
 .board { outline: none; }
 svg { cursor: cell; touch-action: none; }

@@ -13,6 +13,8 @@ import ./selection
 import ./shading
 import ./shape { Shape }
 import ./strokes { Spot }
+import ./tags { tags_of }
+import ./workspace
 
 // Browsers lay out very small text badly, so text is drawn this many times too large and scaled
 // down.
@@ -52,6 +54,7 @@ pub view Board(field: Field) {
       if is_shown(:spark) { <Sparks/> }
       <Numbers field={field} colors={shading.cell_colors}/>
       <Selection/>
+      if is_shown(:names) { <Names/> }
     </svg>
   </div>
 }
@@ -163,6 +166,26 @@ view Numbers(field: Field, colors: [Color]) {
         data-cell={cell_name(cell)}
       >
         {label}
+      </text>
+    }
+  </g>
+}
+
+view Names() {
+  live tags = tags_of(workspace.named)
+
+  <g class="tags">
+    for tag in @tags key tag.name.text {
+      (area, at) = (tag.area, tag.area.middle())
+      turn = if tag.is_upright { -90 } else { 0 }
+      <rect x={area.left} y={area.top} width={area.width} height={area.height} rx={tag.size / 4.0}/>
+      <text
+        transform="translate({at.x} {at.y}) rotate({turn}) scale({1.0 / text_scale})"
+        font-size={tag.size * text_scale}
+        textLength={tag.length * text_scale}
+        lengthAdjust="spacingAndGlyphs"
+      >
+        {tag.name.text}
       </text>
     }
   </g>

@@ -3,6 +3,7 @@
 pub table Layer | label: Str {
   numbers       | "Numbers"
   contours      | "Contours"
+  names         | "Names"
   arrows        | "Arrows"
   spark         | "Spark"
 }

@@ -1,0 +1,128 @@
+// Finds where on the grid to write each part's name.
+import unicode
+import extra/data_table/cells { Cell }
+import ./drawing { Area, Point, middle_of }
+import ./names { Name, NamedSheet, parts_in }
+import ./shape { Shape }
+
+// A name on a plate that fills `area`. An upright one reads from the bottom up. `size` is the
+// height of its type, and `length` is that of its text.
+pub data Tag { name: Name, area: Area, is_upright: Bool, size: F64, length: F64 }
+
+// No number is taller than this, so a thin plate can lie above or below one in its cell.
+const number_height = 0.34
+const thin_plate = (1.0 - number_height) / 2.0
+
+// These are in ems.
+const plate_thickness = 1.25
+const plate_padding = 0.5
+
+// Each name takes the best of the places that the earlier ones have left.
+pub fn tags_of(named: NamedSheet) -> List<Tag> {
+  shape = named.sheet.shape
+  var tags = List<Tag>()
+  for name in parts_in(named.names) {
+    var cells = List<Cell>()
+    for index, other in named.names {
+      if other == name { cells.push(shape.cell(index)) }
+    }
+
+    center = center_of(cells)
+    choices = choices_for(name, cells, shape)
+    best = choices.min_by(
+      tag => (
+        tags.sum(earlier => earlier.area.overlap(tag.area)),
+        hidden_by(tag, named),
+        tag.is_upright,
+        distance(tag.area.middle(), center),
+      )
+    ) else panic("a name fits its sheet one way or the other")
+    tags.push(best)
+  }
+
+  tags
+}
+
+fn center_of(cells: [Cell]) -> Point {
+  count = F64(cells.size)
+  Point {
+    x: cells.sum(cell => middle_of(cell).x) / count,
+    y: cells.sum(cell => middle_of(cell).y) / count,
+  }
+}
+
+fn distance(a: Point, b: Point) -> F64 { (a.x - b.x).hypot(a.y - b.y) }
+
+// Tags that start, end or are centered at each of a part's cells, and are inside the picture.
+fn choices_for(name: Name, cells: [Cell], shape: Shape) -> List<Tag> {
+  (width, height) = (F64(shape.width), F64(shape.height))
+  ems = unicode.graphemes(name.text).list().sum(character => ems_for(character))
+
+  // The type is about one size on the screen, unless the sheet is too short for the name.
+  room = max(width, height)
+  size = min((max(width, 1.45 * height) / 38.0).clamp(0.26, 0.8), room / (ems + plate_padding))
+
+  // A thick plate takes whole cells, so that no number is left half hidden.
+  (is_thin, least) = (size * plate_thickness <= thin_plate, size * (ems + plate_padding))
+  thickness = if is_thin { size * plate_thickness } else { max(size * plate_thickness, 0.9) }
+  length = min(if is_thin { least } else { least.ceil() }, room)
+  centered = if is_thin { (1.0 - length) / 2.0 } else { ((1.0 - length) / 2.0).ceil() }
+  sideways: List<F64> = if is_thin { [1.0 - thickness, 0.0] } else { [(1.0 - thickness) / 2.0] }
+
+  var choices = List<Tag>()
+  for cell in cells {
+    (x, y) = (F64(cell.column), F64(cell.line))
+    for along in [centered, 0.0, 1.0 - length] {
+      for aside in sideways {
+        if length <= width {
+          left = (x + along).clamp(0.0, width - length)
+          area = Area { left, top: y + aside, width: length, height: thickness }
+          choices.push(Tag { name, area, is_upright: false, size, length: size * ems })
+        }
+
+        if length <= height {
+          top = (y + along).clamp(0.0, height - length)
+          area = Area { left: x + aside, top, width: thickness, height: length }
+          choices.push(Tag { name, area, is_upright: true, size, length: size * ems })
+        }
+      }
+    }
+  }
+
+  choices
+}
+
+// About how wide a character is. The text is stretched to the total, so it fits in any font.
+fn ems_for(character: Str) -> F64 {
+  if unicode.display_width(character) > 1 { return 1.1 }
+  if "mwMW%@".contains(character) { return 0.92 }
+  if "fijlrtI .,:;!'|()-".contains(character) { return 0.34 }
+  if unicode.lower(character) == character { 0.59 } else { 0.71 }
+}
+
+// What a tag hides, from the worst: blank cells' numbers, what's outside its part, and other
+// numbers.
+fn hidden_by(tag: Tag, named: NamedSheet) -> (Int, Int, Int) {
+  (shape, area) = (named.sheet.shape, tag.area)
+  var blank_numbers = 0, outside = 0, other_numbers = 0
+  for line in cells_along(area.top, area.height, shape.height) {
+    for column in cells_along(area.left, area.width, shape.width) {
+      cell = Cell { line, column }
+      index = shape.index(cell)
+      if named.names[index] != tag.name {
+        outside += area.overlap(Area.around(middle_of(cell), 1.0, 1.0))
+      }
+
+      if area.overlap(Area.around(middle_of(cell), 1.0, number_height)) == 0 { continue }
+      if named.sheet.cells[index] is :blank { blank_numbers += 1 } else { other_numbers += 1 }
+    }
+  }
+
+  (blank_numbers, outside, other_numbers)
+}
+
+// The lines or the columns that a stretch passes over, of the `count` that there are.
+fn cells_along(start: F64, length: F64, count: Int) -> List<Size> {
+  first = start.floor().to_int_clamped(0, count)
+  List.filled_by((start + length).ceil().to_int_clamped(first, count) - first, at => first + at)
+}

@@ -1,0 +1,80 @@
+import test_tabs { BoundingBox, css }
+import ./driving { choose, name_cells, open_page, open_spike }
+import ./landscapes { Landscape }
+import ./pictures { named_at_random, named_of }
+import ./scenes { Scene }
+
+test "each part has one tag, which is at it and inside the picture" (landscape: Landscape) {
+  set_time_limit(120s)
+  (sheet, seed) = (landscape.sheet(), landscape.seed)
+  longest = Name.read("W".repeat(20))
+  names = named_at_random(sheet, seed).names
+    .map(name => if name == Name.read("a") { longest } else { name })
+  tags = tags_of(NamedSheet(sheet, names, none))
+  expect tags.map(tag => tag.name) == parts_in(names)
+  for tag in tags {
+    area = tag.area
+    expect 0.0 <= area.left and area.left + area.width <= F64(sheet.shape.width) + 1e-9
+    expect 0.0 <= area.top and area.top + area.height <= F64(sheet.shape.height) + 1e-9
+    var overlap = 0
+    for index, name in names {
+      if name == tag.name {
+        overlap += area.overlap(Area.around(middle_of(sheet.shape.cell(index)), 1.0, 1.0))
+      }
+    }
+
+    expect overlap > 0
+  }
+}
+
+test "long names on neighboring cells keep out of each other's way, and off the numbers" {
+  tags =
+    tags_of(named_of(["9 M . . . 0"], [("A1", "The highest plate"), ("B1", "Some loose metal")]))
+  expect tags[0].area.overlap(tags[1].area) == 0
+  numbers = Area { left: 0.0, top: 0.34, width: 6.0, height: 0.32 }
+  expect tags.all(tag => tag.area.overlap(numbers) == 0)
+}
+
+fn is_inside(inner: BoundingBox, outer: BoundingBox) -> Bool {
+  outer.x - 1.0 <= inner.x
+    and inner.x + inner.width <= outer.x + outer.width + 1.0
+    and outer.y - 1.0 <= inner.y
+    and inner.y + inner.height <= outer.y + outer.height + 1.0
+}
+
+test "an example's names are large, and cover neither each other nor a blank cell's number"
+    with test_tabs {
+  set_time_limit(120s)
+  scene = each(Scene.all)
+  tab = open_page("/#sheet=1x1_x1")
+  tab.resize(1440, 900)
+  choose(tab, "Examples", scene.title)
+  expect tab.texts(css(".tags text")) == parts_in(scene.named().names).map(name => name.text)
+  (plates, texts) = (tab.bounding_boxes(css(".tags rect")), tab.bounding_boxes(css(".tags text")))
+  cells = tab.bounding_boxes(css(".fills .open, .fills .undetermined"))
+  for at, plate in plates {
+    expect is_inside(texts[at], plate) and is_inside(plate, tab.bounding_box(css(".fills")))
+    expect min(texts[at].width, texts[at].height) >= 24.0
+    expect plates.count(other => other.overlaps(plate)) == 1
+
+    // A number is in the middle of its cell, however long it grows as the sheet settles.
+    for cell in cells {
+      number = BoundingBox {
+        x: cell.x + 2.0,
+        y: cell.y + cell.height * 0.3,
+        width: cell.width - 4.0,
+        height: cell.height * 0.4,
+      }
+
+      expect not number.overlaps(plate)
+    }
+  }
+}
+
+test "a new name is written on the grid, and the Names box hides it" with test_tabs {
+  tab = open_spike()
+  name_cells(tab, "D4", "<b> & co")
+  expect tab.texts(css(".tags text")) == ["<b> & co"]
+  tab.click("Names")
+  expect tab.count(css(".tags")) == 0 and tab.count(css(".comparison")) == 1
+}
