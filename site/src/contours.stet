@@ -1,6 +1,6 @@
 // Lines of equal voltage. Each cell is cut into eight triangles round its middle, and the voltage
-// is taken to slope evenly across each. So a line runs right up to an insulator, and never through
-// one.
+// is taken to slope evenly across each. Only blank cells are cut, so a line runs right up to an
+// insulator, a typed cell or metal, and never over one.
 import ./drawing { Point, middle_of }
 import ./field { Field }
 import ./span { Span }
@@ -39,7 +39,8 @@ type Sample { point: Point, volts: F64 }
 pub fn contours_of(field: Field, max_bands: Int = 20) -> List<Segment> {
   levels = levels_of(field.span, max_bands)
   var segments = List<Segment>()
-  for cell in 0..field.wiring.sheet.cells.size {
+  for cell, content in field.wiring.sheet.cells {
+    if content is not :blank { continue }
     volts = field.volts_at(cell) else continue
     middle = Sample { point: middle_of(field.wiring.sheet.shape.cell(cell)), volts }
     rim = round_a_cell.map(((across, down)) => sample_on_rim(field, cell, middle, across, down))
