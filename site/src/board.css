@@ -17,9 +17,9 @@ text { text-anchor: middle; dominant-baseline: central; font-variant-numeric: ta
 
 .rules line { stroke: rgb(8 10 20 / 0.3); stroke-width: 1px; vector-effect: non-scaling-stroke; }
 
-/* A number is outlined in its cell's color, so that a contour doesn't strike it out. */
-.numbers { fill: #f4f1ff; stroke-width: 2.5px; stroke-linejoin: round; paint-order: stroke; }
-.numbers :not(.open) { stroke: none; }
+.keeps-clear { clip-path: url(#clearings); }
+
+.numbers { fill: #f4f1ff; }
 .numbers .typed, .numbers .metal { fill: #10131f; font-weight: 700; }
 .numbers .metal { font-weight: 500; }
 .numbers .undetermined { fill: #8b91a7; }

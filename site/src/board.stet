@@ -1,4 +1,5 @@
 // Draws the sheet. Inside the drawing, a cell is one unit square, and A1's corner is at the origin.
+import extra/data_table/cells { Cell }
 import ./addresses { cell_name, column_name }
 import ./colors { Color }
 import ./contributions { WeightDiscs }
@@ -49,10 +50,15 @@ pub view Board(field: Field) {
       <Fills field={field} colors={shading.cell_colors}/>
       <Rules shape={shape}/>
       <WeightDiscs/>
-      if is_shown(:contours) { <Contours field={field} bands={layers.bands}/> }
+      <Clearings field={field}/>
+      <g class.keeps-clear={is_shown(:numbers)}>
+        if is_shown(:contours) { <Contours field={field} bands={layers.bands}/> }
+      </g>
       if is_shown(:arrows) { <Arrows field={field}/> }
-      if is_shown(:spark) { <Sparks/> }
-      <Numbers field={field} colors={shading.cell_colors}/>
+      <g class.keeps-clear={is_shown(:numbers)}>
+        if is_shown(:spark) { <Sparks/> }
+      </g>
+      <Numbers field={field}/>
       <Selection/>
       if is_shown(:names) { <Names/> }
     </svg>
@@ -148,7 +154,32 @@ view Rules(shape: Shape) {
   </g>
 }
 
-view Numbers(field: Field, colors: [Color]) {
+// The whole picture, with a hole round each number. Contours and the spark are drawn only on this.
+view Clearings(field: Field) {
+  if not is_shown(:numbers) { return }
+
+  shape = field.wiring.sheet.shape
+  whole = "M{middle(-1)} {middle(-1)}H{middle(shape.width)}V{middle(shape.height)}H{middle(-1)}z"
+  holes =
+    List.filled_by(shape.count(), index => hole_for(label_of(field, index), shape.cell(index)))
+
+  <clipPath id="clearings">
+    <path transform="scale({1.0 / text_scale})" clip-rule="evenodd" d={whole + holes.join("")}/>
+  </clipPath>
+}
+
+// It's never wider than its cell, since two holes that overlapped would cancel out.
+fn hole_for(label: Str, cell: Cell) -> Text {
+  if label.is_empty() { return "" }
+  size = F64(font_size_for(label))
+  ems = 0.64 * F64(label.char_count()) - if label.has('.') { 0.32 } else { 0.0 }
+  (width, height) = (min((ems * size).ceil() + 3.0, text_scale), size + 1.0)
+  "M{middle(cell.column) - width / 2.0} {middle(cell.line) - height / 2.0}h{width}v{height}h{-width}z"
+}
+
+fn font_size_for(label: Str) -> Int { min(14, 68 / max(label.char_count(), 1)) }
+
+view Numbers(field: Field) {
   shape = field.wiring.sheet.shape
 
   <g class="numbers" transform="scale({1.0 / text_scale})">
@@ -156,13 +187,12 @@ view Numbers(field: Field, colors: [Color]) {
       // An undetermined cell is always marked.
       if not is_shown(:numbers) and not field.wiring.is_undetermined[index] { continue }
       cell = shape.cell(index)
-      (label, color) = (label_of(field, index), colors[index])
+      label = label_of(field, index)
       <text
         x={middle(cell.column)}
         y={middle(cell.line)}
         class={look_of(field, index)}
-        font-size={min(14, 68 / max(label.char_count(), 1))}
-        stroke="rgb({color.red} {color.green} {color.blue})"
+        font-size={font_size_for(label)}
         data-cell={cell_name(cell)}
       >
         {label}

@@ -1,5 +1,5 @@
 import test_tabs { BrowserTab, css }
-import ./driving { await_settling, open_page, select }
+import ./driving { await_settling, open_page, open_spike, select }
 
 with test_tabs
 
@@ -26,4 +26,37 @@ test "no number on the page is rounded past the typed voltages" {
   select(tab, "C1")
   expect tab.texts(css(".numbers text")) == ["12.25", "12.25", "12.25"]
   expect tab.texts(css(".value, .sum, .total")) == ["12.250 V", "12.250 ÷ 1 = 12.250", "12.250 V"]
+}
+
+test "contours and the spark keep clear of the numbers just while those are shown" {
+  tab = open_spike()
+  expect tab.count(css(".keeps-clear .contours, .keeps-clear .spark")) == 2
+  tab.click("Numbers")
+  expect tab.count(css(".keeps-clear")) == 0 and tab.count(css(".contours, .spark")) == 2
+}
+
+test "each number has a clearing that holds all its digits" {
+  tab = open_page("/#sheet=4x2_{each("100", "-9999.99", "0.01", "10000")}x1_x4_Mx1_x1_0x1")
+  await_settling(tab)
+  sheet = tab.bounding_box(css(".fills"))
+  scale = sheet.width / (4.0 * text_scale)
+  path = tab.attribute(css("#clearings path"), "d") else panic("the path has no data")
+  holes = path.split('M').list()[2..]
+  numbers = tab.bounding_boxes(css(".numbers text"))
+  expect holes.size == 8
+  for at, hole in holes {
+    [x, y, width, height, ..] = hole
+        .replace("h", " ")
+        .replace("v", " ")
+        .words()
+        .list()
+        .filter_map(word => word.to_float())
+      else panic("a hole is a rectangle")
+    (left, top, number) = (sheet.x + x * scale, sheet.y + y * scale, numbers[at])
+    expect left <= number.x and number.x + number.width <= left + width * scale
+
+    // A line of text has some room above and below its digits.
+    expect top <= number.y + number.height * 0.15
+    expect number.y + number.height * 0.85 <= top + height * scale
+  }
 }
