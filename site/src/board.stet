@@ -49,7 +49,7 @@ pub view Board(field: Field) {
       <Headings shape={shape}/>
       <Fills field={field} colors={shading.cell_colors}/>
       <Rules shape={shape}/>
-      <WeightDiscs/>
+      if is_shown(:discs) { <WeightDiscs/> }
       <Clearings field={field}/>
       <g class.keeps-clear={is_shown(:numbers)}>
         if is_shown(:contours) { <Contours field={field} bands={layers.bands}/> }

@@ -3,6 +3,7 @@ import fields
 import extra/data_table
 import ./drawing { middle_of }
 import ./labels { amount_in }
+import ./layers { is_shown }
 import ./selection
 import ./shares { Share, electrodes_of, shares_of }
 import ./solver { Solver }
@@ -71,7 +72,9 @@ pub view Contributions() {
       }
     </data_table.Table>
     if @table.page_count > 1 { <data_table.Footer table={@table}/> }
-    <p class="note">"The pink discs on the grid show which typed cells count the most."</p>
+    if is_shown(:discs) {
+      <p class="note">"The pink discs on the grid show which typed cells count the most."</p>
+    }
   </section>
 }
 

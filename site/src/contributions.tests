@@ -73,6 +73,16 @@ test "the discs' areas are in proportion to the typed cells' shares" {
   expect tab.attribute(css(".weights [cx='6.5'][cy='0.5']"), "r") == "0.325"
 }
 
+test "the Discs box hides the discs and the note about them, but not the shares" {
+  tab = open_spike()
+  select(tab, "D3")
+  for is_on in [true, false, true] {
+    expect tab.count(css(".weights")) == if is_on { 1 } else { 0 }
+    expect tab.has_text(css("aside"), "pink discs") == is_on and table_of(tab).size == 2
+    tab.click("Discs")
+  }
+}
+
 test "an insulator and an undetermined cell have no table" {
   tab = open_example("A gap and a sealed room")
   select(tab, "B2")

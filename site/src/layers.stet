@@ -6,6 +6,7 @@ pub table Layer | label: Str {
   names         | "Names"
   arrows        | "Arrows"
   spark         | "Spark"
+  discs         | "Discs"
 }
 
 var hidden = Set<Layer>()
