@@ -3,7 +3,9 @@
 form { position: relative; display: flex; gap: 6px; margin-right: 10px; }
 .input { width: 10rem; }
 
-.naming { flex: 1 1 7rem; max-width: 14rem; margin: 0 0 0 10px; }
+/* The bar may wrap anywhere, so a refused name's reason hangs from the bar and not the field. */
+.bar { position: relative; }
+.naming { position: static; flex: 1 1 7rem; max-width: 14rem; margin: 0 0 0 10px; }
 .naming input { flex: 1; width: 0; }
 .naming .problem { right: 0; }
 
@@ -27,7 +29,7 @@ form { position: relative; display: flex; gap: 6px; margin-right: 10px; }
 .pen { color: var(--muted-foreground); text-align: right; }
 .fill[aria-pressed="true"] { box-shadow: inset 0 0 0 2px var(--primary); }
 
-@media (max-width: 1250px) {
+@media (max-width: 1380px) {
   .range { width: 5.2rem; padding-inline: 6px; }
   form { flex: 1 1 9rem; margin: 0; }
   .naming { margin: 0; }
@@ -37,4 +39,5 @@ form { position: relative; display: flex; gap: 6px; margin-right: 10px; }
 
 @media (max-width: 560px) {
   .problem { right: 0; }
+  .naming { flex-basis: 12rem; max-width: none; }
 }

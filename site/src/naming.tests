@@ -53,6 +53,16 @@ test "a refused name gets a reason, stays to be mended, and adds nothing to undo
   expect linked_code(tab) == spike_code and tab.is_disabled("Undo")
 }
 
+test "the reason is in sight, wherever the bar wraps" {
+  tab = open_spike()
+  name_cells(tab, "A2", "Air")
+  for width in [320, 390, 600, 901, 1000, 1260, 1440] {
+    tab.resize(width, 800)
+    box = tab.bounding_box(css(".problem"))
+    expect 0.0 <= box.x and box.x + box.width <= F64(width)
+  }
+}
+
 test "a click on another cell sets a half-typed name where it was begun" {
   tab = open_spike()
   select(tab, "D4")
