@@ -24,7 +24,7 @@ pub view Help() {
       <ul>
         <li>
           <strong>"A typed voltage"</strong>
-          " never changes. Touching cells with the same voltage are one electrode."
+          " never changes. Touching cells with the same voltage are one electrode, unless they're named."
         </li>
         <li>
           <strong>"Metal"</strong>
@@ -36,6 +36,10 @@ pub view Help() {
         <li>
           <strong>"A question mark"</strong>
           " is a cell that no typed voltage reaches, so it's undetermined."
+        </li>
+        <li>
+          <strong>"A part"</strong>
+          " is all the typed or metal cells that you give one name. It's one electrode for each of its voltages, and its field is its steepest step to a blank cell."
         </li>
       </ul>
       <p>
