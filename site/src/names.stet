@@ -53,6 +53,13 @@ pub fn unnamed(take sheet: Sheet) -> NamedSheet {
 
 pub fn NamedSheet.has_parts(self) -> Bool { @names.any(name => name is not none) }
 
+// Whether one name's first cell comes before any of another's, so that the two also differ.
+pub spec fn is_met_before(a: Name, b: Name, names: [Name?]) -> Bool {
+  any cell in 0..names.size {
+    names[cell] == a and every earlier in 0..=cell { names[earlier] != b }
+  }
+}
+
 // Each name once, in order of its first cell.
 pub fn parts_in(names: [Name?]) -> List<Name> {
   claim every name in result { names.has(name) }
@@ -60,9 +67,25 @@ pub fn parts_in(names: [Name?]) -> List<Name> {
     if name is some(part) { result.has(part) }
   }
 
-  var parts = Set<Name>()
-  for name in names { parts.add(name else continue) }
-  parts.into_list()
+  claim every later in 0..result.size {
+    every earlier in 0..later { is_met_before(result[earlier], result[later], names) }
+  }
+
+  var parts = List<Name>()
+  for cell, name in names {
+    invariant every part in parts { names[..cell].has(part) }
+    invariant every seen in names[..cell] {
+      if seen is some(part) { parts.has(part) }
+    }
+
+    invariant every later in 0..parts.size {
+      every earlier in 0..later { is_met_before(parts[earlier], parts[later], names) }
+    }
+
+    if name is some(part) and not parts.has(part) { parts.push(part) }
+  }
+
+  parts
 }
 
 // The same names, once the cells have been edited.

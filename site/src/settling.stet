@@ -1,5 +1,6 @@
 // How a field is run until it settles.
 import ./field { Field }
+import ./sheet { Sheet }
 import ./solver { settled_field }
 
 // A long, winding passage can need millions of sweeps, so after this many the rest are skipped.
@@ -56,6 +57,22 @@ fn look_different(a: Field, b: Field) -> Bool {
 pub fn Run.sweeps_in(self, milliseconds: F64) -> Int {
   wanted = milliseconds * (0.02 + F64(@field.sweeps) / 400.0)
   wanted.to_int_clamped(1, max_cells_a_frame / @field.wiring.sheet.cells.size)
+}
+
+// Goes on to a sheet that may have been edited, and if it has, starts or stops settling.
+pub fn Run.carry_to(edit self, sheet: Sheet, edit is_settling: Bool, settles_after_edits: Bool) {
+  claim @field.wiring.sheet == sheet
+
+  // So a change of names or baseline leaves the numbers, the sweeps and the run just as they were.
+  claim if sheet == old @field.wiring.sheet {
+    identical(self, old self) and is_settling == old is_settling
+  } else {
+    is_settling == settles_after_edits
+  }
+
+  if sheet == @field.wiring.sheet { return }
+  self = Run(@field.carried_to(sheet))
+  is_settling = settles_after_edits
 }
 
 pub fn Run.start_over(edit self) {

@@ -105,25 +105,14 @@ pub fn redo() {
 
 // Goes on from the numbers that are showing. Every edit, Undo and Redo comes through here.
 fn show(next: NamedSheet) {
-  claim @sheet == next.sheet and @names == next.names and @baseline == next.baseline
-
-  // A change of names or baseline leaves the cells, their numbers and the run just as they were.
-  claim if next.sheet == old @sheet {
-    identical(@run, old @run) and @is_settling == old @is_settling
-  }
-
-  if next.sheet != @sheet { begin_run(@field.carried_to(next.sheet)) }
+  @run.carry_to(next.sheet, edit @is_settling, @settles_after_edits)
   show_names(next)
 }
 
 fn show_afresh(next: NamedSheet) {
-  begin_run(Field(next.sheet))
-  show_names(next)
-}
-
-fn begin_run(take next: Field) {
-  @run = Run(next)
+  @run = Run(Field(next.sheet))
   @is_settling = @settles_after_edits
+  show_names(next)
 }
 
 fn show_names(next: NamedSheet) {
