@@ -67,7 +67,10 @@ pub view Comparison() {
         }
       }
     </data_table.Table>
-    if @rows.size > data_table.Query {}.page_size { <data_table.Footer table={@table}/> }
+    // The footer stays when a larger page holds every row, so that the size can be changed back.
+    if @table.page_count > 1 or @rows.size > data_table.Query {}.page_size {
+      <data_table.Footer table={@table}/>
+    }
   </section>
 }
 

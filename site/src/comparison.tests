@@ -129,6 +129,23 @@ test "the baseline is dropped when its name leaves, and only Undo brings it back
     and style.contains("0.333")
 }
 
+test "a baseline on a later page of the table sets the ratios on the first" {
+  // The part named 7 is at 14 V, two steps from the 0 V in the middle row, and so on up to 30.
+  plates = [1, 16].map(first => List.filled_by(15, at => "{2 * (first + at)} I").join(" "))
+  sheet = sheet_of([plates[0], ". I ".repeat(15), "0 I ".repeat(15), ". I ".repeat(15), plates[1]])
+  names = sheet.cells.map(content => match content {
+    :typed(voltage) if voltage.hundredths > 0 => Name.read("{voltage.hundredths / 200}")
+    else => none
+  })
+
+  tab = open_page("/#sheet={code_for(NamedSheet(sheet, names, none))}")
+  expect settled_comparison(tab)[0] == "30 30.00 AC4 1.00×" and comparison_of(tab).size == 25
+  tab.click(css("[aria-label=Comparison] button", text: "2"))
+  choose_baseline(tab, "4")
+  tab.click(css("[aria-label=Comparison] button:not(.part)", text: "1"))
+  expect comparison_of(tab)[0] == "30 30.00 AC4 7.50×"
+}
+
 test "the first example's comparison and shares are in sight at 1440 × 900" {
   set_time_limit(120s)
   tab = open_page()
