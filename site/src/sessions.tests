@@ -1,7 +1,8 @@
 // The proofs stop at the page's vars and views. This works the page as a person would, beside a
-// plain list of what's been typed, and checks the rules against what the grid shows.
+// plain list of what's been typed and named, and checks the rules against what the grid shows.
 import test_tabs { BrowserTab, css, wait }
-import ./driving { open_page, select, set }
+import ./driving { choose_baseline, name_cells, open_page, progress, select, set }
+import ./sheet_code { read_code }
 
 with test_tabs
 
@@ -17,11 +18,19 @@ table Entry | text: Str {
   high      | "120.9"
 }
 
+table Label | text: Str {
+  nothing   | ""
+  lower     | "a"
+  upper     | "A"
+}
+
 type Place = Int where 0 <= it < 6
 
 type Step =
   | fill(Place, Place, Entry)
   | paste_pair(Place, Entry, Entry)
+  | name_range(Place, Place, Label)
+  | mark(Place)
   | undo
   | redo
   | start_over
@@ -31,47 +40,73 @@ type Step =
 
 type Steps = List<Step> where it.size <= 12
 
-type Model { cells: List<Entry>, earlier: List<List<Entry>> = [], later: List<List<Entry>> = [] }
+type Work { cells: List<Entry>, labels: List<Label>, baseline: Label = :nothing }
+type Model { now: Work, earlier: List<Work> = [], later: List<Work> = [] }
 
-fn Model.change(edit self, take cells: List<Entry>) {
-  if cells == @cells { return }
-  @earlier.push(replace(edit @cells, cells))
+fn Model.change(edit self, take work: Work) {
+  for at, cell in work.cells {
+    if cell is :blank | :wall { work.labels[at] = :nothing }
+  }
+
+  if not work.labels.has(work.baseline) { work.baseline = :nothing }
+  if work == @now { return }
+  @earlier.push(replace(edit @now, work))
   @later.clear()
 }
 
 fn is_between(at: Int, a: Int, b: Int) -> Bool { min(a, b) <= at <= max(a, b) }
 
+fn is_in_range(at: Int, from: Place, to: Place) -> Bool {
+  is_between(at / width, from / width, to / width)
+    and is_between(at % width, from % width, to % width)
+}
+
 fn take_step(tab: BrowserTab, edit model: Model, step: Step) {
-  var cells = copy model.cells
+  var work = copy model.now
   match step {
     :fill(from, to, entry) => {
       // An empty field that's left empty sets nothing, so a space is typed too.
       set(tab, "{names[from]}:{names[to]}", "{entry.text} ")
-      for at, edit cell in cells {
-        if is_between(at / width, from / width, to / width)
-            and is_between(at % width, from % width, to % width) {
-          cell = entry
-        }
+      for at, edit cell in work.cells {
+        if is_in_range(at, from, to) { cell = entry }
       }
 
-      model.change(cells)
+      model.change(work)
     }
     :paste_pair(at, left, right) => {
       select(tab, names[at])
       tab.paste(css("#board"), "{left.text}\t{right.text}")
       if at % width == width - 1 { return }
-      (cells[at], cells[at + 1]) = (left, right)
-      model.change(cells)
+      (work.cells[at], work.cells[at + 1]) = (left, right)
+      model.change(work)
+    }
+    :name_range(from, to, label) => {
+      name_cells(tab, "{names[from]}:{names[to]}", "{label.text} ")
+
+      // An entry that was refused is still in the field.
+      tab.press("escape")
+      for at, edit own in work.labels {
+        if is_in_range(at, from, to) { own = label }
+      }
+
+      model.change(work)
+    }
+    :mark(at) => {
+      label = work.labels[at]
+      if label is :nothing { return }
+      choose_baseline(tab, label.text)
+      work.baseline = if work.baseline == label { :nothing } else { label }
+      model.change(work)
     }
     :undo => {
       tab.press_in(css("#board"), "ctrl+z")
-      model.cells = model.earlier.pop() else return
-      model.later.push(cells)
+      model.now = model.earlier.pop() else return
+      model.later.push(work)
     }
     :redo => {
       tab.press_in(css("#board"), "ctrl+shift+z")
-      model.cells = model.later.pop() else return
-      model.earlier.push(cells)
+      model.now = model.later.pop() else return
+      model.earlier.push(work)
     }
     :start_over => tab.click("Start over")
     :sweep => tab.press_in(css("#board"), "n")
@@ -81,7 +116,7 @@ fn take_step(tab: BrowserTab, edit model: Model, step: Step) {
     }
     :reload => {
       tab.reload()
-      model = Model { cells }
+      model = Model { now: work }
     }
   }
 }
@@ -127,16 +162,45 @@ fn expect_rules(tab: BrowserTab, cells: [Entry]) {
   expect tab.count(css(".numbers .metal")) == cells.count(entry => entry is :metal)
 }
 
-test "the grid keeps the rules after every edit, paste, undo, sweep and reload" (steps: Steps) {
+fn expect_names(tab: BrowserTab, work: Work) {
+  parts =
+    Set.of(work.labels.filter(label => label is not :nothing).map(label => Text(label.text))).keys()
+  expect tab.texts(css(".tags text")) == parts
+    and tab.texts(css(".part")).sorted() == parts.sorted()
+  expect tab.texts(css(".part[aria-pressed=true]")).join("") == work.baseline.text
+  saved =
+    read_code((tab.stored(:unsent, "sheet") else "").replace("\"", "")) else panic("it's saved")
+  expect saved.names.map(name => Text(name?.text else ""))
+    == work.labels.map(label => Text(label.text))
+}
+
+fn numbers_and_run(tab: BrowserTab) -> List<Text> {
+  tab.texts(css(".numbers text, .settle")) + [progress(tab)]
+}
+
+test "the grid keeps the rules after every edit, paste, name, undo, sweep and reload" (
+  steps: Steps,
+) {
   set_time_limit(5m)
 
   // An edit makes the link's sheet the saved one, and a reload leaves nothing to undo.
   tab = open_page("/?sheet=3x2_x6")
   set(tab, "A1", "120.5")
   tab.reload()
-  var model = Model { cells: [:near, :blank, :blank, :blank, :blank, :blank] }
+  cells: List<Entry> = [:near, :blank, :blank, :blank, :blank, :blank]
+  var model = Model { now: Work { cells, labels: List.filled(6, Label.nothing) } }
   for step in steps {
+    (was, shown) = (copy model.now.cells, numbers_and_run(tab))
     take_step(tab, edit model, step)
-    expect_rules(tab, model.cells)
+    expect_rules(tab, model.now.cells)
+    expect_names(tab, model.now)
+    if model.now.cells == was and step is not (:start_over | :sweep | :settle | :reload) {
+      // Frames go by during a step, so a run that's under way moves on, and may finish.
+      if shown.has("Pause") {
+        expect tab.is_visible("Pause") or progress(tab).starts_with("Settled")
+      } else {
+        expect numbers_and_run(tab) == shown
+      }
+    }
   }
 }
