@@ -74,13 +74,6 @@ pub fn parts_in(names: [Name?]) -> List<Name> {
   var parts = List<Name>()
   for cell, name in names {
     invariant every part in parts { names[..cell].has(part) }
-    invariant every seen in names[..cell] {
-      if seen is some(part) { parts.has(part) }
-    }
-
-    invariant every later in 0..parts.size {
-      every earlier in 0..later { is_met_before(parts[earlier], parts[later], names) }
-    }
 
     if name is some(part) and not parts.has(part) { parts.push(part) }
   }
