@@ -42,6 +42,9 @@ The open sheet and Earlier are kept where they outlast a crash. These limits rem
   If there's no room for the copy, it all still opens, and the old open sheet is listed under Earlier.
 - If an older build goes on saving, in a tab that was left open, its sheet is listed under Earlier.
   Its own Earlier comes first, so a sheet that it adds there moves the later numbers up by one.
+- The build from just before names is the exception, since it saves where this one does. It can't read
+  a sheet that has names, so an edit in a tab that was left open on it saves over that sheet. Reload
+  such a tab first.
 
 ## Its rules
 
@@ -87,9 +90,29 @@ selected cell, its neighbors and its next value in the side panel:
   saved one or of Undo. It covers the buttons, but the way from the keys R, N and S to those commands
   is only tested, as below.
 
+**Names** (names.stet, settling.stet):
+
+- Only typed and metal cells have names, and the baseline is always a name that's on the sheet.
+- Naming a range names just its typed and metal cells. Neither that nor choosing a baseline changes a
+  cell's contents. Which entries count as names is only tested.
+- Through an edit, a cell keeps its name just if it's still typed or metal, and the baseline stays
+  just if its name does.
+- Going on to a sheet with the same cells leaves the numbers, the count of sweeps and whether it's
+  settling as they were. That naming, choosing a baseline, Undo and Redo all go that way is only tested.
+
+**The field at each part** (part_fields.stet):
+
+- Each part has one row. Its figure is a real step between one of its cells and the blank cell that
+  it names. No step there rounds to more, and none that rounds to the same is earlier in reading
+  order. It has no figure only if no blank neighbor has a number.
+- The rows go from the largest figure, with equal ones in order of their first cells, and dashes last.
+- A ratio is the two figures divided, to the nearest hundredth with halves up. There's none just when
+  either is a dash or the baseline is zero. Picking the baseline's row is only tested.
+
 **The shares** (shares.stet, solver.stet):
 
-- Each typed cell is in exactly one electrode, which is the whole patch of its voltage.
+- Each typed cell is in exactly one electrode, however cells are named. That's all the cells with its
+  name and voltage, or if it has no name, the whole patch of unnamed cells with its voltage.
 - Each electrode gets one share, which is the sum of its cells' weights. Only typed cells have any
   weight, and a selected cell that's typed has all of it. How large the other weights are is only
   tested.
@@ -106,8 +129,13 @@ doesn't say how near the exact answer a settled sheet is. That rests on the dire
   up to 41 × 41, with mazes and long rims. Even slopes are checked to the nearest nanovolt.
 - That the shares add up to 100%, that each is what its electrode alone would give, and that together
   they give the cell's value, on such sheets too.
-- That the views put each text in its cell, and that typing, pasting, Undo and reloading act on the
-  right cells. A generated run of those checks the grid against the brief's rules after each step.
+- That the views put each text in its cell, and that typing, pasting, naming, Undo and reloading act
+  on the right cells. A generated run of those checks the grid against the brief's rules, and the names
+  against a plain model, after each step.
+- That the comparison shows its rows, waits for the sheet to settle, and is in sight in the first
+  example at 1440 × 900. That both tables fit windows down to 320 pixels wide, with the longest names.
+- That each name is drawn at its part and inside the picture, and on the examples covers no other name
+  and no blank cell's number. That names are saved, linked and kept, and that the shares are in order.
 - That the keys R, N and S do nothing to the sheet on the way to their commands. The prover won't try
   `run` in commands.stet, since its other keys save, which may run a storage handler. So a test in
   commands.tests presses each of them, and each button, at each stage of a run, Pause included.
@@ -120,7 +148,8 @@ doesn't say how near the exact answer a settled sheet is. That rests on the dire
 - The side panel's other figures: a rim's total, the shares' table and its total, and the steepest
   step. Their voltages are rounded as the cells' are. The widest table that there can be is in sight
   in windows down to 320 pixels wide.
-- The contours, the arrows, the colors, the spark, the pencil, copying, saving and links.
+- The contours, the arrows, the colors, the spark, the gaps round the numbers, the pencil, copying,
+  saving and links.
 
 ## Names and parts
 
@@ -141,6 +170,7 @@ doesn't say how near the exact answer a settled sheet is. That rests on the dire
 - A name is written once, on its part, wherever it hides least. If the part is too small for it, it
   runs over the cells nearby.
 - An example keeps its lesson however it's named, but counts as changed, and is kept under Earlier.
+  Old saves and links open without names, even those of an example.
 - Contours and the spark leave a gap round each number, and no contour is drawn on typed or metal cells.
 
 ## Where the brief was silent
@@ -176,15 +206,15 @@ It's all in site/src, but for the script in test/.
 
 | Part | Files |
 |-|-|
-| The sheet | volts, shape, sheet, span, addresses, sheet_code, clipping, strokes, scenes |
-| The numbers | groups, regions, wiring, field, settling, solver, shares, figures, labels |
+| The sheet | volts, shape, sheet, names, span, addresses, sheet_code, clipping, strokes, scenes |
+| The numbers | groups, regions, wiring, field, settling, solver, shares, part_fields, figures, labels |
 | What's promised of them | promises, figure_promises, surroundings |
-| The picture's geometry | drawing, contours, arrows, steepness, colors |
-| The page's state | workspace, earlier, selection, editing, gestures, commands |
-| The views | app, header, help, edit_bar, sweep_bar, layers, board, overlays, shading, lightning, arithmetic, contributions |
+| The picture's geometry | drawing, contours, arrows, steepness, colors, tags |
+| The page's state | workspace, earlier, selection, editing, naming, gestures, commands |
+| The views | app, header, help, edit_bar, sweep_bar, layers, board, overlays, shading, lightning, arithmetic, contributions, comparison |
 
 It uses Stet's look, icons, menus, dialog, toasts, tooltips, shortcuts and undo, and extra/data_table
-for the shares and for the grid's keys and clipboard. It leaves out three parts that might have fitted:
+for the two tables and for the grid's keys and clipboard. It leaves out three parts that might have fitted:
 
 - data_table's `Grid` is a list of records in HTML, and contours need square cells in one drawing.
 - extra/zoomable takes a drag to pan, which here selects or draws. A phone gets a Zoom box instead.
