@@ -22,7 +22,8 @@ tried only in Chromium.
 - **Name.** Select some typed or metal cells, type in the **Name** field and press Enter. An empty
   entry removes their names. All the cells with one name are a part.
 - **Look.** Select a cell to see its sum, and each electrode's share of it. Contours, names, arrows,
-  discs and a spark are drawn on the grid, which is colored by voltage or by steepness.
+  discs and a spark are drawn on the grid, which is colored by voltage or by steepness. **Decimals**
+  rounds the grid's numbers, and fewer digits get larger type.
 - **Compare.** **Field at each part** gives each part's steepest step, and its ratio to a baseline.
   Click a part there to make it the baseline.
 - **Keep.** The sheet is saved in the browser, and **Copy link** puts all of it in an address. Undo
@@ -173,6 +174,23 @@ doesn't say how near the exact answer a settled sheet is. That rests on the dire
   Old saves and links open without names, even those of an example.
 - Contours and the spark leave a gap round each number, and no contour is drawn on typed or metal cells.
 
+## Decimals, and keeping the numbers readable
+
+- At 0, 1 or 2, blank and metal cells show that many decimals, with halves away from zero. Auto gives
+  about three digits. Typed cells, "?" and the side panel are the same at every choice.
+- **One exception: no number is rounded past a typed voltage.** Between plates at 120.5 and 120.9, a
+  cell at 120.7 would read 121, which is above both. Such a cell alone takes the fewest more decimals
+  that avoid that, and shows 120.7. It can only happen if a typed voltage has more decimals than were
+  chosen.
+- At 0, 1 or 2, a blank or metal cell's number has larger type if it has three characters or fewer.
+  On Auto it doesn't. A name that lies above or below the numbers gets thinner to leave them room.
+- The choice lasts through edits and other sheets, until a reload. It isn't saved, linked or undone,
+  and it never touches the sheet, its numbers or the run.
+- Between two numbers in a row, a contour that's flatter than 45° is left out, as it would look like a
+  minus sign. So one that runs along a row is hidden there, until Numbers is turned off.
+- A name that would hide the selected cell's number moves to the next best place on its part, which
+  may be just its edge. If there's none, as on some sheets of one row or column, it fades.
+
 ## Where the brief was silent
 
 - Cells touch by their sides, and not by their corners. Insulators and the sheet's edge are left out
@@ -187,8 +205,8 @@ doesn't say how near the exact answer a settled sheet is. That rests on the dire
   the answer, so the page then solves the averages directly for the last digits. It does that after
   30,000 sweeps too, as in a long winding passage. It says so then, or if a number moves by 50 µV.
 - Voltages run from −10,000 to 10,000, with two decimals. An entry with more is refused, not rounded.
-- A cell shows about three digits, but never fewer decimals than any typed voltage has, so that no
-  number is rounded past one. The side panel shows one more.
+- On Auto, a cell shows about three digits, but never fewer decimals than any typed voltage has, so
+  that no number is rounded past one. The side panel always shows one more than Auto does.
 - The arrow keys move the selection wherever M would edit it, so a menu's button opens by Enter or
   Space. Home, End, Page Up, Page Down and Ctrl with an arrow move it only from the grid and its bars.
 - While a menu or the help is open, no key or paste reaches the grid behind it.
