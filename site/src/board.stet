@@ -160,8 +160,10 @@ view Clearings(field: Field) {
 
   shape = field.wiring.sheet.shape
   whole = "M{middle(-1)} {middle(-1)}H{middle(shape.width)}V{middle(shape.height)}H{middle(-1)}z"
-  holes =
-    List.filled_by(shape.count(), index => hole_for(label_of(field, index), shape.cell(index)))
+  holes = List.filled_by(
+    shape.count(),
+    index => hole_for(label_of(field, index, :auto), shape.cell(index)),
+  )
 
   <clipPath id="clearings">
     <path transform="scale({1.0 / text_scale})" clip-rule="evenodd" d={whole + holes.join("")}/>
@@ -187,7 +189,7 @@ view Numbers(field: Field) {
       // An undetermined cell is always marked.
       if not is_shown(:numbers) and not field.wiring.is_undetermined[index] { continue }
       cell = shape.cell(index)
-      label = label_of(field, index)
+      label = label_of(field, index, :auto)
       <text
         x={middle(cell.column)}
         y={middle(cell.line)}

@@ -1,7 +1,7 @@
 // The page's rules, stated again for the figures that a viewer reads, which are rounded.
 import ./field { Field }
 import ./figures { Figure, last_digit, rounding_stops_at }
-import ./labels { Room, figure_in, label_of, next_figure_in, places_for }
+import ./labels { Decimals, Room, figure_in, label_of, next_figure_in, places_for }
 import ./promises { every_number_is_between_two_typed_voltages }
 import ./sheet { Sheet }
 import ./span { is_typed_on }
@@ -105,9 +105,15 @@ pub proof fn touching_metal_has_one_figure(field: Field, a: Size, b: Size, room:
   claim figure_in(field, a, room) == figure_in(field, b, room)
 }
 
-pub proof fn a_cell_shows_its_figure_or_is_marked_undetermined(field: Field, cell: Size) {
+pub proof fn a_cell_shows_its_figure_or_is_marked_undetermined(
+  field: Field,
+  cell: Size,
+  decimals: Decimals,
+) {
   require cell < field.wiring.sheet.cells.size
-  claim if field.wiring.is_undetermined[cell] { label_of(field, cell) == "?" }
-  claim if field.wiring.sheet.cells[cell] is :insulator { label_of(field, cell) == "" }
-  claim if figure_in(field, cell, :grid) is some(figure) { label_of(field, cell) == figure.text() }
+  claim if field.wiring.is_undetermined[cell] { label_of(field, cell, decimals) == "?" }
+  claim if field.wiring.sheet.cells[cell] is :insulator { label_of(field, cell, decimals) == "" }
+  claim if figure_in(field, cell, :grid(decimals)) is some(figure) {
+    label_of(field, cell, decimals) == figure.text()
+  }
 }

@@ -4,17 +4,30 @@ import ./figures { Figure, Places, last_digit }
 import ./span { Span }
 import ./volts { Amount, Nanovolts, nanovolts_in_volt }
 
-// The panel has room for one more decimal than a cell of the grid has.
-pub type Room = grid | panel
+// How many decimals the person has chosen for the grid.
+pub table Decimals | label: Str | places: Places? {
+  auto             | "Auto"     | none
+  zero             | "0"        | 0
+  one              | "1"        | 1
+  two              | "2"        | 2
+}
+
+pub type Room = grid(Decimals) | panel
+
+// The panel has room for one more decimal than a cell of the grid has on Auto.
+pub fn places_for(span: Span, room: Room) -> Places {
+  match room {
+    :grid(decimals) => decimals.places else auto_places(span)
+    :panel => auto_places(span) + 1
+  }
+}
 
 // About three digits fit in a cell. But it never has fewer decimals than a typed voltage, since
 // a number that's near that voltage could then be rounded past it.
-pub fn places_for(span: Span, room: Room) -> Places {
+fn auto_places(span: Span) -> Places {
   claim last_digit(span.places) % last_digit(result) == 0
 
-  fitting = places_that_fit(max(span.low.abs(), span.high.abs()))
-  in_grid = max(fitting, span.places)
-  if room is :panel { in_grid + 1 } else { in_grid }
+  max(places_that_fit(max(span.low.abs(), span.high.abs())), span.places)
 }
 
 fn places_that_fit(largest: Nanovolts) -> Places {
@@ -23,10 +36,23 @@ fn places_that_fit(largest: Nanovolts) -> Places {
   if largest > nanovolts_in_volt { 2 } else { 3 }
 }
 
+// If the chosen decimals would round a number past a typed voltage, it gets as many more as it
+// needs.
+fn rounded(number: Nanovolts, span: Span, room: Room) -> Figure {
+  var places = places_for(span, room)
+  while places < span.places and rounds_past_a_voltage(number, places, span) { places += 1 }
+  Figure.nearest(number, places)
+}
+
+fn rounds_past_a_voltage(number: Nanovolts, places: Places, span: Span) -> Bool {
+  shown = Figure.nearest(number, places).digits * last_digit(places)
+  span.voltages.any(typed => number <= typed < shown or shown < typed <= number)
+}
+
 // A typed voltage is never rounded.
 pub fn figure_in(field: Field, cell: Size, room: Room) -> Figure? {
   if field.wiring.sheet.cells[cell] is :typed(voltage) { return voltage.figure() }
-  Figure.nearest(try field.reading(cell), places_for(field.span, room))
+  rounded(try field.reading(cell), field.span, room)
 }
 
 // What the next sweep will write in a cell, as the panel gives it.
@@ -40,7 +66,7 @@ pub fn amount_in(field: Field, nanovolts: Amount) -> Text {
 }
 
 // The text in a cell of the grid.
-pub fn label_of(field: Field, cell: Size) -> Text {
+pub fn label_of(field: Field, cell: Size, decimals: Decimals) -> Text {
   if field.wiring.is_undetermined[cell] { return "?" }
-  (figure_in(field, cell, :grid) else return "").text()
+  (figure_in(field, cell, :grid(decimals)) else return "").text()
 }

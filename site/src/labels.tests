@@ -1,10 +1,12 @@
 import ./pictures { Doodle, settled, sheet_of }
+import ./solver { solved_field }
+import ./wiring { Wiring }
 
-fn labels(field: Field) -> Text {
-  List.filled_by(field.wiring.leaders.size, cell => label_of(field, cell)).join(" ")
+fn labels(field: Field, decimals: Decimals) -> Text {
+  List.filled_by(field.wiring.leaders.size, cell => label_of(field, cell, decimals)).join(" ")
 }
 
-fn settled_row(row: Str) -> Text { labels(settled([row])) }
+fn settled_row(row: Str) -> Text { labels(settled([row]), :auto) }
 
 test settled_row {
   "120.5 . 120.9"    => "120.5 120.7 120.9"
@@ -23,19 +25,45 @@ test settled_row {
   "5 I . M"          => "5  ? ?"
 }
 
+fn solved_row(row: Str, decimals: Decimals) -> Text {
+  labels(solved_field(Wiring(sheet_of([row]))), decimals)
+}
+
+test solved_row {
+  "-5 . 0 . 5", :zero          => "−5 −3 0 3 5"
+  "-1 . . . . 1", :zero        => "−1 −1 0 0 1 1"
+  "90.5 . M M . 10 I .", :two  => "90.5 70.38 50.25 50.25 30.13 10  ?"
+  "90.5 . M M . 10 I .", :zero => "90.5 70 50 50 30 10  ?"
+  "0 . 1000", :two             => "0 500.00 1000"
+  "-0.08 . 0", :one            => "−0.08 0.0 0"
+}
+
+test "just the cells that would be rounded past a typed voltage get more decimals" {
+  expect solved_row("120.5 . 120.9", :zero) == "120.5 120.7 120.9"
+  expect solved_row("-120.5 . -120.9", :zero) == "−120.5 −120.7 −120.9"
+  expect solved_row("0.25 . . . . 1.25", :zero) == "0.25 0.5 1 1 1 1.25"
+  expect solved_row("12.25 . M", each(Decimals.zero, :one)) == "12.25 12.25 12.25"
+
+  // This one is neither the lowest nor the highest.
+  expect solved_row("0 . 100.6 I 50.25 I 0 . 100", :zero) == "0 50.3 100.6  50.25  0 50 100"
+}
+
 type Volts = Decimal(9)
 
 fn read_back(text: Str) -> Int {
   (Volts.read(text.replace("−", "-")) else panic("a figure is a number")).units
 }
 
-test "no figure reads as lower or higher than every typed voltage" (doodle: Doodle) {
+test "no figure reads as lower or higher than every typed voltage" (
+  doodle: Doodle,
+  decimals: Decimals,
+) {
   var field = Field(doodle.sheet())
   typed = field.wiring.sheet.cells.filter_map(content => content.nanovolts())
   for _ in 0..4 {
     for cell in 0..field.wiring.leaders.size {
       shown = [
-        figure_in(field, cell, :grid),
+        figure_in(field, cell, :grid(decimals)),
         figure_in(field, cell, :panel),
         next_figure_in(field, cell),
       ]

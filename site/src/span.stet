@@ -1,9 +1,11 @@
-// The lowest and the highest voltage that's typed on a sheet, and the most decimals that any has.
+// The voltages that are typed on a sheet, the lowest and the highest of them, and the most decimals
+// that any has.
 import ./figures { Places, last_digit, places_needed }
 import ./sheet { Sheet }
 import ./volts { Nanovolts }
 
-pub data Span { low: Nanovolts, high: Nanovolts, places: Places } where low <= high and places <= 2
+pub data Span { voltages: List<Nanovolts>, low: Nanovolts, high: Nanovolts, places: Places }
+  where low <= high and places <= 2
 
 pub fn Span.has(self, value: Int) -> Bool { @low <= value <= @high }
 
@@ -35,7 +37,7 @@ pub fn span_of(sheet: Sheet) -> Span {
 
   typed = sheet.cells.filter_map(content => content.nanovolts())
   places = typed.map(places_needed).max() else 0
-  Span { low: typed.min() else 0, high: typed.max() else 0, places }
+  Span { voltages: Set.of(typed).keys(), low: typed.min() else 0, high: typed.max() else 0, places }
 }
 
 // How far a value is from the lowest voltage to the highest, from 0 to 1.
