@@ -162,7 +162,7 @@ view Clearings(field: Field) {
   whole = "M{middle(-1)} {middle(-1)}H{middle(shape.width)}V{middle(shape.height)}H{middle(-1)}z"
   holes = List.filled_by(
     shape.count(),
-    index => hole_for(label_of(field, index, :auto), shape.cell(index)),
+    index => hole_for(label_of(field, index, layers.decimals), shape.cell(index)),
   )
 
   <clipPath id="clearings">
@@ -189,7 +189,7 @@ view Numbers(field: Field) {
       // An undetermined cell is always marked.
       if not is_shown(:numbers) and not field.wiring.is_undetermined[index] { continue }
       cell = shape.cell(index)
-      label = label_of(field, index, :auto)
+      label = label_of(field, index, layers.decimals)
       <text
         x={middle(cell.column)}
         y={middle(cell.line)}

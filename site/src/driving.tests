@@ -94,6 +94,8 @@ pub fn comparison_of(tab: BrowserTab) -> List<Text> {
 
 pub fn choose_baseline(tab: BrowserTab, name: Str) { tab.click("Use {name} as the baseline") }
 
+pub fn choose_decimals(tab: BrowserTab, choice: Str) { tab.type("Decimals", choice) }
+
 // Seven columns and five rows with no names, which have 100 V in row 1, and 0 V in D4 and row 5.
 pub const spike_code = "7x5_100x7_x17_0x1_x3_0x7"
 

@@ -45,6 +45,9 @@ pub view Help() {
       <p>
         "To make a plate or a spike, drag over some cells, type a voltage and press Enter. A row's number or a column's letter selects all of it."
       </p>
+      <p>
+        "Decimals rounds the numbers in the grid, and nothing else. A cell shows more than you chose only where it would otherwise be rounded past a typed voltage."
+      </p>
       <shortcuts.Sheet commands={commands.commands}/>
       <footer><button class="primary" on.click={@is_open = false}>"Close"</button></footer>
     </Dialog>

@@ -1,5 +1,7 @@
 .bar { gap: 4px 14px; margin-left: auto; }
 .enlarge { display: none; }
+.decimals { display: flex; align-items: center; font-weight: inherit; }
+.decimals select { width: auto; }
 
 @media (max-width: 900px) {
   .bar { justify-content: space-between; gap: 4px; width: 100%; }

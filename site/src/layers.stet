@@ -1,4 +1,5 @@
 // What's drawn on the grid, which the person chooses.
+import ./labels { Decimals }
 
 pub table Layer | label: Str {
   numbers       | "Numbers"
@@ -10,6 +11,7 @@ pub table Layer | label: Str {
 }
 
 var hidden = Set<Layer>()
+pub var decimals = Decimals.auto
 
 // On a phone, a whole sheet's numbers are too small to read, so it can be drawn wider and scrolled.
 pub var is_enlarged = false
@@ -21,6 +23,7 @@ pub live bands = if is_shown(:numbers) { 12 } else { 25 }
 
 pub view LayerBar() {
   <div class="bar" role="group" aria-label="Layers">
+    <DecimalsChoice/>
     for layer in Layer.all {
       <label>
         <input
@@ -33,4 +36,14 @@ pub view LayerBar() {
     }
     <label class="enlarge"><input type="checkbox" checked={edit @is_enlarged}/>"Zoom"</label>
   </div>
+}
+
+// It's a select, so that a digit that's pressed in it picks decimals, and doesn't begin a voltage.
+view DecimalsChoice() {
+  <label class="decimals">
+    "Decimals"
+    <select autocomplete="off" value={edit @decimals}>
+      for choice in Decimals.all { <option value={choice.name}>{choice.label}</option> }
+    </select>
+  </label>
 }
