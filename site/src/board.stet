@@ -6,8 +6,8 @@ import ./contributions { WeightDiscs }
 import ./editing
 import ./field { Field }
 import ./gestures
-import ./labels { label_of }
 import ./layers { is_shown }
+import ./lettering { Lettering, lettering_of, number_height, text_scale }
 import ./lightning { Sparks }
 import ./overlays { Arrows, Contours }
 import ./selection
@@ -17,14 +17,11 @@ import ./strokes { Spot }
 import ./tags { tags_of }
 import ./workspace
 
-// Browsers lay out very small text badly, so text is drawn this many times too large and scaled
-// down.
-const text_scale = 40.0
-
 pub view Board(field: Field) {
   shape = field.wiring.sheet.shape
   margin = margin_for(shape)
   (width, height) = (F64(shape.width) + margin, F64(shape.height) + margin)
+  letterings = List.filled_by(shape.count(), index => lettering_of(field, index, layers.decimals))
 
   <div
     id="board"
@@ -50,7 +47,7 @@ pub view Board(field: Field) {
       <Fills field={field} colors={shading.cell_colors}/>
       <Rules shape={shape}/>
       if is_shown(:discs) { <WeightDiscs/> }
-      <Clearings field={field}/>
+      <Clearings shape={shape} letterings={letterings}/>
       <g class.keeps-clear={is_shown(:numbers)}>
         if is_shown(:contours) { <Contours field={field} bands={layers.bands}/> }
       </g>
@@ -58,7 +55,7 @@ pub view Board(field: Field) {
       <g class.keeps-clear={is_shown(:numbers)}>
         if is_shown(:spark) { <Sparks/> }
       </g>
-      <Numbers field={field}/>
+      <Numbers field={field} letterings={letterings}/>
       <Selection/>
       if is_shown(:names) { <Names/> }
     </svg>
@@ -155,15 +152,11 @@ view Rules(shape: Shape) {
 }
 
 // The whole picture, with a hole round each number. Contours and the spark are drawn only on this.
-view Clearings(field: Field) {
+view Clearings(shape: Shape, letterings: [Lettering]) {
   if not is_shown(:numbers) { return }
 
-  shape = field.wiring.sheet.shape
   whole = "M{middle(-1)} {middle(-1)}H{middle(shape.width)}V{middle(shape.height)}H{middle(-1)}z"
-  holes = List.filled_by(
-    shape.count(),
-    index => hole_for(label_of(field, index, layers.decimals), shape.cell(index)),
-  )
+  holes = List.filled_by(shape.count(), index => hole_for(letterings[index], shape.cell(index)))
 
   <clipPath id="clearings">
     <path transform="scale({1.0 / text_scale})" clip-rule="evenodd" d={whole + holes.join("")}/>
@@ -171,40 +164,37 @@ view Clearings(field: Field) {
 }
 
 // It's never wider than its cell, since two holes that overlapped would cancel out.
-fn hole_for(label: Str, cell: Cell) -> Text {
+fn hole_for(lettering: Lettering, cell: Cell) -> Text {
+  (label, size) = (lettering.text, F64(lettering.size))
   if label.is_empty() { return "" }
-  size = F64(font_size_for(label))
   ems = 0.64 * F64(label.char_count()) - if label.has('.') { 0.32 } else { 0.0 }
   (width, height) = (min((ems * size).ceil() + 3.0, text_scale), size + 1.0)
   "M{middle(cell.column) - width / 2.0} {middle(cell.line) - height / 2.0}h{width}v{height}h{-width}z"
 }
 
-fn font_size_for(label: Str) -> Int { min(14, 68 / max(label.char_count(), 1)) }
-
-view Numbers(field: Field) {
+view Numbers(field: Field, letterings: [Lettering]) {
   shape = field.wiring.sheet.shape
 
   <g class="numbers" transform="scale({1.0 / text_scale})">
     for index in 0..shape.count() {
       // An undetermined cell is always marked.
       if not is_shown(:numbers) and not field.wiring.is_undetermined[index] { continue }
-      cell = shape.cell(index)
-      label = label_of(field, index, layers.decimals)
+      (cell, lettering) = (shape.cell(index), letterings[index])
       <text
         x={middle(cell.column)}
         y={middle(cell.line)}
         class={look_of(field, index)}
-        font-size={font_size_for(label)}
+        font-size={lettering.size}
         data-cell={cell_name(cell)}
       >
-        {label}
+        {lettering.text}
       </text>
     }
   </g>
 }
 
 view Names() {
-  live tags = tags_of(workspace.named)
+  live tags = tags_of(workspace.named, number_height(layers.decimals))
 
   <g class="tags">
     for tag in @tags key tag.name.text {

@@ -1,5 +1,5 @@
 import test_tabs { BrowserTab, css }
-import ./driving { await_settling, open_page, open_spike, select }
+import ./driving { await_settling, choose_decimals, open_page, open_spike, select }
 
 with test_tabs
 
@@ -35,9 +35,19 @@ test "contours and the spark keep clear of the numbers just while those are show
   expect tab.count(css(".keeps-clear")) == 0 and tab.count(css(".contours, .spark")) == 2
 }
 
-test "each number has a clearing that holds all its digits" {
-  tab = open_page("/#sheet=4x2_{each("100", "-9999.99", "0.01", "10000")}x1_x4_Mx1_x1_0x1")
+test "each number has a clearing that holds all its digits, and is inside its cell" {
+  set_time_limit(120s)
+  tab = open_page(
+    "/#sheet=4x2_{each("100", "-9999.99", "0.01", "10000", "-99", "999")}x1_x4_Mx1_x1_0x1"
+  )
   await_settling(tab)
+  for choice in ["Auto", "0", "1", "2"] {
+    choose_decimals(tab, choice)
+    expect_clearings(tab)
+  }
+}
+
+fn expect_clearings(tab: BrowserTab) {
   sheet = tab.bounding_box(css(".fills"))
   scale = sheet.width / (4.0 * text_scale)
   path = tab.attribute(css("#clearings path"), "d") else panic("the path has no data")
@@ -53,10 +63,27 @@ test "each number has a clearing that holds all its digits" {
         .filter_map(word => word.to_float())
       else panic("a hole is a rectangle")
     (left, top, number) = (sheet.x + x * scale, sheet.y + y * scale, numbers[at])
+    expect width <= text_scale and height <= text_scale
     expect left <= number.x and number.x + number.width <= left + width * scale
 
     // A line of text has some room above and below its digits.
     expect top <= number.y + number.height * 0.15
     expect number.y + number.height * 0.85 <= top + height * scale
   }
+}
+
+fn heights_of(tab: BrowserTab, selector: Str) -> List<F64> {
+  tab.bounding_boxes(css(selector)).map(box => box.height)
+}
+
+test "at no decimals the first example's numbers are a third taller, and typed ones aren't" {
+  set_time_limit(120s)
+  tab = open_page()
+  await_settling(tab)
+  tab.resize(1440, 900)
+  expect tab.count(css(".numbers text:not([font-size='14'])")) == 0
+  (open, typed) = (heights_of(tab, ".numbers .open"), heights_of(tab, ".numbers .typed"))
+  choose_decimals(tab, "0")
+  for at, height in heights_of(tab, ".numbers .open") { expect height >= open[at] * 4.0 / 3.0 }
+  expect heights_of(tab, ".numbers .typed") == typed
 }

@@ -9,16 +9,16 @@ import ./shape { Shape }
 // height of its type, and `length` is that of its text.
 pub data Tag { name: Name, area: Area, is_upright: Bool, size: F64, length: F64 }
 
-// No number is taller than this, so a thin plate can lie above or below one in its cell.
-const number_height = 0.34
-const thin_plate = (1.0 - number_height) / 2.0
+// A plate that's no thicker than this lies above or below the number in its cell.
+const thin_plate = 0.33
 
 // These are in ems.
 const plate_thickness = 1.25
 const plate_padding = 0.5
 
-// Each name takes the best of the places that the earlier ones have left.
-pub fn tags_of(named: NamedSheet) -> List<Tag> {
+// Each name takes the best of the places that the earlier ones have left. No number is taller
+// than `number_height`.
+pub fn tags_of(named: NamedSheet, number_height: F64) -> List<Tag> {
   shape = named.sheet.shape
   var tags = List<Tag>()
   for name in parts_in(named.names) {
@@ -28,11 +28,11 @@ pub fn tags_of(named: NamedSheet) -> List<Tag> {
     }
 
     center = center_of(cells)
-    choices = choices_for(name, cells, shape)
+    choices = choices_for(name, cells, shape, number_height)
     best = choices.min_by(
       tag => (
         tags.sum(earlier => earlier.area.overlap(tag.area)),
-        hidden_by(tag, named),
+        hidden_by(tag, named, number_height),
         tag.is_upright,
         distance(tag.area.middle(), center),
       )
@@ -54,16 +54,20 @@ fn center_of(cells: [Cell]) -> Point {
 fn distance(a: Point, b: Point) -> F64 { (a.x - b.x).hypot(a.y - b.y) }
 
 // Tags that start, end or are centered at each of a part's cells, and are inside the picture.
-fn choices_for(name: Name, cells: [Cell], shape: Shape) -> List<Tag> {
+fn choices_for(name: Name, cells: [Cell], shape: Shape, number_height: F64) -> List<Tag> {
   (width, height) = (F64(shape.width), F64(shape.height))
   ems = unicode.graphemes(name.text).list().sum(character => ems_for(character))
 
   // The type is about one size on the screen, unless the sheet is too short for the name.
   room = max(width, height)
-  size = min((max(width, 1.45 * height) / 38.0).clamp(0.26, 0.8), room / (ems + plate_padding))
+  wanted = min((max(width, 1.45 * height) / 38.0).clamp(0.26, 0.8), room / (ems + plate_padding))
+
+  // A thin plate makes way for larger numbers.
+  is_thin = wanted * plate_thickness <= thin_plate
+  size = if is_thin { min(wanted, (1.0 - number_height) / 2.0 / plate_thickness) } else { wanted }
 
   // A thick plate takes whole cells, so that no number is left half hidden.
-  (is_thin, least) = (size * plate_thickness <= thin_plate, size * (ems + plate_padding))
+  least = size * (ems + plate_padding)
   thickness = if is_thin { size * plate_thickness } else { max(size * plate_thickness, 0.9) }
   length = min(if is_thin { least } else { least.ceil() }, room)
   centered = if is_thin { (1.0 - length) / 2.0 } else { ((1.0 - length) / 2.0).ceil() }
@@ -102,7 +106,7 @@ fn ems_for(character: Str) -> F64 {
 
 // What a tag hides, from the worst: blank cells' numbers, what's outside its part, and other
 // numbers.
-fn hidden_by(tag: Tag, named: NamedSheet) -> (Int, Int, Int) {
+fn hidden_by(tag: Tag, named: NamedSheet, number_height: F64) -> (Int, Int, Int) {
   (shape, area) = (named.sheet.shape, tag.area)
   var blank_numbers = 0, outside = 0, other_numbers = 0
   for line in cells_along(area.top, area.height, shape.height) {

@@ -1,16 +1,21 @@
 import test_tabs { BoundingBox, css }
-import ./driving { choose, name_cells, open_page, open_spike }
+import ./driving { choose, choose_decimals, name_cells, open_page, open_spike }
+import ./labels { Decimals }
 import ./landscapes { Landscape }
+import ./lettering { number_height }
 import ./pictures { named_at_random, named_of }
 import ./scenes { Scene }
 
-test "each part has one tag, which is at it and inside the picture" (landscape: Landscape) {
+test "each part has one tag, which is at it and inside the picture" (
+  landscape: Landscape,
+  decimals: Decimals,
+) {
   set_time_limit(120s)
   (sheet, seed) = (landscape.sheet(), landscape.seed)
   longest = Name.read("W".repeat(20))
   names = named_at_random(sheet, seed).names
     .map(name => if name == Name.read("a") { longest } else { name })
-  tags = tags_of(NamedSheet(sheet, names, none))
+  tags = tags_of(NamedSheet(sheet, names, none), number_height(decimals))
   expect tags.map(tag => tag.name) == parts_in(names)
   for tag in tags {
     area = tag.area
@@ -28,10 +33,11 @@ test "each part has one tag, which is at it and inside the picture" (landscape: 
 }
 
 test "long names on neighboring cells keep out of each other's way, and off the numbers" {
-  tags =
-    tags_of(named_of(["9 M . . . 0"], [("A1", "The highest plate"), ("B1", "Some loose metal")]))
+  (decimals, height) = each((Decimals.auto, 0.32), (Decimals.one, 0.39), (Decimals.zero, 0.43))
+  named = named_of(["9 M . . . 0"], [("A1", "The highest plate"), ("B1", "Some loose metal")])
+  tags = tags_of(named, number_height(decimals))
   expect tags[0].area.overlap(tags[1].area) == 0
-  numbers = Area { left: 0.0, top: 0.34, width: 6.0, height: 0.32 }
+  numbers = Area { left: 0.0, top: 0.5 - height / 2.0, width: 6.0, height }
   expect tags.all(tag => tag.area.overlap(numbers) == 0)
 }
 
