@@ -7,7 +7,7 @@ import ./editing
 import ./field { Field }
 import ./gestures
 import ./layers { is_shown }
-import ./lettering { Lettering, lettering_of, number_height, text_scale }
+import ./lettering { Lettering, lettering_of, number_height, row_heights, text_scale }
 import ./lightning { Sparks }
 import ./overlays { Arrows, Contours }
 import ./selection
@@ -49,7 +49,14 @@ pub view Board(field: Field) {
       if is_shown(:discs) { <WeightDiscs/> }
       <Clearings shape={shape} letterings={letterings}/>
       <g class.keeps-clear={is_shown(:numbers)}>
-        if is_shown(:contours) { <Contours field={field} bands={layers.bands}/> }
+        if is_shown(:contours) {
+          heights: List<F64>? = if is_shown(:numbers) {
+            row_heights(letterings, shape.width)
+          } else {
+            none
+          }
+          <Contours field={field} bands={layers.bands} row_heights={heights}/>
+        }
       </g>
       if is_shown(:arrows) { <Arrows field={field}/> }
       <g class.keeps-clear={is_shown(:numbers)}>
@@ -168,7 +175,7 @@ fn hole_for(lettering: Lettering, cell: Cell) -> Text {
   (label, size) = (lettering.text, F64(lettering.size))
   if label.is_empty() { return "" }
   ems = 0.64 * F64(label.char_count()) - if label.has('.') { 0.32 } else { 0.0 }
-  (width, height) = (min((ems * size).ceil() + 3.0, text_scale), size + 1.0)
+  (width, height) = (min((ems * size).ceil() + 3.0, text_scale), lettering.clear_height())
   "M{middle(cell.column) - width / 2.0} {middle(cell.line) - height / 2.0}h{width}v{height}h{-width}z"
 }
 

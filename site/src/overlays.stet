@@ -1,13 +1,18 @@
 // The lines and marks that are drawn over the grid.
 import ./arrows { arrows_of }
 import ./contours { contours_of }
+import ./dashes { without_dashes }
 import ./drawing { path_through }
 import ./field { Field }
 
-pub view Contours(field: Field, bands: Int) {
+// `row_heights` are those of the numbers, if they're showing.
+pub view Contours(field: Field, bands: Int, row_heights: List<F64>?) {
+  whole = contours_of(field, bands)
+  segments = if row_heights is some(heights) { without_dashes(whole, heights) } else { whole }
+
   <path
     class="contours"
-    d={contours_of(field, bands).map(segment => path_through([segment.from, segment.to])).join("")}
+    d={segments.map(segment => path_through([segment.from, segment.to])).join("")}
   />
 }
 

@@ -1,6 +1,6 @@
 import test_tabs { BrowserTab, css }
 import ./drawing { Point }
-import ./driving { open_slope }
+import ./driving { await_settling, choose_decimals, open_page, open_slope }
 
 with test_tabs
 
@@ -43,4 +43,23 @@ test "each layer can be hidden and brought back" {
   expect tab.count(css(selector)) == 0 and tab.count(css("[data-cell=A1], .contours, .arrows")) == 2
   tab.click(label)
   expect tab.count(css(selector)) == 1
+}
+
+// Whether a contour comes within this distance of the middle of row 5, as far along as B5's number.
+fn is_contour_before_a5_or_b5(tab: BrowserTab, distance: F64) -> Bool {
+  lines_in(tab, ".contours")
+    .any(line => line.any(point => point.x < 1.5 and (point.y - 4.5).abs() < distance))
+}
+
+test "no scrap of contour stands before the first example's A5 and B5, while they show" {
+  set_time_limit(120s)
+  tab = open_page()
+  await_settling(tab)
+  for (choice, distance) in [("Auto", 0.18), ("0", 0.25), ("1", 0.18), ("2", 0.17)] {
+    choose_decimals(tab, choice)
+    expect not is_contour_before_a5_or_b5(tab, distance)
+  }
+
+  tab.click("Numbers")
+  expect is_contour_before_a5_or_b5(tab, 0.05)
 }
