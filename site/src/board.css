@@ -26,6 +26,7 @@ text { text-anchor: middle; dominant-baseline: central; font-variant-numeric: ta
 
 .tags rect { fill: white; stroke: #10131f; stroke-width: 1px; vector-effect: non-scaling-stroke; }
 .tags text { fill: #10131f; font-weight: 700; white-space: pre; }
+.tags .is-faded { opacity: 0.15; }
 
 /* The selection shows where the focus is, so the board needs no ring of its own. */
 .board { outline: none; }

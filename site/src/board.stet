@@ -14,7 +14,7 @@ import ./selection
 import ./shading
 import ./shape { Shape }
 import ./strokes { Spot }
-import ./tags { tags_of }
+import ./tags { clear_of, tags_of }
 import ./workspace
 
 pub view Board(field: Field) {
@@ -201,14 +201,30 @@ view Numbers(field: Field, letterings: [Lettering]) {
 }
 
 view Names() {
-  live tags = tags_of(workspace.named, number_height(layers.decimals))
+  live height = number_height(layers.decimals)
+  live placed = tags_of(workspace.named, @height)
+  live has_number = workspace.wiring.is_undetermined[selection.index]
+    or (is_shown(:numbers) and workspace.wiring.has_voltage(selection.index))
+  live tags = if @has_number {
+    clear_of(selection.cell, @placed, workspace.named, @height)
+  } else {
+    @placed
+  }
 
   <g class="tags">
     for tag in @tags key tag.name.text {
       (area, at) = (tag.area, tag.area.middle())
       turn = if tag.is_upright { -90 } else { 0 }
-      <rect x={area.left} y={area.top} width={area.width} height={area.height} rx={tag.size / 4.0}/>
+      <rect
+        class.is-faded={tag.is_faded}
+        x={area.left}
+        y={area.top}
+        width={area.width}
+        height={area.height}
+        rx={tag.size / 4.0}
+      />
       <text
+        class.is-faded={tag.is_faded}
         transform="translate({at.x} {at.y}) rotate({turn}) scale({1.0 / text_scale})"
         font-size={tag.size * text_scale}
         textLength={tag.length * text_scale}

@@ -16,11 +16,14 @@ pub fn lettering_of(field: Field, cell: Size, decimals: Decimals) -> Lettering {
 }
 
 // The height of the gap that contours and the spark leave round it.
-pub fn Lettering.clear_height(self) -> F64 { if @text.is_empty() { 0.0 } else { F64(@size) + 1.0 } }
+pub fn Lettering.clear_height(self) -> F64 {
+  if @text.is_empty() { 0.0 } else { F64(@size) + 1.0 }
+}
 
 // The tallest such gap in each row, in cells.
 pub fn row_heights(letterings: [Lettering], width: Int) -> List<F64> {
-  letterings.chunks(width).map(row => (row.map(lettering => lettering.clear_height()).max() else 0.0) / text_scale)
+  letterings.chunks(width)
+    .map(row => (row.map(lettering => lettering.clear_height()).max() else 0.0) / text_scale)
 }
 
 table size_for(decimals: Decimals, characters: Int) -> Int {

@@ -7,7 +7,14 @@ import ./shape { Shape }
 
 // A name on a plate that fills `area`. An upright one reads from the bottom up. `size` is the
 // height of its type, and `length` is that of its text.
-pub data Tag { name: Name, area: Area, is_upright: Bool, size: F64, length: F64 }
+pub data Tag {
+  name: Name,
+  area: Area,
+  is_upright: Bool,
+  size: F64,
+  length: F64,
+  is_faded: Bool = false,
+}
 
 // A plate that's no thicker than this lies above or below the number in its cell.
 const thin_plate = 0.33
@@ -16,31 +23,66 @@ const thin_plate = 0.33
 const plate_thickness = 1.25
 const plate_padding = 0.5
 
+// How far a thick plate reaches into a cell when it lies along that cell's edge.
+const edge_lap = 0.2
+
 // Each name takes the best of the places that the earlier ones have left. No number is taller
 // than `number_height`.
 pub fn tags_of(named: NamedSheet, number_height: F64) -> List<Tag> {
-  shape = named.sheet.shape
   var tags = List<Tag>()
   for name in parts_in(named.names) {
-    var cells = List<Cell>()
-    for index, other in named.names {
-      if other == name { cells.push(shape.cell(index)) }
-    }
-
-    center = center_of(cells)
-    choices = choices_for(name, cells, shape, number_height)
-    best = choices.min_by(
-      tag => (
-        tags.sum(earlier => earlier.area.overlap(tag.area)),
-        hidden_by(tag, named, number_height),
-        tag.is_upright,
-        distance(tag.area.middle(), center),
-      )
-    ) else panic("a name fits its sheet one way or the other")
-    tags.push(best)
+    tags.push(
+      best_tag(name, named, number_height, tags)
+        else panic("a name fits its sheet one way or the other")
+    )
   }
 
   tags
+}
+
+// Each tag that hides this cell's number moves to its best place that doesn't, or fades if it has
+// none. The others stay where they are.
+pub fn clear_of(
+  cell: Cell,
+  take tags: List<Tag>,
+  named: NamedSheet,
+  number_height: F64,
+) -> List<Tag> {
+  number = Area.around(middle_of(cell), 1.0, number_height)
+  for at in 0..tags.size {
+    if tags[at].area.overlap(number) == 0 { continue }
+    hiding = tags.remove(at)
+    moved = best_tag(hiding.name, named, number_height, tags, avoiding: number)
+    tags.insert(at, moved else Tag { ..hiding, is_faded: true })
+  }
+
+  tags
+}
+
+fn best_tag(
+  name: Name,
+  named: NamedSheet,
+  number_height: F64,
+  others: [Tag],
+  avoiding: Area? = none,
+) -> Tag? {
+  shape = named.sheet.shape
+  var cells = List<Cell>()
+  for index, other in named.names {
+    if other == name { cells.push(shape.cell(index)) }
+  }
+
+  center = center_of(cells)
+  var choices = choices_for(name, cells, shape, number_height, may_lap: avoiding is not none)
+  if avoiding is some(number) { choices.retain(tag => tag.area.overlap(number) == 0) }
+  choices.min_by(
+    tag => (
+      others.sum(other => other.area.overlap(tag.area)),
+      hidden_by(tag, named, number_height),
+      tag.is_upright,
+      distance(tag.area.middle(), center),
+    )
+  )
 }
 
 fn center_of(cells: [Cell]) -> Point {
@@ -53,8 +95,15 @@ fn center_of(cells: [Cell]) -> Point {
 
 fn distance(a: Point, b: Point) -> F64 { (a.x - b.x).hypot(a.y - b.y) }
 
-// Tags that start, end or are centered at each of a part's cells, and are inside the picture.
-fn choices_for(name: Name, cells: [Cell], shape: Shape, number_height: F64) -> List<Tag> {
+// Tags that start, end or are centered at each of a part's cells, and are inside the picture. With
+// `may_lap`, a thick one can also lie along a cell's edge, mostly outside it.
+fn choices_for(
+  name: Name,
+  cells: [Cell],
+  shape: Shape,
+  number_height: F64,
+  may_lap: Bool,
+) -> List<Tag> {
   (width, height) = (F64(shape.width), F64(shape.height))
   ems = unicode.graphemes(name.text).list().sum(character => ems_for(character))
 
@@ -71,20 +120,21 @@ fn choices_for(name: Name, cells: [Cell], shape: Shape, number_height: F64) -> L
   thickness = if is_thin { size * plate_thickness } else { max(size * plate_thickness, 0.9) }
   length = min(if is_thin { least } else { least.ceil() }, room)
   centered = if is_thin { (1.0 - length) / 2.0 } else { ((1.0 - length) / 2.0).ceil() }
-  sideways: List<F64> = if is_thin { [1.0 - thickness, 0.0] } else { [(1.0 - thickness) / 2.0] }
+  var sideways: List<F64> = if is_thin { [1.0 - thickness, 0.0] } else { [(1.0 - thickness) / 2.0] }
+  if may_lap and not is_thin { sideways.extend([edge_lap - thickness, 1.0 - edge_lap]) }
 
   var choices = List<Tag>()
   for cell in cells {
     (x, y) = (F64(cell.column), F64(cell.line))
     for along in [centered, 0.0, 1.0 - length] {
       for aside in sideways {
-        if length <= width {
+        if length <= width and is_within(y, aside, thickness, height) {
           left = (x + along).clamp(0.0, width - length)
           area = Area { left, top: y + aside, width: length, height: thickness }
           choices.push(Tag { name, area, is_upright: false, size, length: size * ems })
         }
 
-        if length <= height {
+        if length <= height and is_within(x, aside, thickness, width) {
           top = (y + along).clamp(0.0, height - length)
           area = Area { left: x + aside, top, width: thickness, height: length }
           choices.push(Tag { name, area, is_upright: true, size, length: size * ems })
@@ -94,6 +144,11 @@ fn choices_for(name: Name, cells: [Cell], shape: Shape, number_height: F64) -> L
   }
 
   choices
+}
+
+// Whether a plate that's this far aside from a row or a column is still in the picture.
+fn is_within(start: F64, aside: F64, thickness: F64, extent: F64) -> Bool {
+  0.0 <= start + aside and start + aside + thickness <= extent + 1e-9
 }
 
 // About how wide a character is. The text is stretched to the total, so it fits in any font.

@@ -1,12 +1,14 @@
-import test_tabs { BoundingBox, css }
-import ./driving { choose, choose_decimals, name_cells, open_page, open_spike }
+import test_tabs { BoundingBox, BrowserTab, css }
+import ./driving {
+  choose, choose_decimals, name_cells, open_example, open_page, open_spike, select,
+}
 import ./labels { Decimals }
 import ./landscapes { Landscape }
 import ./lettering { number_height }
 import ./pictures { named_at_random, named_of }
 import ./scenes { Scene }
 
-test "each part has one tag, which is at it and inside the picture" (
+test "each part has one tag, which is at it, inside the picture, and off the selected number" (
   landscape: Landscape,
   decimals: Decimals,
 ) {
@@ -15,7 +17,22 @@ test "each part has one tag, which is at it and inside the picture" (
   longest = Name.read("W".repeat(20))
   names = named_at_random(sheet, seed).names
     .map(name => if name == Name.read("a") { longest } else { name })
-  tags = tags_of(NamedSheet(sheet, names, none), number_height(decimals))
+  named = NamedSheet(sheet, names, none)
+  placed = tags_of(named, number_height(decimals))
+  expect_at_their_parts(placed, named)
+
+  selected = sheet.shape.cell(Int(seed) % sheet.cells.size)
+  number = Area.around(middle_of(selected), 1.0, number_height(decimals))
+  tags = clear_of(selected, placed, named, number_height(decimals))
+  expect_at_their_parts(tags, named)
+  for at, tag in tags {
+    expect tag.is_faded == (tag.area.overlap(number) > 0)
+    expect tag == placed[at] or placed[at].area.overlap(number) > 0
+  }
+}
+
+fn expect_at_their_parts(tags: [Tag], named: NamedSheet) {
+  (sheet, names) = (named.sheet, named.names)
   expect tags.map(tag => tag.name) == parts_in(names)
   for tag in tags {
     area = tag.area
@@ -83,4 +100,54 @@ test "a new name is written on the grid, and the Names box hides it" with test_t
   expect tab.texts(css(".tags text")) == ["<b> & co"]
   tab.click("Names")
   expect tab.count(css(".tags")) == 0 and tab.count(css(".comparison")) == 1
+}
+
+fn is_hidden_by_a_name(tab: BrowserTab, cell: Str) -> Bool {
+  // A line of text has some room above and below its digits.
+  line = tab.bounding_box(css("[data-cell={cell}]"))
+  digits = BoundingBox { ..line, y: line.y + line.height * 0.15, height: line.height * 0.7 }
+  tab.bounding_boxes(css(".tags rect")).any(plate => plate.overlaps(digits))
+}
+
+test "Along makes way for the selected F7, and goes back when the selection leaves" with test_tabs {
+  set_time_limit(120s)
+  tab = open_example("Two loose needles")
+  for choice in ["Auto", "0"] {
+    choose_decimals(tab, choice)
+    expect tab.value("Selected cells") == "F7" and not is_hidden_by_a_name(tab, "F7")
+    expect tab.texts(css(".tags text")).has("Along") and tab.count(css(".is-faded")) == 0
+  }
+
+  select(tab, "A2")
+  expect is_hidden_by_a_name(tab, "F7")
+}
+
+test "a name stays put if the selected cell shows no number" with test_tabs {
+  tab = open_page("/#sheet=17x13_x221")
+  driving.set(tab, "E5", "9")
+  name_cells(tab, "E5", "Tip")
+  aside = tab.attribute(css(".tags rect"), "y")
+  tab.click("Numbers")
+  expect tab.attribute(css(".tags rect"), "y") == "4.05" and aside != "4.05"
+}
+
+test "the name of a single selected cell can be read, and so can its number" with test_tabs {
+  set_time_limit(120s)
+  (shape, cell) =
+    each(("27x19_x513", "A1"), ("27x19_x513", "N9"), ("27x19_x513", "AA19"), ("7x5_x35", "D3"))
+  tab = open_page("/#sheet={shape}")
+  choose_decimals(tab, "0")
+  driving.set(tab, "B2", "75")
+  driving.set(tab, cell, "M")
+  name_cells(tab, cell, "A bead")
+  expect tab.texts(css(".tags text:not(.is-faded)")) == ["A bead"]
+  expect not is_hidden_by_a_name(tab, cell)
+}
+
+test "a name that has nowhere to go fades while it's on the selected cell" with test_tabs {
+  tab = open_page("/#sheet=15x1_5x1_x14")
+  name_cells(tab, "A1", "Tip")
+  expect tab.texts(css(".tags text.is-faded")) == ["Tip"]
+  select(tab, "O1")
+  expect tab.texts(css(".tags text:not(.is-faded)")) == ["Tip"]
 }
