@@ -1,7 +1,7 @@
 // The proofs stop at the page's vars and views. This works the page as a person would, beside a
 // plain list of what's been typed and named, and checks the rules against what the grid shows.
 import test_tabs { BrowserTab, css, wait }
-import ./driving { choose_baseline, name_cells, open_page, progress, select, set }
+import ./driving { choose_baseline, choose_decimals, name_cells, open_page, progress, select, set }
 import ./sheet_code { read_code }
 
 with test_tabs
@@ -24,6 +24,13 @@ table Label | text: Str {
   upper     | "A"
 }
 
+table Choice | text: Str | places: Int? {
+  auto       | "Auto"    | none
+  whole      | "0"       | 0
+  tenths     | "1"       | 1
+  hundredths | "2"       | 2
+}
+
 type Place = Int where 0 <= it < 6
 
 type Step =
@@ -31,6 +38,7 @@ type Step =
   | paste_pair(Place, Entry, Entry)
   | name_range(Place, Place, Label)
   | mark(Place)
+  | round(Choice)
   | undo
   | redo
   | start_over
@@ -41,7 +49,7 @@ type Step =
 type Steps = List<Step> where it.size <= 12
 
 type Work { cells: List<Entry>, labels: List<Label>, baseline: Label = :nothing }
-type Model { now: Work, earlier: List<Work> = [], later: List<Work> = [] }
+type Model { now: Work, earlier: List<Work> = [], later: List<Work> = [], choice: Choice = :auto }
 
 fn Model.change(edit self, take work: Work) {
   for at, cell in work.cells {
@@ -97,6 +105,10 @@ fn take_step(tab: BrowserTab, edit model: Model, step: Step) {
       choose_baseline(tab, label.text)
       work.baseline = if work.baseline == label { :nothing } else { label }
       model.change(work)
+    }
+    :round(choice) => {
+      choose_decimals(tab, choice.text)
+      model.choice = choice
     }
     :undo => {
       tab.press_in(css("#board"), "ctrl+z")
@@ -162,6 +174,23 @@ fn expect_rules(tab: BrowserTab, cells: [Entry]) {
   expect tab.count(css(".numbers .metal")) == cells.count(entry => entry is :metal)
 }
 
+// A number has the chosen decimals, unless it's within half a last digit of a voltage that has
+// more.
+fn expect_decimals(tab: BrowserTab, cells: [Entry], choice: Choice) {
+  expect tab.value("Decimals") == ["auto", "zero", "one", "two"][Int(choice)]
+  places = choice.places else return
+  finer = cells
+    .filter(entry => decimals_in(entry.text) > places)
+    .filter_map(entry => entry.text.to_float())
+  for text in tab.texts(css(".numbers .open, .numbers .metal")) {
+    volts = text.replace("−", "-").to_float() else continue
+    is_near_one = finer.any(typed => (typed - volts).abs() <= [0.5, 0.05][places] + 1e-9)
+    expect decimals_in(text) == places or (decimals_in(text) > places and is_near_one)
+  }
+}
+
+fn decimals_in(text: Str) -> Int { text.cut('.').1?.size else 0 }
+
 fn expect_names(tab: BrowserTab, work: Work) {
   parts =
     Set.of(work.labels.filter(label => label is not :nothing).map(label => Text(label.text))).keys()
@@ -174,11 +203,13 @@ fn expect_names(tab: BrowserTab, work: Work) {
     == work.labels.map(label => Text(label.text))
 }
 
-fn numbers_and_run(tab: BrowserTab) -> List<Text> {
-  tab.texts(css(".numbers text, .settle")) + [progress(tab)]
+// Choosing decimals changes how the grid writes its numbers, so then they're read from the panel.
+fn numbers_and_run(tab: BrowserTab, step: Step) -> List<Text> {
+  numbers = if step is :round(_) { "aside" } else { ".numbers text" }
+  tab.texts(css("{numbers}, .settle")) + [progress(tab)]
 }
 
-test "the grid keeps the rules after every edit, paste, name, undo, sweep and reload" (
+test "the grid keeps the rules after every edit, paste, name, choice, undo, sweep and reload" (
   steps: Steps,
 ) {
   set_time_limit(5m)
@@ -190,16 +221,17 @@ test "the grid keeps the rules after every edit, paste, name, undo, sweep and re
   cells: List<Entry> = [:near, :blank, :blank, :blank, :blank, :blank]
   var model = Model { now: Work { cells, labels: List.filled(6, Label.nothing) } }
   for step in steps {
-    (was, shown) = (copy model.now.cells, numbers_and_run(tab))
+    (was, shown) = (copy model.now.cells, numbers_and_run(tab, step))
     take_step(tab, edit model, step)
     expect_rules(tab, model.now.cells)
     expect_names(tab, model.now)
+    expect_decimals(tab, model.now.cells, model.choice)
     if model.now.cells == was and step is not (:start_over | :sweep | :settle | :reload) {
       // Frames go by during a step, so a run that's under way moves on, and may finish.
       if shown.has("Pause") {
         expect tab.is_visible("Pause") or progress(tab).starts_with("Settled")
       } else {
-        expect numbers_and_run(tab) == shown
+        expect numbers_and_run(tab, step) == shown
       }
     }
   }
