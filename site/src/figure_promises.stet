@@ -1,10 +1,10 @@
 // The page's rules, stated again for the figures that a viewer reads, which are rounded.
 import ./field { Field }
-import ./figures { Figure, last_digit, rounding_stops_at }
+import ./figures { Figure, Places, last_digit, rounding_stops_at }
 import ./labels { Decimals, Room, figure_in, label_of, next_figure_in, places_for }
 import ./promises { every_number_is_between_two_typed_voltages }
 import ./sheet { Sheet }
-import ./span { is_typed_on }
+import ./span { Span, is_typed_on }
 import ./volts { Nanovolts }
 
 spec fn is_between_typed_voltages(figure: Figure, sheet: Sheet) -> Bool {
@@ -28,21 +28,11 @@ pub proof fn no_figure_is_past_the_typed_voltages(field: Field, cell: Size, room
 
   every_number_is_between_two_typed_voltages(field, cell)
 
-  // Both numbers are in the span, and rounding can't take either out of it.
-  if field.reading(cell) is some(value) { rounding_keeps_to_the_span(field, value, room) }
-  if field.next_reading(cell) is some(next) { rounding_keeps_to_the_span(field, next, :panel) }
-}
-
-proof fn rounding_keeps_to_the_span(field: Field, value: Nanovolts, room: Room) {
-  spec sheet = field.wiring.sheet
-  spec span = field.span
-
-  require is_typed_on(sheet, span.low) and is_typed_on(sheet, span.high) and span.has(value)
-
-  claim is_between_typed_voltages(Figure.nearest(value, places_for(span, room)), sheet)
-
-  rounding_stops_at(span.low, value, places_for(span, room))
-  rounding_stops_at(span.high, value, places_for(span, room))
+  // Both numbers are in the span, and rounding can't take either past its ends.
+  if field.reading(cell) is not none {
+    no_figure_is_rounded_past_any_typed_voltage(field, cell, room, field.span.low)
+    no_figure_is_rounded_past_any_typed_voltage(field, cell, room, field.span.high)
+  }
 }
 
 spec fn stops_at(typed: Int, figure: Figure, value: Int) -> Bool {
@@ -65,8 +55,11 @@ pub proof fn no_figure_is_rounded_past_any_typed_voltage(
     next_figure_in(field, cell) is some(figure) and stops_at(typed, figure, next)
   }
 
-  if field.reading(cell) is some(value) {
-    rounding_stops_at(typed, value, places_for(field.span, room))
+  // Either the figure has decimals enough for every typed voltage, or it was tried against each.
+  if field.reading(cell) is some(value)
+      and figure_in(field, cell, room) is some(figure)
+      and figure.places >= field.span.places {
+    rounding_stops_at(typed, value, figure.places)
   }
 
   if field.next_reading(cell) is some(next) {
@@ -78,6 +71,10 @@ pub proof fn a_typed_voltage_is_never_rounded(field: Field, cell: Size, room: Ro
   require cell < field.wiring.sheet.cells.size
   claim if field.wiring.sheet.cells[cell] is :typed(voltage) {
     figure_in(field, cell, room) is some(figure) and figure.nanovolts() == voltage.nanovolts()
+  }
+
+  claim if field.wiring.sheet.cells[cell] is :typed(_) {
+    figure_in(field, cell, room) == figure_in(field, cell, :grid(:auto))
   }
 }
 
@@ -94,6 +91,48 @@ pub proof fn a_figure_is_its_number_rounded(field: Field, cell: Size, room: Room
 
   claim if field.next_reading(cell) is some(value) {
     next_figure_in(field, cell) is some(figure) and is_nearest_to(figure, value)
+  }
+}
+
+spec fn passes_a_typed_voltage(figure: Figure, value: Int, sheet: Sheet) -> Bool {
+  any content in sheet.cells {
+    content is :typed(voltage) and not stops_at(voltage.nanovolts(), figure, value)
+  }
+}
+
+// A cell has more only if each smaller count, from the chosen one up, would pass a typed voltage.
+pub proof fn a_cell_has_the_chosen_decimals(
+  field: Field,
+  cell: Size,
+  decimals: Decimals,
+  chosen: Places,
+) {
+  spec sheet = field.wiring.sheet
+
+  require cell < sheet.cells.size and sheet.cells[cell] is :blank | :metal
+  require (decimals, chosen) is (:zero, 0) | (:one, 1) | (:two, 2)
+
+  claim if field.reading(cell) is some(value) {
+    figure_in(field, cell, :grid(decimals)) is some(figure)
+      and figure == Figure.nearest(value, figure.places)
+      and chosen <= figure.places <= 2
+      and every fewer in chosen..figure.places {
+        passes_a_typed_voltage(Figure.nearest(value, fewer), value, sheet)
+      }
+  }
+}
+
+// About three digits, but no fewer decimals than a typed voltage has.
+spec fn usual_places(span: Span) -> Int {
+  largest = max(span.low.abs(), span.high.abs())
+  max([1, 10, 100].count(volts => largest <= volts * 1_000_000_000), span.places)
+}
+
+pub proof fn auto_and_the_panel_have_their_usual_decimals(field: Field, cell: Size) {
+  require cell < field.wiring.sheet.cells.size and field.wiring.sheet.cells[cell] is :blank | :metal
+  claim if field.reading(cell) is some(value) {
+    figure_in(field, cell, :grid(:auto)) == Figure.nearest(value, usual_places(field.span))
+      and figure_in(field, cell, :panel) == Figure.nearest(value, usual_places(field.span) + 1)
   }
 }
 

@@ -26,6 +26,9 @@ pub fn Figure.nearest(nanovolts: Amount, places: Places) -> Figure {
   claim never panics
   claim result.places == places
   claim 2 * (result.nanovolts() - nanovolts).abs() <= last_digit(places)
+  claim if 2 * (result.nanovolts() - nanovolts).abs() == last_digit(places) {
+    result.nanovolts().abs() > nanovolts.abs()
+  }
 
   unit = last_digit(places)
   digits = (nanovolts.abs() + unit / 2) / unit

@@ -39,6 +39,13 @@ fn places_that_fit(largest: Nanovolts) -> Places {
 // If the chosen decimals would round a number past a typed voltage, it gets as many more as it
 // needs.
 fn rounded(number: Nanovolts, span: Span, room: Room) -> Figure {
+  claim result == Figure.nearest(number, result.places)
+  claim places_for(span, room) <= result.places <= max(places_for(span, room), span.places)
+  claim result.places >= span.places or not rounds_past_a_voltage(number, result.places, span)
+  claim every fewer in places_for(span, room)..result.places {
+    rounds_past_a_voltage(number, fewer, span)
+  }
+
   var places = places_for(span, room)
   while places < span.places and rounds_past_a_voltage(number, places, span) { places += 1 }
   Figure.nearest(number, places)

@@ -16,9 +16,10 @@ pub spec fn is_typed_on(sheet: Sheet, value: Int) -> Bool {
 }
 
 pub spec fn Span.fits(self, sheet: Sheet) -> Bool {
-  every content in sheet.cells {
+  (every voltage in @voltages { is_typed_on(sheet, voltage) }) and every content in sheet.cells {
     if content is :typed(voltage) {
       @has(voltage.nanovolts())
+        and @voltages.has(voltage.nanovolts())
         and is_typed_on(sheet, @low)
         and is_typed_on(sheet, @high)
         and voltage.nanovolts() % last_digit(@places) == 0
