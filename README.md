@@ -70,12 +70,17 @@ The open sheet and Earlier are kept where they outlast a crash. These limits rem
   (settling.stet). Start over is the exception: it's never so marked, and that it has no such move to
   report is only tested. Sweep once makes just one sweep, unless the sheet then settles.
 
-**The figures that a viewer reads** (figure_promises.stet), for a cell in the grid, and for the
-selected cell, its neighbors and its next value in the side panel:
+**The figures that a viewer reads** (figure_promises.stet), for a cell in the grid at every choice of
+Decimals, and for the selected cell, its neighbors and its next value in the side panel:
 
 - A typed voltage is never rounded, and any other figure is its number to the nearest last digit.
+  Halves go away from zero, and zero has no minus sign (figures.stet).
 - No figure is rounded past any typed voltage: if its number is at least that voltage, so is the
   figure, and likewise for at most. So none is below the lowest or above the highest.
+- At 0, 1 or 2, a blank or metal cell has that many decimals. It has more only if each smaller count
+  from there up would round it past a typed voltage. A typed cell's figure is the same at every choice.
+- On Auto, such a cell has the decimals that it had before there was a choice, and in the side panel it
+  has one more. That the views pass on the right choice is only tested.
 - Metal cells that touch have the same figure. In the grid, an undetermined cell's text is "?", an
   insulator's is empty, and any other cell's spells its figure.
 
@@ -135,13 +140,17 @@ doesn't say how near the exact answer a settled sheet is. That rests on the dire
   against a plain model, after each step.
 - That the comparison shows its rows, waits for the sheet to settle, and is in sight in the first
   example at 1440 × 900. That both tables fit windows down to 320 pixels wide, with the longest names.
-- That each name is drawn at its part and inside the picture, and on the examples covers no other name
-  and no blank cell's number. That names are saved, linked and kept, and that the shares are in order.
+- That each name is drawn at its part and inside the picture, and as the examples open covers no other
+  name and no blank cell's number. That it's off the selected cell's number, or else faded. That names
+  are saved, linked and kept, and that the shares are in order.
 - That the keys R, N and S do nothing to the sheet on the way to their commands. The prover won't try
   `run` in commands.stet, since its other keys save, which may run a storage handler. So a test in
   commands.tests presses each of them, and each button, at each stage of a run, Pause included.
 - That the arrow keys work wherever M does, and that no key or paste gets past a menu or the help.
-- That a cell has just the decimals that are described below, and no more.
+- That choosing decimals leaves the sheet, the run, Undo, the link and the side panel alone, in
+  generated runs too, and that it works by keyboard and fits a phone.
+- That the larger type fits its cell, in the one font that the tests' Chromium has, and that no flat
+  piece of contour is level with the numbers.
 - That no sheet is lost, through generated runs of edits, openings, links and reloads in two tabs,
   with or without a crash at the end, and beside an older build. test/crash.mjs kills a real Chromium.
 - Reading a typed voltage, which is tried for every one that's allowed, and splitting the clipboard's
@@ -186,8 +195,8 @@ doesn't say how near the exact answer a settled sheet is. That rests on the dire
   On Auto it doesn't. A name that lies above or below the numbers gets thinner to leave them room.
 - The choice lasts through edits and other sheets, until a reload. It isn't saved, linked or undone,
   and it never touches the sheet, its numbers or the run.
-- Between two numbers in a row, a contour that's flatter than 45° is left out, as it would look like a
-  minus sign. So one that runs along a row is hidden there, until Numbers is turned off.
+- Where it's level with a row's numbers, a contour that's flatter than 45° is left out, as its scraps
+  would look like minus signs. So one that runs along a row is hidden there, until Numbers is turned off.
 - A name that would hide the selected cell's number moves to the next best place on its part, which
   may be just its edge. If there's none, as on some sheets of one row or column, it fades.
 
@@ -209,6 +218,7 @@ doesn't say how near the exact answer a settled sheet is. That rests on the dire
   that no number is rounded past one. The side panel always shows one more than Auto does.
 - The arrow keys move the selection wherever M would edit it, so a menu's button opens by Enter or
   Space. Home, End, Page Up, Page Down and Ctrl with an arrow move it only from the grid and its bars.
+- Decimals is a field, so while it has the focus the arrows and the digits choose in it.
 - While a menu or the help is open, no key or paste reaches the grid behind it.
 - Pasting something that has no text, such as a picture, changes nothing.
 - The spark is an illustration. It runs the steepest way through the steepest step that has a blank
@@ -227,7 +237,7 @@ It's all in site/src, but for the script in test/.
 | The sheet | volts, shape, sheet, names, span, addresses, sheet_code, clipping, strokes, scenes |
 | The numbers | groups, regions, wiring, field, settling, solver, shares, part_fields, figures, labels |
 | What's promised of them | promises, figure_promises, surroundings |
-| The picture's geometry | drawing, contours, arrows, steepness, colors, tags |
+| The picture's geometry | drawing, contours, dashes, arrows, steepness, colors, lettering, tags |
 | The page's state | workspace, earlier, selection, editing, naming, gestures, commands |
 | The views | app, header, help, edit_bar, sweep_bar, layers, board, overlays, shading, lightning, arithmetic, contributions, comparison |
 
