@@ -6,11 +6,10 @@
 /* This keeps the header to one row on a small laptop. */
 @media (max-width: 1380px) {
   .bar { gap: 4px 8px; }
-  label { gap: 4px; font-size: 0.9rem; }
+  label { gap: 3px; font-size: 0.8rem; }
 }
 
 @media (max-width: 900px) {
   .bar { justify-content: space-between; gap: 4px; width: 100%; }
-  label { gap: 3px; font-size: 0.8rem; }
   .enlarge { display: flex; }
 }
