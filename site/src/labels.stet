@@ -16,6 +16,8 @@ pub type Room = grid(Decimals) | panel
 
 // The panel has room for one more decimal than a cell of the grid has on Auto.
 pub fn places_for(span: Span, room: Room) -> Places {
+  claim if room is :grid(:auto) | :panel { last_digit(span.places) % last_digit(result) == 0 }
+
   match room {
     :grid(decimals) => decimals.places else auto_places(span)
     :panel => auto_places(span) + 1
@@ -25,8 +27,6 @@ pub fn places_for(span: Span, room: Room) -> Places {
 // About three digits fit in a cell. But it never has fewer decimals than a typed voltage, since
 // a number that's near that voltage could then be rounded past it.
 fn auto_places(span: Span) -> Places {
-  claim last_digit(span.places) % last_digit(result) == 0
-
   max(places_that_fit(max(span.low.abs(), span.high.abs())), span.places)
 }
 
