@@ -61,73 +61,78 @@ The open sheet and Earlier are kept where they outlast a crash. These limits rem
 - A sweep gives each blank cell that has a number the average of its neighbors, each counted once.
   It gives each such piece of metal the average of what touches it, counted once for each side that
   touches. Both are to within a nanovolt, so once the numbers have settled, each is that average.
+- A piece of metal is said to touch a typed voltage just when one of its cells shares a side with a
+  typed cell (wiring.stet).
+
+**Settling** (field.stet, settling.stet):
+
 - The numbers count as settled just when a sweep would change none of them. Until then, the next
-  sweep's largest change is worked out exactly (field.stet).
-- A piece of metal counts as touching a typed voltage, for the side panel's note, just when one of its
-  cells shares a side with a typed cell (wiring.stet).
-- A sheet always settles at the same numbers, whatever was showing before: those of the direct solve.
-  If taking them moves a number by 50 µV or more, the run is marked as solved directly
-  (settling.stet). Start over is the exception: it's never so marked, and that it has no such move to
-  report is only tested. Sweep once makes just one sweep, unless the sheet then settles.
+  sweep's largest change is worked out exactly.
+- Once a sheet has settled, its numbers are the same whatever was showing before, since the page
+  finishes by solving all the averages directly. That it does settle, and how near that solve is to
+  the exact answer, are only tested.
+- If that solve moves a number by 50 µV or more, it's marked as "solved directly". That the mark
+  reaches the line under the grid is only tested. Start over never gives that mark.
+- If Sweep once leaves the sheet unsettled, it has made exactly one sweep. That it doesn't jump to the
+  settled numbers too soon is only tested.
 
-**The figures that a viewer reads** (figure_promises.stet), for a cell in the grid at every choice of
-Decimals, and for the selected cell, its neighbors and its next value in the side panel:
+**The figures that a viewer reads** (figure_promises.stet, figures.stet). These are the grid's, at every
+choice of Decimals, and the side panel's for the selected cell, its neighbors and its next value:
 
-- A typed voltage is never rounded, and any other figure is its number to the nearest last digit.
-  Halves go away from zero, and zero has no minus sign (figures.stet).
-- No figure is rounded past any typed voltage: if its number is at least that voltage, so is the
-  figure, and likewise for at most. So none is below the lowest or above the highest.
-- At 0, 1 or 2, a blank or metal cell has that many decimals. It has more only if each smaller count
-  from there up would round it past a typed voltage. A typed cell's figure is the same at every choice.
-- On Auto, such a cell has the decimals that it had before there was a choice, and in the side panel it
-  has one more. That the views pass on the right choice is only tested.
-- Metal cells that touch have the same figure. In the grid, an undetermined cell's text is "?", an
-  insulator's is empty, and any other cell's spells its figure.
+- A typed voltage is never rounded, and reads the same at every choice. Any other number is rounded to
+  the nearest last digit. Halves go away from zero, and zero has no minus sign.
+- No number is rounded past a typed voltage. So no figure is below the lowest or above the highest.
+- At 0, 1 or 2, a blank or metal cell has that many decimals. If that would round it past a typed
+  voltage, it has the fewest more that don't.
+- On Auto, such a cell has about three digits, and never fewer decimals than a typed voltage has. The
+  side panel has one decimal more than Auto.
+- Metal cells that touch have the same figure. In the grid, an undetermined cell reads "?", and an
+  insulator is empty.
 
 **Changes to the sheet:**
 
 - Filling a range changes just that range (sheet.stet).
 - A paste changes only the cells that it's pasted into, and each gets what was pasted there. It's
-  refused only if it runs off the sheet or has an entry that can't be read (clipping.stet).
-- Start over, Sweep once, Settle and Pause leave the sheet alone. That's proved in two halves: they
-  never build a `Wiring`, which holds the sheet (workspace.stet, sweep_bar.stet, commands.stet), and
-  the methods that they call keep the one that's there (settling.stet, field.stet). The first half
-  rests on Stet's experimental model of a page. It's about the open sheet, and says nothing of the
-  saved one or of Undo. It covers the buttons, but the way from the keys R, N and S to those commands
-  is only tested, as below.
+  refused only if it runs off the sheet or has an entry that can't be read (clipping.stet). What
+  Ctrl+C puts on the clipboard is only tested.
+- The buttons Start over, Sweep once, Settle and Pause never change what was put in the open sheet's
+  cells (workspace.stet, sweep_bar.stet, settling.stet). This rests on Stet's experimental model of a
+  page. It doesn't cover the keys R, N and S, the names, Undo or the saved sheet.
 
 **Names** (names.stet, settling.stet):
 
 - Only typed and metal cells have names, and the baseline is always a name that's on the sheet.
-- Naming a range names just its typed and metal cells. Neither that nor choosing a baseline changes a
-  cell's contents. Which entries count as names is only tested.
+- Naming a range names just its typed and metal cells. Which entries count as names is only tested.
 - Through an edit, a cell keeps its name just if it's still typed or metal, and the baseline stays
   just if its name does.
-- Going on to a sheet with the same cells leaves the numbers, the count of sweeps and whether it's
-  settling as they were. That naming, choosing a baseline, Undo and Redo all go that way is only tested.
+- Naming, or choosing a baseline, changes no cell's contents. An edit that changes no cell's contents
+  leaves the numbers and the count of sweeps alone, and doesn't start or stop a run.
 
-**The field at each part** (part_fields.stet):
+**The table "Field at each part"** (part_fields.stet):
 
 - Each part has one row. Its figure is a real step between one of its cells and the blank cell that
-  it names. No step there rounds to more, and none that rounds to the same is earlier in reading
-  order. It has no figure only if no blank neighbor has a number.
+  the row names. No step from that part to a blank cell rounds to more, and of equal ones it's the
+  first in reading order. It has a dash only if no blank neighbor has a number.
 - The rows go from the largest figure, with equal ones in order of their first cells, and dashes last.
-- A ratio is the two figures divided, to the nearest hundredth with halves up. There's none just when
-  either is a dash or the baseline is zero. Picking the baseline's row is only tested.
+- A ratio is the two figures divided, to the nearest hundredth with halves up. It's a dash just when
+  either figure is a dash or the baseline's is zero.
 
 **The shares** (shares.stet, solver.stet):
 
 - Each typed cell is in exactly one electrode, however cells are named. That's all the cells with its
   name and voltage, or if it has no name, the whole patch of unnamed cells with its voltage.
-- Each electrode gets one share, which is the sum of its cells' weights. Only typed cells have any
-  weight, and a selected cell that's typed has all of it. How large the other weights are is only
-  tested.
+- Each electrode gets one share, which adds up what its cells contribute to the selected cell. Only
+  typed cells contribute, and if the selected cell is typed, it alone does. For a blank or metal
+  cell, the sizes of the shares are only tested.
 
 ### Where the proofs stop
 
-They end at the text that the views are given, and say nothing of a call that panics. Indexes and
-sums that aren't proved safe are checked as the page runs. Being within a nanovolt of each average
-doesn't say how near the exact answer a settled sheet is. That rests on the direct solve.
+They cover the working out, and not the page round it. It's only tested that a click or a key leads to
+the right step, with the right cells, decimals and baseline, and that the answer is drawn in its place.
+Nothing is proved of "Strongest field", the picture or saving. REVIEWS.md lists the bugs that were found.
+
+The proofs also say nothing of a step that stops with an error. Indexes and sums that aren't proved
+safe are checked as the page runs.
 
 ### Only tested
 
