@@ -60,3 +60,69 @@ The error is at most one part in ten thousand, but it shows in the digits.
 - **With Zoom on, a swipe to scroll also moves the selection,** so the side panel changes cell.
 - **The shares' page size can't always be changed back.** With 30 electrodes, choose 50 rows to a
   page, and that choice disappears.
+
+## 2027-01-09, a second review, of 1d04321
+
+I drove the release build in headless Chromium, and looked where the review above didn't. Phones were
+emulated, and I didn't try another browser. The bugs are numbered on from that review's, which are
+still open.
+
+- Killing the browser after edits, and then opening the page plainly, by a link and in two tabs at
+  once. A frozen tab, a page that Back restores, and blocked storage. Nothing was lost without warning.
+- Tabs left open on two older builds, 56b2f94 and 544afa0. Both did as README.md says.
+- Fast typing on a busy page, half-typed entries, the focus after a button is disabled, the pencil,
+  and touch gestures. About 500 random clicks, drags and keys gave no error.
+- 22 odd spellings of a voltage, damaged links, 80 sheets under Earlier, and shares that end in an
+  exact half. I found nothing wrong there.
+
+### Bugs, worst first
+
+**4. Ctrl+Z in the Name field cuts a typed voltage down to its first digit, and that's saved with no
+warning.**
+
+- Input: in the first example, drag over A1:AA1, type 500 and press Enter. Click the Name field and
+  press Ctrl+Z. Click any cell.
+- Right answer: the cloud goes back to 100 V, as it does when Ctrl+Z is pressed on the grid, or else
+  stays at 500 V. The brief says that typed voltages never change, and nobody entered 5.
+- What it did: the focus jumped to the voltage field, which read "5", and the click set all 27 cells
+  to 5 V. They're still 5 V after a reload. Until then, Undo brings the voltage back.
+- It can reach cells that were never edited. Type 100 in D5 and press Enter. Then drag over A1:AA1,
+  click Name or the range field, press Ctrl+Z and click a cell. The cloud is 1 V, and D5 is still 100.
+
+**5. The first pencil stroke on a link's sheet can land in the wrong row.**
+
+- Input: use a mouse, in a window of 1180 × 820 or 1200 × 800, with nothing yet under Earlier. Change
+  the first example, so that a sheet is saved. Open the link `#sheet=27x19_100x27_x459_0x27`, choose
+  Draw, and drag level from the middle of E3 to the middle of T3.
+- Right answer: E3:T3 is 0 V, as it is at 1440 × 900, or with no saved sheet.
+- What it did: as the stroke began, Earlier appeared and the grid dropped 18 pixels under the pointer.
+  It drew E3, and then E2:T2.
+
+**6. On a phone that's held sideways, the page stops scrolling once the grid fills the screen.** This
+is on narrower phones than bug 2, where the grid is large enough.
+
+- Input: open the page on a touch screen of 844 × 390, and flick up from the bars above the grid. That
+  scrolled 180 pixels. Now swipe up or down.
+- Right answer: a way on to rows 14 to 19, the sweep buttons and the side panel, or back to the top.
+- What it did: every swipe on the grid selected cells, and a pinch did nothing. The Zoom box, which
+  lets a finger scroll, was off the screen by then. Only a swipe in the 10-pixel margin on the right
+  moved the page, and one in the left margin didn't. At 667 × 375 the grid fills the screen too.
+
+**7. Clicking Settle just after typing a voltage pauses the run.**
+
+- Input: in "Small enough to check", press Start over. Click B3, type 50, and click Settle without
+  pressing Enter.
+- Right answer: B3 is 50 V and the sheet settles. The button read "Settle" when it was pressed, and
+  README.md says that it goes on until nothing changes.
+- What it did: B3 was set, but the run stopped at sweep 5, with 4.42 V still to change in the next.
+
+### For the owner to decide
+
+- **A voltage that's typed and then rubbed out blanks the selection.** Press Ctrl+A, 5 and Backspace,
+  and click a cell. The whole sheet is blank, though the field is as empty as it began. Undo works.
+- **On a phone, the selection's outline covers the ends of the selected number.** In "Two plates" at
+  390 × 844 without Zoom, N11's −33.3 loses most of its minus sign and part of its last digit.
+- **A pinch with the pencil draws a line,** and doesn't zoom. At 390 × 844 it set seven cells to 0 V.
+- **A sum in the side panel can be a digit off for a viewer who checks it,** since its terms are
+  rounded. The first example's A13 reads "(23.65 + 18.15 + 14.55) ÷ 3 = 18.79", and those come to
+  18.783. Q9 is the only other one of its 377 blank cells that's off by more than half a digit.
