@@ -75,6 +75,14 @@ pub fn drag(tab: BrowserTab, from: (Int, Int), to: (Int, Int)) {
   tab.pointer_up()
 }
 
+pub fn click_cell(tab: BrowserTab, column: Int, line: Int) {
+  drag(tab, (column, line), (column, line))
+}
+
+pub fn press_keys(tab: BrowserTab, keys: Str) {
+  for key in keys.words() { tab.press(key) }
+}
+
 pub fn set(tab: BrowserTab, range: Str, entry: Str) {
   select(tab, range)
   tab.type("Voltage to set", entry)
