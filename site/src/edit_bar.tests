@@ -1,4 +1,5 @@
 // These all point at cells, so they run in Chromium, which has an Undo of its own.
+import random
 import test_tabs { BrowserTab, css }
 import ./driving { click_cell, drag, numbers, open_page, press_keys }
 
@@ -36,4 +37,65 @@ test "Ctrl+Z in the range field doesn't put one cell's first digit in others" {
   tab.press("ctrl+z")
   click_cell(tab, 3, 3)
   expect cloud_of(tab) == ["100"] and numbers(tab, "D5") == ["100"]
+}
+
+const range_field = "Selected cells"
+const voltage_field = "Voltage to set"
+const fields: List<Text> = [range_field, voltage_field, "Name"]
+const history_keys = ["ctrl+z", "ctrl+shift+z", "ctrl+y"]
+
+fn typed_cells(tab: BrowserTab) -> List<Text> { tab.texts(css(".numbers .typed")) }
+
+// Presses the keys, and expects each to leave all but the field alone, and to show in it only a
+// text that it has had since it was entered.
+fn expect_to_stay_in(tab: BrowserTab, field: Str, had: [Text], keys: [Str]) {
+  others = fields.filter(other => other != field)
+  before = typed_cells(tab) + others.map(other => tab.value(other))
+  for key in keys {
+    tab.press(key)
+    expect tab.is_focused(field) and had.has(tab.value(field))
+    expect typed_cells(tab) + others.map(other => tab.value(other)) == before
+  }
+}
+
+// Each visit begins with the earlier ones' typing still in the browser's own list of edits.
+test "through many visits to the fields, a cell gets just the voltages that were entered for it" {
+  set_time_limit(5m)
+  var rng = random.new(each(1, 2, 3))
+  tab = open_page("/#sheet=4x1_11x1_22x1_33x1_44x1")
+  var cells = typed_cells(tab)
+  for _ in 0..16 {
+    (a, b) = (rng.below(4), rng.below(4))
+    drag(tab, (a + 1, 1), (b + 1, 1))
+    field = fields[rng.below(fields.size)]
+    found = tab.value(field)
+    entry = if rng.below(4) == 0 { "" } else { "{100 + rng.below(900)}" }
+
+    // A digit that's pressed on the grid enters the voltage field.
+    if field != voltage_field or entry.is_empty() or rng.below(2) == 0 {
+      tab.click(field)
+      tab.press("ctrl+a")
+    }
+
+    var had: List<Text> = [found]
+    for digit in entry.chars {
+      tab.press("{digit}")
+      had.push(tab.value(field))
+    }
+
+    expect_to_stay_in(tab, field, had, List.filled_by(3, _ => history_keys[rng.below(3)]))
+    is_undone = rng.below(2) == 0
+    expect_to_stay_in(tab, field, had, List.filled(4, history_keys[if is_undone { 0 } else { 1 }]))
+    is_entered = not (is_undone or entry.is_empty())
+    expect tab.value(field) == if is_entered { entry } else { found }
+
+    if rng.below(2) == 0 { tab.press("enter") }
+    click_cell(tab, 1, 1)
+    tab.press("ctrl+y")
+    if is_entered and field == voltage_field {
+      for at in min(a, b)..=max(a, b) { cells[at] = entry }
+    }
+
+    expect typed_cells(tab) == cells and tab.is_focused(css("#board"))
+  }
 }
