@@ -143,6 +143,8 @@ safe are checked as the page runs.
 - That the views put each text in its cell, and that typing, pasting, naming, Undo and reloading act
   on the right cells. A generated run of those checks the grid against the brief's rules, and the names
   against a plain model, after each step.
+- That a cell gets only the voltages that were entered for it, through random visits to the three text
+  fields in Chromium, with their undo and redo keys.
 - That the comparison shows its rows, waits for the sheet to settle, and is in sight in the first
   example at 1440 × 900. That both tables fit windows down to 320 pixels wide, with the longest names.
 - That each name is drawn at its part and inside the picture, and as the examples open covers no other
@@ -224,6 +226,9 @@ safe are checked as the page runs.
 - The arrow keys move the selection wherever M would edit it, so a menu's button opens by Enter or
   Space. Home, End, Page Up, Page Down and Ctrl with an arrow move it only from the grid and its bars.
 - Decimals is a field, so while it has the focus the arrows and the digits choose in it.
+- In a text field, the undo and redo keys reach only what's been typed there since it was entered, and
+  never move the focus. A run of typing is one step, with the digit that began it on the grid. Once
+  it's all undone, leaving the field sets nothing.
 - While a menu or the help is open, no key or paste reaches the grid behind it.
 - Pasting something that has no text, such as a picture, changes nothing.
 - The spark is an illustration. It runs the steepest way through the steepest step that has a blank
@@ -243,7 +248,7 @@ It's all in site/src, but for the script in test/.
 | The numbers | groups, regions, wiring, field, settling, solver, shares, part_fields, figures, labels |
 | What's promised of them | promises, figure_promises, surroundings |
 | The picture's geometry | drawing, contours, dashes, arrows, steepness, colors, lettering, tags |
-| The page's state | workspace, earlier, selection, editing, naming, gestures, commands |
+| The page's state | workspace, earlier, selection, typing, editing, naming, gestures, commands |
 | The views | app, header, help, edit_bar, sweep_bar, layers, board, overlays, shading, lightning, arithmetic, contributions, comparison |
 
 It uses Stet's look, icons, menus, dialog, toasts, tooltips, shortcuts and undo, and extra/data_table

@@ -1,11 +1,11 @@
 // The bar above the grid, which says what's selected and changes what's in it.
 import icons { Icon }
-import widgets/toasts
-import ./addresses { block_name, read_corners }
+import widgets/shortcuts
 import ./editing
 import ./naming
 import ./selection
 import ./sheet { Content }
+import ./typing { Edit }
 import ./workspace
 
 pub view EditBar() {
@@ -84,14 +84,13 @@ view Tool(is_pen: Bool, label: Str, tip: Str, children: view()) {
 view EntryField() {
   <form novalidate on.submit={editing.submit()}>
     <div class="input">
-      <input
+      <TextField
         id="entry"
         aria-label="Voltage to set"
         placeholder="Voltage"
-        autocomplete="off"
         aria-invalid={editing.is_refused}
-        value={editing.entry}
-        on.input={editing.set_draft(value)}
+        text={editing.entry}
+        on.edit={editing.edit_draft(value)}
         on.keydown.escape={editing.cancel()}
         on.blur={editing.leave()}
       />
@@ -104,16 +103,15 @@ view EntryField() {
 
 view NameField() {
   <form class="naming" novalidate on.submit={naming.submit()}>
-    <input
+    <TextField
       aria-label="Name"
       placeholder="Name these cells"
-      autocomplete="off"
       spellcheck="false"
       enterkeyhint="done"
       disabled={editing.is_drawing}
       aria-invalid={naming.problem is not none}
-      value={naming.entry}
-      on.input={naming.set_draft(value)}
+      text={naming.entry}
+      on.edit={naming.edit_draft(value)}
       on.keydown.escape={naming.finish()}
       on.blur={naming.leave()}
     />
@@ -136,23 +134,41 @@ view FillButton(content: Content, swatch: Literal, label: Str, keys: Str, tip: S
 }
 
 view RangeField() {
-  <input
+  <TextField
     class="range"
     aria-label="Selected cells"
-    autocomplete="off"
     spellcheck="false"
-    value={block_name(selection.block)}
-    on.change={select_named(value)}
+    text={selection.entry}
+    on.edit={selection.edit_draft(value)}
+    on.keydown.enter={selection.select_typed()}
     on.keyup.enter={Window.focus("board")}
+    on.blur={selection.select_typed()}
   />
 }
 
-fn select_named(name: Str) {
-  shape = workspace.sheet.shape
-  (from, to) = read_corners(name, shape) else {
-    toasts.show("Name a cell or a range within {block_name(shape.whole())}.", kind: :warning)
-    return
-  }
-
-  selection.select_and_show(from, to)
+// The browser's own Undo and Redo are kept out, whether they come by a key or from its menus.
+view TextField(text: Str, on.edit: Edit, ...input) {
+  <input
+    ...
+    autocomplete="off"
+    value={text}
+    on.input={on.edit(:write(value))}
+    on.keydown={
+      match shortcuts.keys_of(event) else "" {
+        "mod+z" => on.edit(:undo)
+        "mod+shift+z" => on.edit(:redo)
+        "mod+y" if event.ctrl => on.edit(:redo)
+        else => return
+      }
+      event.prevent_default()
+    }
+    on.beforeinput={
+      match event.input_type {
+        "historyUndo" => on.edit(:undo)
+        "historyRedo" => on.edit(:redo)
+        else => return
+      }
+      event.prevent_default()
+    }
+  />
 }

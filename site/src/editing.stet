@@ -3,19 +3,20 @@ import widgets/toasts
 import ./clipping
 import ./selection
 import ./sheet { Content }
+import ./typing { Edit, Typing }
 import ./volts { Voltage, max_volts }
 import ./workspace
 
 pub const advice = "Type a voltage from −{max_volts} to {max_volts}, with up to two decimals."
 
 // What's being typed, until it's set or dropped.
-var draft: Text? = none
+var typing = Typing()
 pub var is_refused = false
 
 pub var is_drawing = false
 pub var ink = Content.typed(Voltage { hundredths: 0 })
 
-pub live entry = @draft else if @is_drawing { @ink.entry() } else { shared_entry() }
+pub live entry = @typing.draft else if @is_drawing { @ink.entry() } else { shared_entry() }
 
 pub fn set_drawing(is_on: Bool) {
   leave()
@@ -46,11 +47,14 @@ pub fn fill(content: Content) {
 
 // As in a spreadsheet, typing on the grid replaces what was there.
 pub fn begin(first: Str) {
-  set_draft(first)
+  edit_draft(:write(first))
   Window.focus("entry")
 }
 
-pub fn set_draft(text: Str) { (@draft, @is_refused) = (text, false) }
+pub fn edit_draft(change: Edit) {
+  @typing.apply(change)
+  @is_refused = false
+}
 
 // A draft that can't be read stays in the field, to be mended.
 pub fn submit() {
@@ -70,13 +74,12 @@ pub fn cancel() {
 }
 
 fn try_to_set() -> Bool {
-  text = @draft else return true
-  fill(Content.read(text) else return false)
+  if @typing.draft is some(text) { fill(Content.read(text) else return false) }
   drop_draft()
   true
 }
 
-fn drop_draft() { (@draft, @is_refused) = (none, false) }
+fn drop_draft() { (@typing, @is_refused) = (Typing(), false) }
 
 pub action copy_selection() {
   overlap if running

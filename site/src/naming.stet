@@ -2,15 +2,16 @@
 import widgets/toasts
 import ./names { Refusal, conductors_in, max_characters }
 import ./selection
+import ./typing { Edit, Typing }
 import ./workspace
 
 // What's being typed, until it's set or dropped.
-var draft: Text? = none
+var typing = Typing()
 
 // Why the last entry was refused.
 pub var problem: Text? = none
 
-pub live entry = @draft else shared_name()
+pub live entry = @typing.draft else shared_name()
 
 // The name of the selected cells that can have one, if it's the same for all of them.
 fn shared_name() -> Text {
@@ -19,7 +20,10 @@ fn shared_name() -> Text {
   if found.all(other => other == name) { name.text } else { "" }
 }
 
-pub fn set_draft(text: Str) { (@draft, @problem) = (text, none) }
+pub fn edit_draft(change: Edit) {
+  @typing.apply(change)
+  @problem = none
+}
 
 // An entry that's refused stays in the field, to be mended.
 pub fn submit() {
@@ -29,7 +33,7 @@ pub fn submit() {
 
 // The person has gone elsewhere, and the selection may be about to change under the draft.
 pub fn leave() {
-  if @draft is not none and try_to_set() is some(reason) {
+  if @typing.draft is not none and try_to_set() is some(reason) {
     toasts.show("Nothing was named. {reason}", kind: :warning)
   }
 
@@ -58,4 +62,4 @@ fn reason_for(refusal: Refusal) -> Text {
   }
 }
 
-fn drop_draft() { (@draft, @problem) = (none, none) }
+fn drop_draft() { (@typing, @problem) = (Typing(), none) }

@@ -1,5 +1,8 @@
 // Which cells are selected.
 import extra/data_table/cells { Block, Cell, move_for }
+import widgets/toasts
+import ./addresses { block_name, read_corners }
+import ./typing { Edit, Typing }
 import ./workspace
 
 const page_rows = 5
@@ -14,12 +17,17 @@ pub live far_cell = on_sheet(@end)
 pub live block = Block.between(@cell, @far_cell)
 pub live index = workspace.sheet.shape.index(@cell)
 
+// A range that's being typed, which gives way to any other choice of cells.
+var typing = Typing()
+
+pub live entry = @typing.draft else block_name(@block)
+
 fn on_sheet(wanted: Cell) -> Cell {
   last = workspace.sheet.shape.last_cell()
   Cell { line: min(wanted.line, last.line), column: min(wanted.column, last.column) }
 }
 
-pub fn select(from: Cell, to: Cell) { (@start, @end) = (from, to) }
+pub fn select(from: Cell, to: Cell) { (@start, @end, @typing) = (from, to, Typing()) }
 
 // A sheet that's zoomed scrolls, and a cell that wasn't pointed at may be out of sight.
 pub fn select_and_show(from: Cell, to: Cell) {
@@ -29,6 +37,19 @@ pub fn select_and_show(from: Cell, to: Cell) {
 
 pub fn select_all() {
   select(Cell { line: 0, column: 0 }, workspace.sheet.shape.last_cell())
+}
+
+pub fn edit_draft(change: Edit) { @typing.apply(change) }
+
+pub fn select_typed() {
+  name = replace(edit @typing, Typing()).draft else return
+  shape = workspace.sheet.shape
+  (from, to) = read_corners(name, shape) else {
+    toasts.show("Name a cell or a range within {block_name(shape.whole())}.", kind: :warning)
+    return
+  }
+
+  select_and_show(from, to)
 }
 
 // These move the selection from anywhere on the page. Home, End and the rest do so only from the
