@@ -1,5 +1,7 @@
 import test_tabs { BrowserTab, css }
-import ./driving { choose, drag, open_example, open_page, point_at_cell }
+import ./driving {
+  await_settling, choose, click_cell, drag, numbers, open_example, open_page, point_at_cell,
+}
 
 with test_tabs
 
@@ -165,4 +167,23 @@ test "every way to choose a cell by keyboard brings it into view" {
 
   driving.select(tab, "Z18")
   expect is_in_window(tab, "Z18")
+}
+
+// A test sees only what the page itself has copied, so text that's left to the browser gives none.
+test "Ctrl+C copies A1 or Rod's 16.72, whichever was picked last" {
+  set_time_limit(120s)
+  tab = open_page()
+  await_settling(tab)
+  click_cell(tab, 1, 1)
+  rod = css(".figure", text: "16.72")
+  tab.point_at(rod, tab.bounding_box(rod).width - 10.0, 8.0)
+  tab.double_click(rod)
+  tab.press("ctrl+c")
+  expect tab.copied() is none
+
+  click_cell(tab, 1, 1)
+  tab.press("ctrl+c")
+  click_cell(tab, 3, 3)
+  tab.paste(css("#board"), tab.copied() else "")
+  expect numbers(tab, "C3") == ["100"] and tab.count(css("[data-cell=C3].typed")) == 1
 }
