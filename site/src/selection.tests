@@ -187,3 +187,86 @@ test "Ctrl+C copies A1 or Rod's 16.72, whichever was picked last" {
   tab.paste(css("#board"), tab.copied() else "")
   expect numbers(tab, "C3") == ["100"] and tab.count(css("[data-cell=C3].typed")) == 1
 }
+
+// Each of these chooses cells that hold this on the sheet below.
+table Way     | copied: Str {
+  click       | "8"
+  same_cell   | ""
+  shift_click | "8\t"
+  mouse_drag  | "\t2"
+  heading     | "8\t\t2"
+  tap         | "2"
+  finger_drag | "8\t\t2"
+  arrow       | "8"
+  shift_arrow | "\t2"
+  select_all  | "8\t\t2"
+  range_field | "2"
+  parts_link  | ""
+  strongest   | ""
+  example     | ""
+}
+
+fn choose_by(tab: BrowserTab, way: Way) {
+  board = css("#board svg")
+  match way {
+    :click => click_cell(tab, 1, 1)
+    :same_cell => click_cell(tab, 2, 1)
+    :shift_click => {
+      tab.key_down("shift")
+      click_cell(tab, 1, 1)
+      tab.key_up("shift")
+    }
+    :mouse_drag => drag(tab, (2, 1), (3, 1))
+    :heading => click_cell(tab, 0, 1)
+    :tap | :finger_drag => {
+      tab.finger_down(board, 2.5, 0.5)
+      if way is :finger_drag { tab.finger_move(board, 0.5, 0.5) }
+      tab.finger_up()
+    }
+    :arrow => tab.press("left")
+    :shift_arrow => tab.press("shift+right")
+    :select_all => tab.press("ctrl+a")
+    :range_field => driving.select(tab, "C1")
+    :parts_link => tab.click(css(".comparison .link"))
+    :strongest => tab.click("A1 to B1")
+    :example => choose(tab, "Examples", "Small enough to check")
+  }
+}
+
+fn copied_by_page(tab: BrowserTab) -> Text? {
+  tab.set_clipboard("nothing")
+  tab.press("ctrl+c")
+  copied = try tab.copied()
+  if copied == "nothing" { none } else { copied.replace("\r\n", "") }
+}
+
+fn open_row() -> BrowserTab {
+  tab = open_page("/#sheet=3x1_8x1_x1_2x1~_41x1_x2")
+  await_settling(tab)
+  click_cell(tab, 2, 1)
+  tab
+}
+
+// The title stays on the page whatever is chosen.
+fn highlight_title(tab: BrowserTab) {
+  tab.point_at(css("h1"), 60.0, 10.0)
+  tab.double_click(css("h1"))
+}
+
+test "however cells are chosen, Ctrl+C copies them, until some text is highlighted again" {
+  set_time_limit(120s)
+  (tab, way) = (open_row(), each(Way.all))
+  highlight_title(tab)
+  expect copied_by_page(tab) is none
+  choose_by(tab, way)
+  expect copied_by_page(tab) == Text(way.copied)
+  highlight_title(tab)
+  expect copied_by_page(tab) is none
+}
+
+test "cells that are chosen on the grid also take over from what's highlighted in a field" {
+  (tab, way) = (open_row(), each(Way.click, :mouse_drag, :tap, :finger_drag))
+  tab.double_click("Selected cells")
+  choose_by(tab, way)
+  expect copied_by_page(tab) == Text(way.copied)
+}
