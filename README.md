@@ -145,6 +145,8 @@ safe are checked as the page runs.
   against a plain model, after each step.
 - That a cell gets only the voltages that were entered for it, through random visits to the three text
   fields in Chromium, with their undo and redo keys.
+- That Ctrl+C copies the cells after each way of choosing them, and leaves a later highlight to the
+  browser.
 - That the comparison shows its rows, waits for the sheet to settle, and is in sight in the first
   example at 1440 × 900. That both tables fit windows down to 320 pixels wide, with the longest names.
 - That each name is drawn at its part and inside the picture, and as the examples open covers no other
@@ -230,6 +232,8 @@ safe are checked as the page runs.
   never move the focus. A run of typing is one step, with the digit that began it on the grid. Once
   it's all undone, leaving the field sets nothing.
 - While a menu or the help is open, no key or paste reaches the grid behind it.
+- Choosing cells in any way removes a highlight from the page's text, so Ctrl+C copies whichever was
+  picked last.
 - Pasting something that has no text, such as a picture, changes nothing.
 - The spark is an illustration. It runs the steepest way through the steepest step that has a blank
   cell at one end, and isn't drawn if more than four steps tie. The grid is a flat slice, so its rod
@@ -248,7 +252,7 @@ It's all in site/src, but for the script in test/.
 | The numbers | groups, regions, wiring, field, settling, solver, shares, part_fields, figures, labels |
 | What's promised of them | promises, figure_promises, surroundings |
 | The picture's geometry | drawing, contours, dashes, arrows, steepness, colors, lettering, tags |
-| The page's state | workspace, earlier, selection, typing, editing, naming, gestures, commands |
+| The page's state | workspace, earlier, selection, highlight, typing, editing, naming, gestures, commands |
 | The views | app, header, help, edit_bar, sweep_bar, layers, board, overlays, shading, lightning, arithmetic, contributions, comparison |
 
 It uses Stet's look, icons, menus, dialog, toasts, tooltips, shortcuts and undo, and extra/data_table

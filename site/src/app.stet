@@ -8,12 +8,15 @@ import ./comparison { Comparison }
 import ./contributions { Contributions }
 import ./edit_bar { EditBar }
 import ./header { Header }
+import ./highlight { BrowserHighlight, Highlight }
 import ./lightning { StrongestField }
 import ./scenes { Scene, lesson }
 import ./selection
 import ./shading { Key }
 import ./sweep_bar { SweepBar }
 import ./workspace
+
+with Highlight = BrowserHighlight {}
 
 const config = site.Config { base: "./" }
 

@@ -1,8 +1,11 @@
 import test_tabs { BrowserTab, css }
-import ./driving { await_settling, numbers, open_example, open_page, open_slope, select, set }
+import ./driving {
+  NoHighlight, await_settling, numbers, open_example, open_page, open_slope, select, set,
+}
+import ./highlight { Highlight }
 import ./volts { Voltage }
 
-with test_tabs
+with test_tabs, Highlight = NoHighlight {}
 
 fn headline_and_sum(tab: BrowserTab) -> List<Text> {
   tab.texts(css("[aria-label='Selected cell'] .value, .sum"))

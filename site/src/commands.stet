@@ -1,7 +1,7 @@
 // The keys and pastes that the whole page hears.
-import browser
 import widgets/shortcuts { Command }
 import ./editing
+import ./highlight { Highlight }
 import ./selection
 import ./workspace
 
@@ -34,7 +34,7 @@ var listener = shortcuts.Listener()
 
 pub fn hear(event: KeyEvent) {
   // Text that's highlighted, such as the sum in the side panel, is the browser's to copy.
-  if shortcuts.keys_of(event) == "mod+c" and is_text_highlighted() { return }
+  if shortcuts.keys_of(event) == "mod+c" and Highlight.is_showing() { return }
 
   // This also keeps the key from the browser, whose own Ctrl+Z would reach a field behind a menu.
   command = @listener.press(event, commands)
@@ -57,9 +57,6 @@ pub fn hear_paste(event: TextEvent) {
 fn is_covered() -> Bool {
   not Window.find("[aria-haspopup][aria-expanded=true], dialog[open]", "").is_empty()
 }
-
-// Text that was left selected in a field doesn't count, as the page's selection is then collapsed.
-fn is_text_highlighted() -> Bool { document.get_selection()?.is_collapsed == false }
 
 fn hear_typing(event: KeyEvent) {
   match event.key {

@@ -1,5 +1,14 @@
 // Steps and questions that the page tests share.
 import test_tabs { BrowserTab, becomes_true, css, open_tab, role }
+import ./highlight { Highlight }
+
+// A test that highlights nothing can give the page this, and stay in the faster simulated browser.
+pub data NoHighlight {}
+
+pub NoHighlight is Highlight {
+  fn is_showing(self) -> Bool { false }
+  fn remove(self) {}
+}
 
 // Frames are far apart, so that a test doesn't have to draw hundreds of them.
 pub fn open_page(address: Str = "/") -> BrowserTab {

@@ -1,11 +1,12 @@
 // What an older build of the page has saved, before this one was opened or in a tab beside it.
 import test_tabs { BrowserTab, css, open_blank_tab }
 import ./driving {
-  await_settling, choose, earlier_sheets, linked_code, name_cells, numbers, open_after_crash,
-  open_example, open_page, set, spike_code,
+  NoHighlight, await_settling, choose, earlier_sheets, linked_code, name_cells, numbers,
+  open_after_crash, open_example, open_page, set, spike_code,
 }
+import ./highlight { Highlight }
 
-with test_tabs
+with test_tabs, Highlight = NoHighlight {}
 
 const notice = "Your changes couldn't be saved on this device."
 

@@ -1,4 +1,5 @@
 // What a pointer does on the grid.
+import browser
 import extra/data_table/cells { Block, Cell }
 import ./editing
 import ./naming
@@ -24,6 +25,9 @@ pub fn press(event: PointerEvent, spot: Spot) {
 
   @drag = Drag { pointer: event.id, from, is_drawing }
   move(event, spot)
+
+  // A finger's drag doesn't move the focus, so a field would keep the keys.
+  document.active_element?.as<HTMLInputElement>()?.blur()
 }
 
 pub fn move(event: PointerEvent, spot: Spot) {

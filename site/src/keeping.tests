@@ -1,9 +1,10 @@
 // Works the page in two tabs, and then checks from a third that nobody's work has been lost, even
 // if the browser has crashed. Each edit types a new voltage in A1, which a sheet is known by.
 import test_tabs { BrowserTab, css }
-import ./driving { choose, earlier_sheets, numbers, open_after_crash, open_page, set }
+import ./driving { NoHighlight, choose, earlier_sheets, numbers, open_after_crash, open_page, set }
+import ./highlight { Highlight }
 
-with test_tabs
+with test_tabs, Highlight = NoHighlight {}
 
 type Step =
   | type_in

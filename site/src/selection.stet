@@ -2,6 +2,7 @@
 import extra/data_table/cells { Block, Cell, move_for }
 import widgets/toasts
 import ./addresses { block_name, read_corners }
+import ./highlight { Highlight }
 import ./typing { Edit, Typing }
 import ./workspace
 
@@ -27,7 +28,11 @@ fn on_sheet(wanted: Cell) -> Cell {
   Cell { line: min(wanted.line, last.line), column: min(wanted.column, last.column) }
 }
 
-pub fn select(from: Cell, to: Cell) { (@start, @end, @typing) = (from, to, Typing()) }
+// Every choice of cells comes through here, and takes Ctrl+C back from any highlighted text.
+pub fn select(from: Cell, to: Cell) {
+  (@start, @end, @typing) = (from, to, Typing())
+  Highlight.remove()
+}
 
 // A sheet that's zoomed scrolls, and a cell that wasn't pointed at may be out of sight.
 pub fn select_and_show(from: Cell, to: Cell) {

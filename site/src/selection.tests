@@ -188,10 +188,10 @@ test "Ctrl+C copies A1 or Rod's 16.72, whichever was picked last" {
   expect numbers(tab, "C3") == ["100"] and tab.count(css("[data-cell=C3].typed")) == 1
 }
 
-// Each of these chooses cells that hold this on the sheet below.
+// Ways to choose cells, from B1 of the row 8, blank, 2. A blank cell by itself is copied as quotes.
 table Way     | copied: Str {
   click       | "8"
-  same_cell   | ""
+  same_cell   | `""`
   shift_click | "8\t"
   mouse_drag  | "\t2"
   heading     | "8\t\t2"
@@ -201,9 +201,9 @@ table Way     | copied: Str {
   shift_arrow | "\t2"
   select_all  | "8\t\t2"
   range_field | "2"
-  parts_link  | ""
-  strongest   | ""
-  example     | ""
+  parts_link  | `""`
+  strongest   | `""`
+  example     | `""`
 }
 
 fn choose_by(tab: BrowserTab, way: Way) {
@@ -217,7 +217,11 @@ fn choose_by(tab: BrowserTab, way: Way) {
       tab.key_up("shift")
     }
     :mouse_drag => drag(tab, (2, 1), (3, 1))
-    :heading => click_cell(tab, 0, 1)
+    :heading => {
+      tab.point_at(board, -0.05, 0.5)
+      tab.pointer_down()
+      tab.pointer_up()
+    }
     :tap | :finger_drag => {
       tab.finger_down(board, 2.5, 0.5)
       if way is :finger_drag { tab.finger_move(board, 0.5, 0.5) }

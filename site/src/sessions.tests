@@ -1,10 +1,13 @@
 // The proofs stop at the page's vars and views. This works the page as a person would, beside a
 // plain list of what's been typed and named, and checks the rules against what the grid shows.
 import test_tabs { BrowserTab, css, wait }
-import ./driving { choose_baseline, choose_decimals, name_cells, open_page, progress, select, set }
+import ./driving {
+  NoHighlight, choose_baseline, choose_decimals, name_cells, open_page, progress, select, set,
+}
+import ./highlight { Highlight }
 import ./sheet_code { read_code }
 
-with test_tabs
+with test_tabs, Highlight = NoHighlight {}
 
 const width = 3
 const names = ["A1", "B1", "C1", "A2", "B2", "C2"]
