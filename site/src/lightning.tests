@@ -1,12 +1,17 @@
-import test_tabs { css }
-import ./driving { await_settling, numbers, open_example, open_page, open_slope, select }
+import test_tabs { BrowserTab, css }
+import ./driving {
+  NoHighlight, await_settling, comparison_of, numbers, open_example, open_page, open_slope, select,
+  set,
+}
+import ./highlight { Highlight }
 import ./names { unnamed }
 import ./pictures { Doodle }
+import ./scenes { Scene }
 import ./sheet_code { code_for }
 import ./solver { solved_field }
 import ./wiring { Wiring }
 
-with test_tabs
+with test_tabs, Highlight = NoHighlight {}
 
 test "lightning favors the rod, and the hill once the rod is gone" {
   tab = open_page()
@@ -70,4 +75,44 @@ test "no step that the panel speaks of is steeper than the one that it names" (d
       expect drop * 0.9999 <= named_drop + 0.05
     }
   }
+}
+
+// The figure, and then the sentence from its two cells on.
+fn strongest(tab: BrowserTab) -> Text {
+  [figure, sentence] =
+    tab.texts(css(".drop, [aria-label='Strongest field'] p")) else panic("the section isn't there")
+  "{figure} {sentence.replace("In the air, the numbers fall most steeply ", "")}"
+}
+
+test "a step that's steeper by only its last digit is the one that's named" {
+  set_time_limit(120s)
+  tab = open_example("Two plates")
+  set(tab, "H7:T7", "10000")
+  set(tab, "A19", "I")
+  await_settling(tab)
+  expect strongest(tab) == "2031.8 V per cell from H12 to H13, so a spark would start there."
+  expect tab.count(css(".spark")) == 1
+  expect comparison_of(tab) == ["Bottom plate 2031.8 H12 1.00×", "Top plate 2031.6 T8 1.00×"]
+}
+
+test "steps of 4999.75 V don't tie with those of 5000 V" {
+  tab = open_page("/#sheet=7x1_0x1_x1_9999.5x1_Ix1_0x1_x1_10000x1")
+  await_settling(tab)
+  expect strongest(tab) == "5000.00 V per cell from F1 to E1, and as steeply in 1 other place."
+  expect tab.count(css(".spark")) == 2
+}
+
+table strongest_in(scene: Scene) -> Str {
+  :lightning => "16.72 V per cell from G11 to G12, so a spark would start there."
+  :small     => "39.39 V per cell from D3 to D4, so a spark would start there."
+  :plates    => "40.23 V per cell from H7 to H8, and as steeply in 3 other places."
+  :cage      => "8.31 V per cell from H9 to I9, and as steeply in 3 other places."
+  :needles   => "17.80 V per cell from F3 to F4, so a spark would start there."
+  :walls     => "13.36 V per cell from K7 to L7, so a spark would start there."
+}
+
+test "each example names its strongest field" {
+  set_time_limit(120s)
+  scene = each(Scene.all)
+  expect strongest(open_example(scene.title)) == strongest_in(scene)
 }
