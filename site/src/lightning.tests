@@ -71,8 +71,8 @@ test "no step that the panel speaks of is steeper than the one that it names" (d
       if is_about_air and sheet.cells[high] != :blank and sheet.cells[low] != :blank { continue }
       drop = (field.volts_at(high) else continue) - (field.volts_at(low) else continue)
 
-      // The figure has at least one decimal, and steps tie to one part in ten thousand.
-      expect drop * 0.9999 <= named_drop + 0.05
+      // The figure has at least one decimal.
+      expect drop < named_drop + 0.05
     }
   }
 }

@@ -17,7 +17,7 @@ spec fn is_step(field: Field, names: [Name?], name: Name, cell: Size, air: Size)
     and field.reading(air) is not none
 }
 
-spec fn figure_between(field: Field, a: Size, b: Size) -> Figure {
+pub spec fn figure_between(field: Field, a: Size, b: Size) -> Figure {
   fall = Int(field.reading(a) else 0) - (field.reading(b) else 0)
   Figure.nearest(fall.abs(), places_for(field.span, :panel))
 }

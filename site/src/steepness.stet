@@ -1,6 +1,8 @@
 // Where the numbers fall most steeply, which is where the field is strongest and a spark would
 // start.
 import ./field { Field }
+import ./names { NamedSheet }
+import ./part_fields { fields_at_parts, figure_between }
 import ./span { Span }
 
 // Two cells that touch, and how many nanovolts lower the second is.
@@ -8,6 +10,30 @@ pub data Step { high: Size, low: Size, drop: Int }
 
 // Anything smaller is too small to see in the numbers, and may be only their last digits.
 pub fn faintest_drop(span: Span) -> Int { (Int(span.high) - span.low) / 2000 }
+
+// Whether it's a real step down, with a blank cell at one end.
+spec fn is_step(field: Field, step: Step) -> Bool {
+  field.wiring.sheet.shape.touch(step.high, step.low)
+    and (field.wiring.sheet.cells[step.high] is :blank
+      or field.wiring.sheet.cells[step.low] is :blank)
+    and field.reading(step.high) is some(from)
+    and field.reading(step.low) is some(to)
+    and step.drop == from - to
+    and step.drop > 0
+}
+
+spec fn is_in_reading_order(steps: [Step]) -> Bool {
+  every later in 0..steps.size {
+    every earlier in 0..later {
+      (steps[earlier].high, steps[earlier].low) < (steps[later].high, steps[later].low)
+    }
+  }
+}
+
+// The step's figure, as "Field at each part" rounds it.
+spec fn digits_of(field: Field, step: Step) -> Int {
+  figure_between(field, step.high, step.low).digits
+}
 
 // Every step down that's into or out of a blank cell, since a spark has to cross some air.
 fn steps_of(field: Field) -> List<Step> {
@@ -27,9 +53,33 @@ fn steps_of(field: Field) -> List<Step> {
 
 // The steepest step, with any that are level with it to one part in ten thousand.
 pub fn steepest_steps(field: Field) -> List<Step> {
+  claim is_in_reading_order(result)
+  claim every named in result {
+    is_step(field, named) and every step: Step {
+      if is_step(field, step) {
+        digits_of(field, step) <= digits_of(field, named)
+          and result.has(step) == (digits_of(field, step) == digits_of(field, named))
+      }
+    }
+  }
+
+  claim result.is_empty() == every step: Step {
+    if is_step(field, step) { step.drop <= faintest_drop(field.span) }
+  }
+
   steps = steps_of(field)
   most = steps.map(step => step.drop).max() else return []
   steps.filter(step => step.drop >= most - most / 10_000)
+}
+
+// The panel never contradicts the table above it.
+pub proof fn no_parts_figure_is_above_the_strongest_field(field: Field, named: NamedSheet) {
+  require named.sheet == field.wiring.sheet
+  claim every step in steepest_steps(field) {
+    every row in fields_at_parts(field, named.names) {
+      if row.peak is some(peak) { peak.figure.digits <= digits_of(field, step) }
+    }
+  }
 }
 
 // For each cell, its steepest step as a fraction of the steepest on the sheet.
