@@ -117,6 +117,14 @@ choice of Decimals, and the side panel's for the selected cell, its neighbors an
 - A ratio is the two figures divided, to the nearest hundredth with halves up. It's a dash just when
   either figure is a dash or the baseline's is zero.
 
+**"Strongest field"** (steepness.stet):
+
+- The steps that it names, counts and draws sparks through are real, and have a blank cell at one end.
+  No such step rounds to more, and every one that rounds the same is among them. They're in reading
+  order of their higher cells. Two cells with just the same number make no step.
+- So no part's figure is above it.
+- It has no step to give just when none is over a 2,000th of the typed voltages' range.
+
 **The shares** (shares.stet, solver.stet):
 
 - Each typed cell is in exactly one electrode, however cells are named. That's all the cells with its
@@ -129,7 +137,7 @@ choice of Decimals, and the side panel's for the selected cell, its neighbors an
 
 They cover the working out, and not the page round it. It's only tested that a click or a key leads to
 the right step, with the right cells, decimals and baseline, and that the answer is drawn in its place.
-Nothing is proved of "Strongest field", the picture or saving. REVIEWS.md lists the bugs that were found.
+Nothing is proved of the picture or saving. REVIEWS.md lists the bugs that were found.
 
 The proofs also say nothing of a step that stops with an error. Indexes and sums that aren't proved
 safe are checked as the page runs.
@@ -164,9 +172,9 @@ safe are checked as the page runs.
   with or without a crash at the end, and beside an older build. test/crash.mjs kills a real Chromium.
 - Reading a typed voltage, which is tried for every one that's allowed, and splitting the clipboard's
   text into entries.
-- The side panel's other figures: a rim's total, the shares' table and its total, and the steepest
-  step. Their voltages are rounded as the cells' are. The widest table that there can be is in sight
-  in windows down to 320 pixels wide.
+- The side panel's other figures: a rim's total, and the shares' table and its total. Their voltages
+  are rounded as the cells' are. The widest table that there can be is in sight in windows down to
+  320 pixels wide.
 - The contours, the arrows, the colors, the spark, the gaps round the numbers, the pencil, copying,
   saving and links.
 

@@ -1,12 +1,15 @@
 // Where the numbers fall most steeply, which is where the field is strongest and a spark would
 // start.
 import ./field { Field }
+import ./figures { Figure }
+import ./labels { places_for }
 import ./names { NamedSheet }
 import ./part_fields { fields_at_parts, figure_between }
 import ./span { Span }
+import ./volts { Amount }
 
 // Two cells that touch, and how many nanovolts lower the second is.
-pub data Step { high: Size, low: Size, drop: Int }
+pub data Step { high: Size, low: Size, drop: Amount }
 
 // Anything smaller is too small to see in the numbers, and may be only their last digits.
 pub fn faintest_drop(span: Span) -> Int { (Int(span.high) - span.low) / 2000 }
@@ -37,21 +40,37 @@ spec fn digits_of(field: Field, step: Step) -> Int {
 
 // Every step down that's into or out of a blank cell, since a spark has to cross some air.
 fn steps_of(field: Field) -> List<Step> {
+  claim is_in_reading_order(result)
+  claim every step: Step { result.has(step) == is_step(field, step) }
+
   cells = field.wiring.sheet.cells
   var steps = List<Step>()
   for high in 0..cells.size {
+    invariant is_in_reading_order(steps)
+    invariant every step: Step {
+      steps.has(step) == (is_step(field, step) and step.high < high)
+    }
+
     from = field.reading(high) else continue
-    for low in field.wiring.sheet.shape.neighbors(high) {
+    neighbors = field.wiring.sheet.shape.neighbors(high)
+    for done, low in neighbors {
+      invariant is_in_reading_order(steps)
+      invariant every step: Step {
+        steps.has(step)
+          == (is_step(field, step)
+            and (step.high < high or (step.high == high and neighbors[..done].has(step.low))))
+      }
+
       drop = Int(from) - (field.reading(low) else continue)
       is_in_air = cells[high] is :blank or cells[low] is :blank
-      if is_in_air and drop > faintest_drop(field.span) { steps.push(Step { high, low, drop }) }
+      if is_in_air and drop > 0 { steps.push(Step { high, low, drop }) }
     }
   }
 
   steps
 }
 
-// The steepest step, with any that are level with it to one part in ten thousand.
+// The steepest step, with any that round to the same figure in the panel.
 pub fn steepest_steps(field: Field) -> List<Step> {
   claim is_in_reading_order(result)
   claim every named in result {
@@ -69,7 +88,37 @@ pub fn steepest_steps(field: Field) -> List<Step> {
 
   steps = steps_of(field)
   most = steps.map(step => step.drop).max() else return []
-  steps.filter(step => step.drop >= most - most / 10_000)
+  if most <= faintest_drop(field.span) { return [] }
+  places = places_for(field.span, :panel)
+  steps.filter(step => Figure.nearest(step.drop, places) == Figure.nearest(most, places))
+}
+
+spec fn is_beside_air(field: Field, cell: Size, air: Size) -> Bool {
+  field.wiring.sheet.shape.touch(cell, air)
+    and field.wiring.sheet.cells[air] is :blank
+    and field.reading(cell) is not none
+    and field.reading(air) is not none
+}
+
+spec fn is_no_steeper(field: Field, cell: Size, air: Size) -> Bool {
+  every step in steepest_steps(field) {
+    if is_beside_air(field, cell, air) {
+      figure_between(field, cell, air).digits <= digits_of(field, step)
+    }
+  }
+}
+
+// This goes for a step up, down or level.
+proof fn no_step_rounds_to_more(field: Field, cell: Size, air: Size) {
+  claim is_no_steeper(field, cell, air)
+
+  if is_beside_air(field, cell, air) {
+    drop = Int(field.reading(cell) else 0) - (field.reading(air) else 0)
+    if drop > 0 { prove is_step(field, Step { high: cell, low: air, drop }) }
+    if drop < 0 {
+      prove is_step(field, Step { high: air, low: cell, drop: -drop })
+    }
+  }
 }
 
 // The panel never contradicts the table above it.
@@ -80,12 +129,19 @@ pub proof fn no_parts_figure_is_above_the_strongest_field(field: Field, named: N
       if row.peak is some(peak) { peak.figure.digits <= digits_of(field, step) }
     }
   }
+
+  prove every cell: Size {
+    every air: Size { is_no_steeper(field, cell, air) }
+  } by {
+    no_step_rounds_to_more(field, cell, air)
+  }
 }
 
 // For each cell, its steepest step as a fraction of the steepest on the sheet.
 pub fn steepness_of(field: Field) -> List<F64> {
   var drops = List.filled(field.wiring.sheet.cells.size, 0)
   for step in steps_of(field) {
+    if step.drop <= faintest_drop(field.span) { continue }
     for cell in [step.high, step.low] { drops[cell] = max(drops[cell], step.drop) }
   }
 

@@ -1,4 +1,6 @@
-import ./pictures { settled }
+import ./pictures { settled, sheet_of }
+import ./solver { settled_field }
+import ./wiring { Wiring }
 
 test "the steepest step is at a spike's tip, and the spark runs from there to the plate" {
   field = settled(["90 90 90", ". . .", ". . .", ". 0 .", "0 0 0"])
@@ -26,4 +28,16 @@ test "a step between two electrodes doesn't count, and a flat sheet has none" {
 test "a cell's steepness is a fraction of the steepest" {
   expect steepness_of(settled(["8 . 0 . 4"])).map(part => part.round_to(3))
     == [1.0, 1.0, 1.0, 0.5, 0.5]
+}
+
+fn solved(row: Str) -> Field { settled_field(Wiring(sheet_of([row]))) }
+
+test "steps that round alike tie, even those that would be too faint to name by themselves" {
+  // They're 0.01 / 4 V and 0.01 / 3 V, and both read 0.003.
+  expect steepest_steps(solved("200 . . . 200.01 I 200 . . 200.01")).size == 7
+
+  // A step has to be over 0.95 V here. These are 1 V and 0.95 V, and both read 1.0.
+  faint = "1900 I 0{" .".repeat(19)} 19"
+  expect steepest_steps(solved(faint)).is_empty()
+  expect steepest_steps(solved("{faint} I 0 . 2")).size == 22
 }
