@@ -1,6 +1,6 @@
 import test_tabs { BrowserTab, css }
 import ./drawing { Point }
-import ./driving { await_settling, choose_decimals, open_page, open_slope }
+import ./driving { await_settling, choose_decimals, numbers, open_page, open_slope }
 
 with test_tabs
 
@@ -62,4 +62,45 @@ test "no scrap of contour stands before the first example's A5 and B5, while the
 
   tab.click("Numbers")
   expect is_contour_before_a5_or_b5(tab, 0.05)
+}
+
+// How far down the sheet each contour is, where all of them are level and run from edge to edge.
+fn level_contours(tab: BrowserTab, width: Int) -> List<F64> {
+  var lengths = Map<Int, F64>()
+  for line in lines_in(tab, ".contours") {
+    expect (line[0].y - line[1].y).abs() < 0.002
+    hundredths = (line[0].y * 100.0 + 0.25).round().to_int_clamped()
+    lengths.get_or_insert(hundredths, 0.0) += (line[0].x - line[1].x).abs()
+  }
+
+  expect lengths.all((_, length) => (length - F64(width)).abs() < 0.01)
+  lengths.keys().sorted().map(hundredths => F64(hundredths) / 100.0)
+}
+
+// The contours have to clear the tallest numbers, and be as many volts apart as the key says.
+fn expect_even_contours(tab: BrowserTab, width: Int, volts_a_row: F64, at_least: Int) {
+  key = tab.texts(css("[aria-label=Key] .note")).join("")
+  spacing = key.words().list()[2].to_float() else panic("the key has no spacing")
+  depths = level_contours(tab, width)
+  expect depths.size >= at_least
+  expect depths.all(depth => (depth - depth.floor() - 0.5).abs() > 0.3)
+  for at in 1..depths.size {
+    expect (depths[at] - depths[at - 1] - spacing / volts_a_row).abs() < 0.015
+  }
+}
+
+test "plates that are 10 V a row apart have contours, at each choice of decimals" {
+  set_time_limit(120s)
+  (code, width, cells, expected) = each(
+    ("17x13_120x17_x187_0x17", 17, "A2 A12", "110.0 10.0"),
+    ("27x19_90x27_x459_-90x27", 27, "A2 A18", "80.0 −80.0"),
+  )
+  tab = open_page("/#sheet={code}")
+  await_settling(tab)
+  for choice in ["Auto", "0", "2", "1"] {
+    choose_decimals(tab, choice)
+    expect_even_contours(tab, width, 10.0, 5)
+  }
+
+  expect numbers(tab, cells).join(" ") == expected
 }
