@@ -1,6 +1,10 @@
 import test_tabs { BrowserTab, css }
 import ./drawing { Point }
 import ./driving { await_settling, choose_decimals, numbers, open_page, open_slope }
+import ./names { unnamed }
+import ./pictures { sheet_of }
+import ./sheet_code { code_for }
+import ./volts { Voltage }
 
 with test_tabs
 
@@ -103,4 +107,31 @@ test "plates that are 10 V a row apart have contours, at each choice of decimals
   }
 
   expect numbers(tab, cells).join(" ") == expected
+}
+
+type Rows = Int where 1 <= it <= 35
+type Margin = Int where 0 <= it <= 2
+
+// There may be blank rows outside the plates, and the lower one may be thick.
+test "any two level plates have evenly spaced contours, as far apart as the key says" (
+  upper: Voltage,
+  lower: Voltage,
+  gap: Rows,
+  margin: Margin,
+) {
+  set_time_limit(120s)
+  if upper == lower { return }
+  rows = List.filled(margin, ". .")
+    + ["{upper.entry()} {upper.entry()}"]
+    + List.filled(gap, ". .")
+    + List.filled(1 + margin, "{lower.entry()} {lower.entry()}")
+  tab = open_page("/#sheet={code_for(unnamed(sheet_of(rows.map(row => row[..]))))}")
+  choose_decimals(tab, "0")
+  await_settling(tab)
+  expect_even_contours(
+    tab,
+    2,
+    (upper.volts() - lower.volts()).abs() / F64(gap + 1),
+    min(gap + 1, 5),
+  )
 }
