@@ -168,6 +168,8 @@ safe are checked as the page runs.
   generated runs too, and that it works by keyboard and fits a phone.
 - That the larger type fits its cell, in the one font that the tests' Chromium has, and that no flat
   piece of contour is level with the numbers.
+- That two level plates from edge to edge have evenly spaced contours, as far apart as the key says, at
+  generated voltages and gaps.
 - That no sheet is lost, through generated runs of edits, openings, links and reloads in two tabs,
   with or without a crash at the end, and beside an older build. test/crash.mjs kills a real Chromium.
 - Reading a typed voltage, which is tried for every one that's allowed, and splitting the clipboard's
@@ -214,6 +216,10 @@ safe are checked as the page runs.
   and it never touches the sheet, its numbers or the run.
 - Where it's level with a row's numbers, a contour that's flatter than 45° is left out, as its scraps
   would look like minus signs. So one that runs along a row is hidden there, until Numbers is turned off.
+- So with Numbers on, plain level plates get contours that run between the rows, a whole number of rows
+  apart. Those needn't be at round voltages, and the key gives their spacing. That's for a sheet where
+  any row with a typed or metal cell is more than half one plate, not counting insulators. If there are
+  several gaps, the widest decides. Other sheets' contours are at round voltages.
 - A name that would hide the selected cell's number moves to the next best place on its part, which
   may be just its edge. If there's none, as on some sheets of one row or column, it fades.
 
@@ -259,7 +265,7 @@ It's all in site/src, but for the script in test/.
 | The sheet | volts, shape, sheet, names, span, addresses, sheet_code, clipping, strokes, scenes |
 | The numbers | groups, regions, wiring, field, settling, solver, shares, part_fields, figures, labels |
 | What's promised of them | promises, figure_promises, surroundings |
-| The picture's geometry | drawing, contours, dashes, arrows, steepness, colors, lettering, tags |
+| The picture's geometry | drawing, levels, contours, dashes, arrows, steepness, colors, lettering, tags |
 | The page's state | workspace, earlier, selection, highlight, typing, editing, naming, gestures, commands |
 | The views | app, header, help, edit_bar, sweep_bar, layers, board, overlays, shading, lightning, arithmetic, contributions, comparison |
 

@@ -55,7 +55,7 @@ pub view Board(field: Field) {
           } else {
             none
           }
-          <Contours field={field} bands={layers.bands} row_heights={heights}/>
+          <Contours field={field} levels={layers.levels.volts} row_heights={heights}/>
         }
       </g>
       if is_shown(:arrows) { <Arrows field={field}/> }

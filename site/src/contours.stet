@@ -3,41 +3,12 @@
 // insulator, a typed cell or metal, and never over one.
 import ./drawing { Point, middle_of }
 import ./field { Field }
-import ./span { Span }
-import ./volts { to_volts }
-
-// The voltage between one contour and the next, in nanovolts. It's a round number.
-pub fn contour_step(span: Span, max_bands: Int) -> Int {
-  var step = 1
-  loop {
-    for multiple in [1, 2, 5] {
-      if step * multiple * max_bands >= Int(span.high) - span.low { return step * multiple }
-    }
-
-    step *= 10
-  }
-}
-
-fn levels_of(span: Span, max_bands: Int) -> List<F64> {
-  step = contour_step(span, max_bands)
-
-  // A flat patch that's just on a level differs from it in its last digits. Each level is lowered a
-  // hair, so that its line goes round the patch and doesn't scribble over it.
-  hair = step / 2000
-  var levels = List<F64>()
-  for count in Int(span.low).floor_div(step) + 1..Int(span.high).ceil_div(step) {
-    levels.push(to_volts(count * step - hair))
-  }
-
-  levels
-}
 
 pub data Segment { from: Point, to: Point }
 
 type Sample { point: Point, volts: F64 }
 
-pub fn contours_of(field: Field, max_bands: Int = 20) -> List<Segment> {
-  levels = levels_of(field.span, max_bands)
+pub fn contours_of(field: Field, levels: [F64]) -> List<Segment> {
   var segments = List<Segment>()
   for cell, content in field.wiring.sheet.cells {
     if content is not :blank { continue }

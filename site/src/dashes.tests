@@ -1,4 +1,4 @@
-import ./contours { contours_of }
+import ./contours { round_contours }
 import ./landscapes { Landscape }
 import ./pictures { settled }
 import ./solver { solved_field }
@@ -10,14 +10,14 @@ fn length_of(segments: [Segment]) -> F64 {
 
 test "contours that run along a row are left out just where they're level with its numbers" {
   // They're 0.2 of a cell apart, and the middle row's are at 2.1, 2.3, 2.5, 2.7 and 2.9.
-  segments = contours_of(settled(["0 0", ". .", ". .", ". .", "100 100"]))
+  segments = round_contours(settled(["0 0", ". .", ". .", ". .", "100 100"]))
   kept = without_dashes(segments, [0.3, 0.0, 0.5, 0.3, 0.3])
   expect Set.of(kept.map(segment => segment.from.y.to_fixed(1))).keys().sorted().join(" ")
     == "1.1 1.3 1.5 1.7 1.9 2.1 2.9 3.1 3.3 3.7 3.9"
 }
 
 test "upright contours are left whole" {
-  segments = contours_of(settled(["0 . . . 100", "0 . . . 100"]))
+  segments = round_contours(settled(["0 . . . 100", "0 . . . 100"]))
   expect not segments.is_empty() and without_dashes(segments, [0.5, 0.5]) == segments
 }
 
@@ -48,7 +48,7 @@ test "no flat piece is level with the numbers, and all that's between the rows i
   set_time_limit(120s)
   sheet = landscape.sheet()
   heights = List.filled_by(sheet.shape.height, line => [0.225, 0.375, 0.525][line % 3])
-  segments = contours_of(solved_field(Wiring(sheet)), 12)
+  segments = round_contours(solved_field(Wiring(sheet)), 12)
   kept = without_dashes(segments, heights)
   flat = kept.filter(
     segment => (segment.to.y - segment.from.y).abs() < 0.99 * (segment.to.x - segment.from.x).abs()

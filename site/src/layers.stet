@@ -1,5 +1,7 @@
 // What's drawn on the grid, which the person chooses.
 import ./labels { Decimals }
+import ./levels { Levels, levels_between_rows, round_levels }
+import ./workspace
 
 pub table Layer | label: Str {
   numbers       | "Numbers"
@@ -19,7 +21,11 @@ pub var is_enlarged = false
 pub fn is_shown(layer: Layer) -> Bool { not @hidden.has(layer) }
 
 // There are fewer contours while the numbers are showing, so that those can still be read.
-pub live bands = if is_shown(:numbers) { 12 } else { 25 }
+pub live levels: Levels = if is_shown(:numbers) {
+  levels_between_rows(workspace.sheet, workspace.field.span, 12) else round_levels(workspace.field.span, 12)
+} else {
+  round_levels(workspace.field.span, 25)
+}
 
 pub view LayerBar() {
   <div class="bar" role="group" aria-label="Layers">

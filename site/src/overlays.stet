@@ -6,8 +6,8 @@ import ./drawing { path_through }
 import ./field { Field }
 
 // `row_heights` are those of the numbers, if they're showing.
-pub view Contours(field: Field, bands: Int, row_heights: List<F64>?) {
-  whole = contours_of(field, bands)
+pub view Contours(field: Field, levels: [F64], row_heights: List<F64>?) {
+  whole = contours_of(field, levels)
   segments = if row_heights is some(heights) { without_dashes(whole, heights) } else { whole }
 
   <path

@@ -1,6 +1,5 @@
 // What the cells' colors stand for, and the key that explains them.
 import ./colors { Color, color_along, electrode_ramp, steepness_ramp, voltage_ramp }
-import ./contours { contour_step }
 import ./field { Field }
 import ./layers
 import ./steepness { steepness_of }
@@ -55,7 +54,7 @@ pub view Key() {
       :steepness => <Ramp ramp={steepness_ramp} from="Flat" to="Steepest"/>
     }
     <p class="note">
-      "Contours are {volts_label(contour_step(span, layers.bands))} apart. Arrows point downhill."
+      "Contours are {volts_label(layers.levels.step)} apart. Arrows point downhill."
     </p>
   </section>
 }
