@@ -1,4 +1,4 @@
-import test_tabs { css, wait }
+import test_tabs { BrowserTab, css, open_blank_tab, wait }
 import ./driving { await_settling, numbers, open_example, open_page, progress }
 
 with test_tabs
@@ -104,4 +104,58 @@ test "a winding passage is solved directly, and the page says so" {
   await_settling(tab)
   expect progress(tab) == "Sweeps were too slow here, so it was solved directly"
   expect numbers(tab, "K7") == ["50.0"]
+}
+
+type Phone { tab: BrowserTab, width: F64, height: F64 }
+
+fn open_phone(width: Int, height: Int) -> Phone {
+  tab = open_blank_tab()
+  tab.add_touch_screen()
+  tab.resize(width, height)
+  tab.visit("/")
+  tab.set_frame_rate(1)
+  Phone { tab, width: F64(width), height: F64(height) }
+}
+
+fn Phone.shows(self, target: Str) -> Bool {
+  box = @tab.bounding_box(target)
+  0.0 <= box.y and box.y + box.height <= @height
+}
+
+// Swipes up or down, so far across the screen, until the target is in sight.
+fn Phone.swipe_to(self, target: Str, across: F64) {
+  page = css(".app")
+  for _ in 0..12 {
+    if @shows(target) { return }
+    (from, to) = if @tab.bounding_box(target).y < 0.0 { (0.3, 0.8) } else { (0.8, 0.3) }
+    top = @tab.bounding_box(page).y
+    @tab.finger_down(page, across * @width, from * @height - top)
+    @tab.finger_move(page, across * @width, to * @height - top)
+    @tab.finger_up()
+  }
+
+  expect @shows(target)
+}
+
+fn Phone.tour(self, across: F64) {
+  for target in [
+    css(".headings text", text: "19"),
+    "Start over",
+    css(".comparison"),
+    "Steepness",
+    "Examples",
+  ] {
+    @swipe_to(target, across)
+  }
+
+  expect @tab.is_disabled("Undo")
+}
+
+test "a large phone held sideways has a grid to read, a Zoom box and a page that scrolls" {
+  set_time_limit(120s)
+  (width, height) = each((932, 430), (915, 412), (915, 350))
+  phone = open_phone(width, height)
+  expect phone.tab.bounding_box(css(".fills")).width >= 400.0 and phone.tab.is_visible("Zoom")
+  phone.tour(0.5)
+  expect phone.tab.value("Selected cells") == "G11"
 }
