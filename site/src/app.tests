@@ -159,3 +159,33 @@ test "a large phone held sideways has a grid to read, a Zoom box and a page that
   phone.tour(0.5)
   expect phone.tab.value("Selected cells") == "G11"
 }
+
+// The grid keeps a finger for itself, so some other part of the screen has to be there to swipe.
+test "on any touch screen held sideways, a finger can select, draw and still go round the page" {
+  set_time_limit(120s)
+  (width, height) = each((667, 375), (844, 390), (900, 412), (932, 430), (960, 540), (1024, 600))
+  phone = open_phone(width, height)
+  (tab, board) = (phone.tab, css("#board svg"))
+  expect tab.bounding_box(css(".fills")).width >= 400.0
+    and not tab.overflows_horizontally(css("html"))
+  phone.tour(0.75)
+
+  for (tool, column) in [("Select", 2.5), ("Draw", 3.5)] {
+    phone.swipe_to(tool, 0.75)
+    tab.tap(tool)
+    phone.swipe_to(css(".headings text", text: "9"), 0.75)
+    tab.finger_down(board, column, 5.5)
+    tab.finger_move(board, column, 7.5)
+    tab.finger_up()
+    if tool == "Select" { expect tab.value("Selected cells") == "C6:C8" }
+  }
+
+  expect numbers(tab, "D6 D7 D8") == ["0", "0", "0"]
+  tab.click("Undo")
+
+  // The pencil on a zoomed grid leaves the least to swipe on.
+  phone.swipe_to("Zoom", 0.75)
+  tab.tap("Zoom")
+  expect tab.bounding_box(css(".fills rect:first-child")).width > 35.0
+  phone.tour(0.75)
+}
