@@ -170,6 +170,8 @@ safe are checked as the page runs.
   piece of contour is level with the numbers.
 - That two level plates from edge to edge have evenly spaced contours, as far apart as the key says, at
   generated voltages and gaps.
+- That on emulated touch screens held sideways, from 667 × 375 to 1024 × 600, the grid is at least 400
+  pixels wide, a finger selects and draws, and swipes go round the page.
 - That no sheet is lost, through generated runs of edits, openings, links and reloads in two tabs,
   with or without a crash at the end, and beside an older build. test/crash.mjs kills a real Chromium.
 - Reading a typed voltage, which is tried for every one that's allowed, and splitting the clipboard's
@@ -252,6 +254,9 @@ safe are checked as the page runs.
 - The spark is an illustration. It runs the steepest way through the steepest step that has a blank
   cell at one end, and isn't drawn if more than four steps tie. The grid is a flat slice, so its rod
   is really the edge of a blade, and a round rod's tip would be favored more.
+- In a window up to 900 pixels wide or 500 high, or a touch screen up to 620 high, the whole page
+  scrolls, and there's a Zoom box. A finger on the grid selects or draws, so on a phone that's held
+  sideways the grid keeps to the left, and a swipe on the right scrolls. The side panel is there, if it fits.
 - Tabs share the one saved sheet. A link's sheet replaces it only once that's changed.
 - A sheet that's replaced is kept under Earlier for good, unless it's blank or an unchanged example.
   If the browser has no room for that, the old sheet stays saved, and the new one isn't.

@@ -46,12 +46,33 @@ aside .lesson { gap: 4px; }
   aside section { padding-inline: 12px; }
 }
 
-@media (max-width: 900px) {
+/* In a narrow or a low window the whole page scrolls. board.css and layers.css have this query too. */
+@media (max-width: 900px), (max-height: 500px), (max-height: 620px) and (pointer: coarse) {
   .app { display: block; height: auto; }
   .app > main { display: block; }
   .app > header, .sheet { padding-inline: 10px; }
   .stage { overflow-x: auto; container-type: normal; }
   aside { width: auto; border-top: 1px solid var(--border); border-left: none; }
+}
+
+/* A finger on the grid selects or draws. So where the grid could fill the screen from top to bottom,
+   it keeps to one side, and the rest is there to swipe. */
+@media (max-height: 500px) and (min-width: 901px), (max-height: 620px) and (pointer: coarse) {
+  .stage { max-width: 412px; }
+
+  @media (min-width: 760px) {
+    .app > main {
+      display: grid;
+      grid-template: auto auto 1fr / max(50%, 432px) minmax(0, 1fr);
+      align-items: start;
+    }
+
+    .sheet { display: contents; }
+    .sheet > * { grid-column: 1; margin: 5px 10px; }
+    .sheet > :first-child { grid-column: 1 / -1; }
+    .stage { max-width: none; }
+    aside { grid-area: 2 / 2 / -1; border-left: 1px solid var(--border); }
+  }
 }
 
 @media (max-width: 560px) {

@@ -39,7 +39,7 @@ svg { cursor: cell; touch-action: none; }
 .selection .range { fill: rgb(255 255 255 / 0.12); }
 .board:focus-visible .range { stroke-width: 3px; }
 
-@media (max-width: 900px) {
+@media (max-width: 900px), (max-height: 500px), (max-height: 620px) and (pointer: coarse) {
   .board { flex: none; width: 100%; }
   .board.is-enlarged { width: max(100%, var(--columns) * 36px); }
 

@@ -9,7 +9,7 @@
   label { gap: 3px; font-size: 0.8rem; }
 }
 
-@media (max-width: 900px) {
+@media (max-width: 900px), (max-height: 500px), (max-height: 620px) and (pointer: coarse) {
   .bar { justify-content: space-between; gap: 4px; width: 100%; }
   .enlarge { display: flex; }
 }
