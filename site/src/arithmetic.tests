@@ -128,3 +128,13 @@ test "the panel gives one number one figure, wherever it's shown" (plate: Voltag
   expect tab.texts(css(".sum, .total, .shares tbody tr:first-child td:last-child, .drop"))
     == ["{step} ÷ 1 = {step}", value, value, "{value.replace("−", "")} per cell"]
 }
+
+// A1 is 20.125 from the first sweep on. D1 gets there by thirds, which nanovolts can't hold.
+test "two cells that are both exactly 20.125 while sweeping both read 20.13" {
+  tab = open_page("/#sheet=4x3_x1_0.25x1_x2_40x1_x1_40x1_x5")
+  tab.click("Start over")
+  for _ in 0..4 { tab.click("Sweep once") }
+  expect numbers(tab, "A1 B1 C1 D1") == ["20.13", "0.25", "17.92", "20.13"]
+  tab.click("Sweep once")
+  expect numbers(tab, "A1 B1 C1 D1") == ["20.13", "0.25", "20.13", "20.13"]
+}
