@@ -138,3 +138,13 @@ test "the longest figures and names are in sight, in each layout at its narrowes
     expect_shares_in_sight(tab)
   }
 }
+
+test "a share that ends in an exact half is rounded up" {
+  tab = open_page("/#sheet=33x5{"_100x1_x31_0x1".repeat(5)}")
+  for (cell, expected) in [
+    ("B1", "96.88% 3.13%"), ("F3", "84.38% 15.63%"), ("AF1", "3.13% 96.88%"),
+  ] {
+    select(tab, cell)
+    expect tab.texts(css(".share")).join(" ") == expected
+  }
+}

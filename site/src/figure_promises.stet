@@ -78,19 +78,15 @@ pub proof fn a_typed_voltage_is_never_rounded(field: Field, cell: Size, room: Ro
   }
 }
 
-spec fn is_nearest_to(figure: Figure, value: Int) -> Bool {
-  2 * (figure.nanovolts() - value).abs() <= last_digit(figure.places)
-}
-
 pub proof fn a_figure_is_its_number_rounded(field: Field, cell: Size, room: Room) {
   require cell < field.wiring.sheet.cells.size
   claim match field.reading(cell) {
-    some(value) => figure_in(field, cell, room) is some(figure) and is_nearest_to(figure, value)
+    some(value) => figure_in(field, cell, room) is some(figure) and figure.is_rounding_of(value)
     none => figure_in(field, cell, room) is none
   }
 
   claim if field.next_reading(cell) is some(value) {
-    next_figure_in(field, cell) is some(figure) and is_nearest_to(figure, value)
+    next_figure_in(field, cell) is some(figure) and figure.is_rounding_of(value)
   }
 }
 

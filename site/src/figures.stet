@@ -21,14 +21,17 @@ pub data Figure { digits: Int, places: Places }
 // What the figure says, which may not be just the number that it was made from.
 pub spec fn Figure.nanovolts(self) -> Int { @digits * last_digit(@places) }
 
-// A half is rounded away from zero.
+// Whether it's the nearest figure, where anything within ten nanovolts of a half goes away from
+// zero.
+pub spec fn Figure.is_rounding_of(self, nanovolts: Int) -> Bool {
+  outward = if nanovolts < 0 { nanovolts - @nanovolts() } else { @nanovolts() - nanovolts }
+  -last_digit(@places) < 2 * (outward - 10) <= last_digit(@places)
+}
+
 pub fn Figure.nearest(nanovolts: Amount, places: Places) -> Figure {
   claim never panics
   claim result.places == places
-  claim 2 * (result.nanovolts() - nanovolts).abs() <= last_digit(places)
-  claim if 2 * (result.nanovolts() - nanovolts).abs() == last_digit(places) {
-    result.nanovolts().abs() > nanovolts.abs()
-  }
+  claim result.is_rounding_of(nanovolts)
 
   unit = last_digit(places)
   digits = (nanovolts.abs() + unit / 2) / unit

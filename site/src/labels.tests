@@ -1,3 +1,4 @@
+import random
 import ./pictures { Doodle, settled, sheet_of }
 import ./solver { solved_field }
 import ./wiring { Wiring }
@@ -81,4 +82,50 @@ test "the panel has one more decimal than the grid" {
   field = Field(sheet_of(["120.5 . 120.9"]))
   expect figure_in(field, 1, :panel)?.text() == "120.50"
   expect next_figure_in(field, 1)?.text() == "120.70"
+}
+
+// The averages with nothing dropped. Each sweep counts in parts that are twelve times as small.
+fn exact_sweep(field: Field, parts: [Int]) -> List<Int> {
+  sheet = field.wiring.sheet
+  List.filled_by(parts.size, cell => {
+    around = if sheet.cells[cell] is :blank { sheet.shape.neighbors(cell) } else { [cell] }
+    around.sum(other => parts[other]) * 12 / around.size
+  })
+}
+
+fn expect_rounded(figure: Figure?, parts: Int, parts_in_volt: Int) {
+  Figure { digits, places } = figure else panic("the cell has a number")
+  size =
+    (2 * parts.abs() * [1, 10, 100, 1000, 10_000][places] + parts_in_volt) / (2 * parts_in_volt)
+  expect digits == if parts < 0 { -size } else { size }
+}
+
+// Quarters of a volt often give exact halves. In so few sweeps, nothing else comes as near to one.
+test "through the first sweeps, every figure is the exact average, with halves away from zero" (
+  seed: u32,
+) {
+  var rng = random.new(seed)
+  for _ in 0..20 {
+    var entries = List.filled(12, Text("."))
+    entries[rng.below(4)] = "{F64(1 + rng.below(160)) / 4.0}"
+    entries[4 + rng.below(4)] = "{F64(rng.below(320) - 160) / 4.0}"
+    entries[8 + rng.below(4)] = "{F64(-rng.below(160)) / 4.0}"
+    rows = entries.chunks(4).map(row => row.join(" "))
+    var field = Field(sheet_of(rows.map(row => row[..])))
+    var parts = field.wiring.sheet.cells.map(content => (content.nanovolts() else 0) / 250_000_000)
+    var parts_in_volt = 4
+    for _ in 0..4 {
+      (parts, parts_in_volt) = (exact_sweep(field, parts), parts_in_volt * 12)
+      for cell, exact in parts {
+        expect_rounded(next_figure_in(field, cell), exact, parts_in_volt)
+      }
+
+      field.sweep()
+      for cell, exact in parts {
+        for room in Decimals.all.map(decimals => Room.grid(decimals)) + [Room.panel] {
+          expect_rounded(figure_in(field, cell, room), exact, parts_in_volt)
+        }
+      }
+    }
+  }
 }

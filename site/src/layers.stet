@@ -22,7 +22,8 @@ pub fn is_shown(layer: Layer) -> Bool { not @hidden.has(layer) }
 
 // There are fewer contours while the numbers are showing, so that those can still be read.
 pub live levels: Levels = if is_shown(:numbers) {
-  levels_between_rows(workspace.sheet, workspace.field.span, 12) else round_levels(workspace.field.span, 12)
+  levels_between_rows(workspace.sheet, workspace.field.span, 12)
+    else round_levels(workspace.field.span, 12)
 } else {
   round_levels(workspace.field.span, 25)
 }

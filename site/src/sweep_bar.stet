@@ -69,3 +69,6 @@ fn amount(nanovolts: Int) -> Text {
 }
 
 expect [7, 1_240, 2_500_000, 25_000_000_000].map(amount) == ["7 nV", "1.2 µV", "2.5 mV", "25.00 V"]
+
+expect [1_150, 2_449_999, 1_005_000_000, 20_124_999_999].map(amount)
+  == ["1.2 µV", "2.5 mV", "1.01 V", "20.13 V"]
