@@ -80,7 +80,8 @@ The open sheet and Earlier are kept where they outlast a crash. These limits rem
 choice of Decimals, and the side panel's for the selected cell, its neighbors and its next value:
 
 - A typed voltage is never rounded, and reads the same at every choice. Any other number is rounded to
-  the nearest last digit. Halves go away from zero, and zero has no minus sign.
+  the nearest last digit. Halves go away from zero, as does anything within ten nanovolts of one, and
+  zero has no minus sign.
 - No number is rounded past a typed voltage. So no figure is below the lowest or above the highest.
 - At 0, 1 or 2, a blank or metal cell has that many decimals. If that would round it past a typed
   voltage, it has the fewest more that don't.
@@ -146,6 +147,7 @@ safe are checked as the page runs.
 
 - That the sweeps come to rest, and that the direct solve is right. These run on generated sheets of
   up to 41 × 41, with mazes and long rims. Even slopes are checked to the nearest nanovolt.
+- That through the first four sweeps of small sheets, each figure is the exact average, rounded.
 - That the shares add up to 100%, that each is what its electrode alone would give, and that together
   they give the cell's value, on such sheets too.
 - That the views put each text in its cell, and that typing, pasting, naming, Undo and reloading act
@@ -214,6 +216,12 @@ safe are checked as the page runs.
   chosen.
 - At 0, 1 or 2, a blank or metal cell's number has larger type if it has three characters or fewer.
   On Auto it doesn't. A name that lies above or below the numbers gets thinner to leave them room.
+- **A number within ten nanovolts of a half counts as that half,** in the grid, the side panel and the
+  line under the grid, unless that's in µV. So does a share within a hundred-millionth of a percent.
+  This has a limit. Each sweep drops less than a nanovolt from a cell, so a number is sure to be that
+  near its exact value for only ten sweeps from Start over, and a rim's total, which adds several up, for
+  fewer. After that an exact half may still round toward zero, until the sheet settles. And a number
+  that really is a few nanovolts short of a half is rounded as the half is.
 - The choice lasts through edits and other sheets, until a reload. It isn't saved, linked or undone,
   and it never touches the sheet, its numbers or the run.
 - Where it's level with a row's numbers, a contour that's flatter than 45° is left out, as its scraps

@@ -28,13 +28,16 @@ pub spec fn Figure.is_rounding_of(self, nanovolts: Int) -> Bool {
   -last_digit(@places) < 2 * (outward - 10) <= last_digit(@places)
 }
 
+// Sweeps drop fractions of a nanovolt, so an exact half may have come out just short of one.
+const half_slack = 10
+
 pub fn Figure.nearest(nanovolts: Amount, places: Places) -> Figure {
   claim never panics
   claim result.places == places
   claim result.is_rounding_of(nanovolts)
 
   unit = last_digit(places)
-  digits = (nanovolts.abs() + unit / 2) / unit
+  digits = (nanovolts.abs() + unit / 2 + half_slack) / unit
   Figure { digits: if nanovolts < 0 { -digits } else { digits }, places }
 }
 

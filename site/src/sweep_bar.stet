@@ -1,5 +1,6 @@
 // The buttons that run the sweeps, and the line that says how far they've got.
 import icons { Icon }
+import ./figures { Figure }
 import ./volts { figure, to_volts }
 import ./wiring { Wiring }
 import ./workspace
@@ -63,7 +64,8 @@ fn amount(nanovolts: Int) -> Text {
   match nanovolts {
     0..=999 => "{nanovolts} nV"
     1_000..=999_999 => "{figure(F64(nanovolts) / 1e3, 1)} µV"
-    1_000_000..=99_999_999 => "{figure(F64(nanovolts) / 1e6, 1)} mV"
+    1_000_000..=99_999_999 =>
+      "{Figure { digits: Figure.nearest(nanovolts, 4).digits, places: 1 }.text()} mV"
     else => "{figure(to_volts(nanovolts), 2)} V"
   }
 }
