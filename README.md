@@ -266,7 +266,8 @@ safe are checked as the page runs.
   scrolls, and there's a Zoom box. A finger on the grid selects or draws, so on a phone that's held
   sideways the grid keeps to the left, and a swipe on the right scrolls. The side panel is there, if it fits.
 - Tabs share the one saved sheet. A link's sheet replaces it only once that's changed.
-- A sheet that's replaced is kept under Earlier for good, unless it's blank or an unchanged example.
+- A sheet that's replaced is kept under Earlier for good, unless it's blank, an unchanged example or
+  an unchanged link's sheet. Only its link brings that back, or Undo until a reload.
   If the browser has no room for that, the old sheet stays saved, and the new one isn't.
 
 ## The code
