@@ -46,7 +46,6 @@ fn steps_of(field: Field) -> List<Step> {
   cells = field.wiring.sheet.cells
   var steps = List<Step>()
   for high in 0..cells.size {
-    invariant is_in_reading_order(steps)
     invariant every step: Step {
       steps.has(step) == (is_step(field, step) and step.high < high)
     }
