@@ -60,17 +60,19 @@ aside .lesson { gap: 4px; }
 @media (max-height: 500px) and (min-width: 901px), (max-height: 620px) and (pointer: coarse) {
   .stage { max-width: 412px; }
 
-  @media (min-width: 760px) {
+  @media (min-width: 770px) {
     .app > main {
       display: grid;
-      grid-template: auto auto 1fr / max(50%, 432px) minmax(0, 1fr);
+      grid-template: auto auto 1fr / max(50%, 446px) minmax(0, 1fr);
       align-items: start;
     }
 
     .sheet { display: contents; }
     .sheet > * { grid-column: 1; margin: 5px 10px; }
     .sheet > :first-child { grid-column: 1 / -1; }
-    .stage { max-width: none; }
+
+    /* A browser gives the grid a touch that's merely near it. */
+    .sheet > .stage { max-width: none; margin-right: 24px; }
     aside { grid-area: 2 / 2 / -1; border-left: 1px solid var(--border); }
   }
 }
