@@ -138,7 +138,8 @@ choice of Decimals, and the side panel's for the selected cell, its neighbors an
 
 They cover the working out, and not the page round it. It's only tested that a click or a key leads to
 the right step, with the right cells, decimals and baseline, and that the answer is drawn in its place.
-Nothing is proved of the picture or saving. REVIEWS.md lists the bugs that were found.
+Nothing is proved of the picture or saving. REVIEWS.md lists the bugs that were found, of which 5 and 7
+are still open.
 
 The proofs also say nothing of a step that stops with an error. Indexes and sums that aren't proved
 safe are checked as the page runs.
@@ -219,15 +220,15 @@ safe are checked as the page runs.
 - **A number within ten nanovolts of a half counts as that half,** in the grid, the side panel and the
   line under the grid, unless that's in µV. So does a share within a hundred-millionth of a percent.
   This has a limit. Each sweep drops less than a nanovolt from a cell, so a number is sure to be that
-  near its exact value for only ten sweeps from Start over, and a rim's total, which adds several up, for
-  fewer. After that an exact half may still round toward zero, until the sheet settles. And a number
+  near its exact value for only ten sweeps from Start over, and a rim's total, which adds several up,
+  for fewer. After that an exact half may still round toward zero, until the sheet settles. And a number
   that really is a few nanovolts short of a half is rounded as the half is.
 - The choice lasts through edits and other sheets, until a reload. It isn't saved, linked or undone,
   and it never touches the sheet, its numbers or the run.
 - Where it's level with a row's numbers, a contour that's flatter than 45° is left out, as its scraps
   would look like minus signs. So one that runs along a row is hidden there, until Numbers is turned off.
-- So with Numbers on, plain level plates get contours that run between the rows, a whole number of rows
-  apart. Those needn't be at round voltages, and the key gives their spacing. That's for a sheet where
+- So with Numbers on, plain level plates get contours that run between the rows, a whole number of
+  rows apart. Those needn't be at round voltages, and the key gives their spacing. That's for a sheet where
   any row with a typed or metal cell is more than half one plate, not counting insulators. If there are
   several gaps, the widest decides. Other sheets' contours are at round voltages.
 - A name that would hide the selected cell's number moves to the next best place on its part, which
@@ -253,8 +254,8 @@ safe are checked as the page runs.
   Space. Home, End, Page Up, Page Down and Ctrl with an arrow move it only from the grid and its bars.
 - Decimals is a field, so while it has the focus the arrows and the digits choose in it.
 - In a text field, the undo and redo keys reach only what's been typed there since it was entered, and
-  never move the focus. A run of typing is one step, with the digit that began it on the grid. Once
-  it's all undone, leaving the field sets nothing.
+  never move the focus. A step ends when typing is followed by rubbing out, and includes a digit that
+  began it on the grid. Once it's all undone, leaving the field sets nothing.
 - While a menu or the help is open, no key or paste reaches the grid behind it.
 - Choosing cells in any way removes a highlight from the page's text, so Ctrl+C copies whichever was
   picked last.
@@ -264,7 +265,8 @@ safe are checked as the page runs.
   is really the edge of a blade, and a round rod's tip would be favored more.
 - In a window up to 900 pixels wide or 500 high, or a touch screen up to 620 high, the whole page
   scrolls, and there's a Zoom box. A finger on the grid selects or draws, so on a phone that's held
-  sideways the grid keeps to the left, and a swipe on the right scrolls. The side panel is there, if it fits.
+  sideways the grid keeps to the left, and a swipe on the right scrolls. The side panel is there,
+  if it fits.
 - Tabs share the one saved sheet. A link's sheet replaces it only once that's changed.
 - A sheet that's replaced is kept under Earlier for good, unless it's blank, an unchanged example or
   an unchanged link's sheet. Only its link brings that back, or Undo until a reload.

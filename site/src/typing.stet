@@ -8,6 +8,7 @@ pub type Edit = write(Text) | undo | redo
 pub type Typing {
   pub readonly draft: Text? = none,
   history: undo.History<Text?> = undo.History<Text?>.new(),
+  has_grown: Bool = false,
 }
 
 pub fn Typing.new() -> Typing { Typing {} }
@@ -15,11 +16,13 @@ pub fn Typing.new() -> Typing { Typing {} }
 pub fn Typing.apply(edit self, change: Edit) {
   match change {
     :write(text) => {
-      // Typing that only adds to the draft is one step, so Undo never leaves a number's first
-      // digit.
-      goes_on = @draft is some(draft) and text.size > draft.size and not @history.can_redo()
-      if not goes_on { @history.record(@draft) }
-      @draft = text
+      // Rubbing out and then typing is one step, so Undo doesn't stop at part of a number.
+      grows = @draft is some(draft) and text.size > draft.size
+      if @draft is none or @history.can_redo() or (@has_grown and not grows) {
+        @history.record(@draft)
+      }
+
+      (@draft, @has_grown) = (text, grows)
     }
     :undo => @history.undo(edit @draft)
     :redo => @history.redo(edit @draft)
