@@ -1,6 +1,7 @@
 import test_tabs { BrowserTab, css }
 import ./driving {
-  NoHighlight, await_settling, numbers, open_example, open_page, open_slope, select, set,
+  NoHighlight, all_numbers, await_settling, numbers, open_example, open_page, open_slope, progress,
+  select, set,
 }
 import ./highlight { Highlight }
 import ./volts { Voltage }
@@ -137,4 +138,22 @@ test "two cells that are both exactly 20.125 while sweeping both read 20.13" {
   expect numbers(tab, "A1 B1 C1 D1") == ["20.13", "0.25", "17.92", "20.13"]
   tab.click("Sweep once")
   expect numbers(tab, "A1 B1 C1 D1") == ["20.13", "0.25", "20.13", "20.13"]
+}
+
+test "a hundredth of a volt is written to suit it in the grid, under it and in the panel" {
+  tab = open_page("/#sheet=4x1_0.01x1_x2_0x1")
+  await_settling(tab)
+  tab.click("Start over")
+  for (more, sweeps, change) in [(0, 0, "5.0 mV"), (3, 3, "625.0 µV"), (10, 13, "610 nV")] {
+    for _ in 0..more { tab.click("Sweep once") }
+    expect progress(tab) == "Sweep {sweeps}. The next changes a cell by up to {change}"
+  }
+
+  tab.click("Settle")
+  await_settling(tab)
+  select(tab, "B1")
+  expect all_numbers(tab) == ["0.01", "0.007", "0.003", "0"]
+  expect tab.texts(css(".sum, .share")) == ["(0.01 + 0.0033) ÷ 2 = 0.0067", "66.67%", "33.33%"]
+  expect tab.texts(css(".ramp span")) == ["0 V", "0.01 V"]
+  expect tab.is_visible("Contours are 0.001 V apart. Arrows point downhill.")
 }

@@ -65,6 +65,9 @@ pub fn numbers(tab: BrowserTab, names: Str) -> List<Text> {
   tab.texts(css(names.words().list().map(name => "[data-cell={name}]").join(", ")))
 }
 
+// What's written in every cell, in reading order.
+pub fn all_numbers(tab: BrowserTab) -> List<Text> { tab.texts(css(".numbers text")) }
+
 pub fn progress(tab: BrowserTab) -> Text { tab.texts(css(".progress")).join("") }
 
 pub fn select(tab: BrowserTab, range: Str) {
@@ -112,6 +115,15 @@ pub fn comparison_of(tab: BrowserTab) -> List<Text> {
 pub fn choose_baseline(tab: BrowserTab, name: Str) { tab.click("Use {name} as the baseline") }
 
 pub fn choose_decimals(tab: BrowserTab, choice: Str) { tab.type("Decimals", choice) }
+
+// One row of 8 V, a blank cell and 2 V.
+pub const row_link = "/#sheet=3x1_8x1_x1_2x1"
+
+pub fn open_row() -> BrowserTab {
+  tab = open_page(row_link)
+  await_settling(tab)
+  tab
+}
 
 // Seven columns and five rows with no names, which have 100 V in row 1, and 0 V in D4 and row 5.
 pub const spike_code = "7x5_100x7_x17_0x1_x3_0x7"

@@ -1,7 +1,7 @@
-// These all point at cells, so they run in Chromium, which has an Undo of its own.
+// The tests that point at cells run in Chromium, which has an Undo of its own.
 import random
 import test_tabs { BrowserTab, css }
-import ./driving { click_cell, drag, numbers, open_page, press_keys }
+import ./driving { click_cell, drag, numbers, open_page, open_row, press_keys }
 
 with test_tabs
 
@@ -98,4 +98,19 @@ test "through many visits to the fields, a cell gets just the voltages that were
 
     expect typed_cells(tab) == cells and tab.is_focused(css("#board"))
   }
+}
+
+test "Tab sets what's typed in each field, and a range that's off the sheet is dropped" {
+  tab = open_row()
+  tab.type(range_field, "b1")
+  tab.press("tab")
+  expect tab.value(range_field) == "B1" and tab.is_focused(voltage_field)
+  press_keys(tab, "7 tab")
+  expect tab.texts(css("[data-cell=B1].typed")) == ["7"]
+  tab.type("Name", "Mid")
+  tab.press("tab")
+  expect tab.texts(css(".tags text")) == ["Mid"]
+  tab.type(range_field, "d1")
+  tab.press("tab")
+  expect tab.is_visible("Name a cell or a range within A1:C1.") and tab.value(range_field) == "B1"
 }

@@ -1,6 +1,7 @@
 import test_tabs { css, role, wait }
 import ./driving {
-  await_settling, drag, numbers, open_page, open_slope, progress, select, set, third_row,
+  all_numbers, await_settling, drag, numbers, open_page, open_row, open_slope, progress, select,
+  set, third_row,
 }
 
 with test_tabs
@@ -120,6 +121,16 @@ test "a paste that's partly unreadable changes nothing" {
   tab.paste(css("#board"), "5\tfive")
   expect tab.is_visible("Nothing was pasted, since what would go in C3 isn't a voltage.")
   expect third_row(tab) == slope
+}
+
+test "a paste that runs off the sheet changes nothing" {
+  tab = open_row()
+  select(tab, "A1:B1")
+  tab.press("ctrl+c")
+  select(tab, "C1")
+  tab.paste(css("#board"), tab.copied() else "")
+  expect tab.is_visible("Nothing was pasted, since it runs off the sheet.")
+  expect all_numbers(tab) == ["8", "5.00", "2"] and tab.is_disabled("Undo")
 }
 
 test "pasting something that has no text, such as a picture, erases nothing" {

@@ -1,5 +1,7 @@
 import test_tabs { BrowserTab, css }
-import ./driving { await_settling, drag, numbers, open_page, open_slope, point_at_cell }
+import ./driving {
+  await_settling, click_cell, drag, numbers, open_page, open_row, open_slope, point_at_cell,
+}
 
 with test_tabs
 
@@ -26,6 +28,20 @@ test "the pen takes a voltage that was typed but not yet set" {
   tab.type("Voltage to set", "-5")
   drag(tab, (3, 3), (4, 3))
   expect numbers(tab, "C3 D3 G3") == ["−5", "−5", "0"]
+}
+
+test "choosing Draw sets a half-typed voltage in its cell, and then M is for the pen" {
+  tab = open_row()
+  click_cell(tab, 2, 1)
+  tab.press("7")
+  tab.click("Draw")
+  expect tab.texts(css("[data-cell=B1].typed")) == ["7"]
+  expect tab.value("Voltage to set") == "0" and tab.is_disabled("Name")
+  tab.press("m")
+  expect tab.value("Voltage to set") == "M" and tab.count(css(".numbers .metal")) == 0
+  click_cell(tab, 3, 1)
+  await_settling(tab)
+  expect tab.texts(css("[data-cell=C1].metal")) == ["7.00"]
 }
 
 test "two strokes are two steps, and the pen doesn't draw between them" {

@@ -102,6 +102,15 @@ test "steps of 4999.75 V don't tie with those of 5000 V" {
   expect tab.count(css(".spark")) == 2
 }
 
+test "four steps that tie have a spark each, and five have none" {
+  (code, others, sparks) = each(("5x1_40x1_x3_0x1", 3, 4), ("6x1_50x1_x4_0x1", 4, 0))
+  tab = open_page("/#sheet={code}")
+  await_settling(tab)
+  expect strongest(tab)
+    == "10.00 V per cell from A1 to B1, and as steeply in {others} other places."
+  expect tab.count(css(".spark")) == sparks
+}
+
 table strongest_in(scene: Scene) -> Str {
   :lightning => "16.72 V per cell from G11 to G12, so a spark would start there."
   :small     => "39.39 V per cell from D3 to D4, so a spark would start there."

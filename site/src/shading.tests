@@ -1,5 +1,5 @@
 import test_tabs { BrowserTab, css }
-import ./driving { await_settling, open_slope, set }
+import ./driving { await_settling, open_page, open_slope, set }
 
 with test_tabs
 
@@ -27,4 +27,16 @@ test "the key gives the contours' spacing, which is finer without the numbers" {
   expect tab.is_visible("Contours are 10 V apart. Arrows point downhill.")
   tab.click("Numbers")
   expect tab.is_visible("Contours are 5 V apart. Arrows point downhill.")
+}
+
+test "the spacing goes by the rows just while the numbers show between plain plates" {
+  set_time_limit(120s)
+  tab = open_page("/#sheet=17x13_100x17_x187_0x17")
+  await_settling(tab)
+  expect tab.is_visible("Contours are 8.333 V apart. Arrows point downhill.")
+  tab.click("Numbers")
+  expect tab.is_visible("Contours are 5 V apart. Arrows point downhill.")
+  tab.click("Numbers")
+  set(tab, "I12", "0")
+  expect tab.is_visible("Contours are 10 V apart. Arrows point downhill.")
 }

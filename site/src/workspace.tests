@@ -1,6 +1,7 @@
 import test_tabs { css, role }
 import ./driving {
-  await_settling, choose, linked_code, numbers, open_example, open_page, open_slope, set, third_row,
+  all_numbers, await_settling, choose, earlier_sheets, linked_code, numbers, open_example,
+  open_page, open_row, open_slope, set, third_row,
 }
 
 with test_tabs
@@ -56,6 +57,23 @@ test "after a change to a link's sheet, Undo leads back to one's own" {
   for _ in 0..2 { tab.click("Undo") }
   await_settling(tab)
   expect third_row(tab) == slope and tab.is_disabled("Undo")
+}
+
+test "a link says that one's own sheet is kept just if there is one, and it's different" {
+  set_time_limit(120s)
+  notice = "This sheet came from a link. If you change it, your own is kept under Earlier."
+  tab = open_row()
+  expect not tab.is_visible(notice)
+  set(tab, "C1", "4")
+  tab.visit("/#sheet=3x1_8x1_x1_4x1")
+  expect not tab.is_visible(notice)
+  tab.visit("/#sheet=3x1_7x1_x1_1x1")
+  expect tab.is_visible(notice)
+  choose(tab, "Examples", "Two plates")
+  expect earlier_sheets(tab) == ["Sheet 1, 3 × 1 cells"]
+  choose(tab, "Earlier", "Sheet 1, 3 × 1 cells")
+  await_settling(tab)
+  expect all_numbers(tab) == ["8", "6.00", "4"]
 }
 
 test "a damaged link or save gives the first example" {
