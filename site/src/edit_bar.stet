@@ -2,6 +2,7 @@
 import icons { Icon }
 import widgets/shortcuts
 import ./editing
+import ./history
 import ./naming
 import ./selection
 import ./sheet { Content }
@@ -52,7 +53,7 @@ view History() {
       class="ghost icon"
       aria-label="Undo"
       data-tip="Undo"
-      disabled={not workspace.can_undo}
+      disabled={not history.can_undo}
       on.click={workspace.undo()}
     >
       <Icon name={icons.undo_2}/>
@@ -61,7 +62,7 @@ view History() {
       class="ghost icon"
       aria-label="Redo"
       data-tip="Redo"
-      disabled={not workspace.can_redo}
+      disabled={not history.can_redo}
       on.click={workspace.redo()}
     >
       <Icon name={icons.redo_2}/>

@@ -2,6 +2,7 @@
 import browser
 import extra/data_table/cells { Block, Cell }
 import ./editing
+import ./history
 import ./naming
 import ./selection
 import ./strokes { Spot, spots_between }
@@ -15,7 +16,7 @@ var drag: Drag? = none
 pub fn press(event: PointerEvent, spot: Spot) {
   editing.leave()
   naming.leave()
-  workspace.begin_stroke()
+  history.end_stroke()
   is_drawing = editing.is_drawing
   from = if event.shift and not is_drawing {
     Spot { line: selection.cell.line, column: selection.cell.column }

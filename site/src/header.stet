@@ -1,18 +1,16 @@
 // The bar at the top of the page, which opens and shares sheets.
-import browser
 import icons { Icon }
 import widgets/menus { Menu, MenuItem }
-import widgets/toasts
 import ./addresses { read_corners }
 import ./earlier
 import ./help { Help }
 import ./layers { LayerBar }
+import ./links
 import ./names { unnamed }
 import ./scenes { Scene }
 import ./selection
 import ./shape { Shape }
 import ./sheet { Sheet }
-import ./sheet_code { code_for }
 import ./workspace
 
 // The sides are odd, so that a spike can stand in the very middle.
@@ -39,7 +37,7 @@ pub view Header() {
       }
     </HeaderMenu>
     if not earlier.sheets.is_empty() { <EarlierMenu/> }
-    <button class="ghost" on.click={copy_link()}>"Copy link"</button>
+    <button class="ghost" on.click={links.copy_link(workspace.named)}>"Copy link"</button>
     <Help/>
     <LayerBar/>
   </header>
@@ -75,16 +73,4 @@ fn open_example(scene: Scene) {
   (cell, _) =
     read_corners(scene.focus, workspace.sheet.shape) else panic("a scene's focus is on its sheet")
   selection.select(cell, cell)
-}
-
-action copy_link() {
-  skip if running
-
-  // A browser doesn't send what follows the #, so no host can refuse it for its length.
-  (path, _) = Window.address().cut('#').0.cut('?')
-  if await Clipboard.write("{window.origin}{path}#sheet={code_for(workspace.named)}") {
-    toasts.show("A link to this sheet was copied.", kind: :success)
-  } else {
-    toasts.show("This browser wouldn't copy the link.", kind: :error)
-  }
 }

@@ -1,7 +1,7 @@
 import test_tabs { open_tab }
 import ./driving { open_page }
 import ./pictures { Doodle }
-import ./sheet_code { read_code }
+import ./sheet_code { code_for, read_code }
 
 with test_tabs
 

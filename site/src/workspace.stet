@@ -1,10 +1,10 @@
 // The sheet that's open, with its names and its numbers.
 import router
 import storage
-import extra/undo
-import widgets/toasts
 import ./earlier
 import ./field { Field }
+import ./history
+import ./links
 import ./names { Name, NamedSheet }
 import ./scenes { Scene }
 import ./settling { Run }
@@ -24,16 +24,9 @@ live saved: NamedSheet? = read_code(@saved_code)
 // An older build's sheet, once this build has one of its own.
 pub live older_code = if @own_slot.found is none { "" } else { @older_slot.value }
 
-live link_code = code_in_address()
-
-// A sheet from a link leaves the saved one alone, until it's changed.
-live linked: NamedSheet? = read_code(@link_code else "")
-
 var run = Run(Field(first_sheet().sheet))
 var names: List<Name?> = first_sheet().names
 var baseline: Name? = first_sheet().baseline
-var history = undo.History<NamedSheet>.new(max_steps: 200)
-var is_mid_stroke = false
 
 // Whether the open sheet is the saved one, or was made from it. If not, that's other work.
 var continues_saved = opens_on_saved()
@@ -48,22 +41,18 @@ pub live named = NamedSheet(@sheet, @names, @baseline)
 pub live has_skipped = @run.has_skipped
 pub live next_change = @field.next_change()
 pub live is_settled = @next_change == 0
-pub live can_undo = @history.can_undo()
-pub live can_redo = @history.can_redo()
 
-// Older links have their sheet in the query.
-fn code_in_address() -> Text? {
-  fragment = router.fragment()
-  if fragment.strip_prefix("sheet=") is some(code) { code } else { router.query("sheet") }
-}
+fn first_sheet() -> NamedSheet { links.sheet else @saved else Scene.lightning.named() }
 
-fn first_sheet() -> NamedSheet { @linked else @saved else Scene.lightning.named() }
-
-fn opens_on_saved() -> Bool { @linked is none and @saved is not none }
+fn opens_on_saved() -> Bool { links.sheet is none and @saved is not none }
 
 // Opening a sheet is a step that Undo takes back.
 pub fn open(opened: NamedSheet) {
-  if opened == @named { return show_afresh(opened) }
+  if opened == @named {
+    history.end_stroke()
+    return show_afresh(opened)
+  }
+
   begin_step()
   @continues_saved = false
   show_afresh(opened)
@@ -81,27 +70,20 @@ pub fn change_cells(take changed: Sheet) { change(@named.with_sheet(changed)) }
 // A whole stroke is one step for Undo, unless something else changes the sheet partway through it.
 pub fn extend_stroke(take changed: Sheet) {
   if changed == @sheet { return }
-  if not @is_mid_stroke { begin_step() }
+  if not history.is_mid_stroke { begin_step() }
   show_and_save(@named.with_sheet(changed))
-  @is_mid_stroke = true
+  history.begin_stroke()
 }
 
-pub fn begin_stroke() { @is_mid_stroke = false }
-
+// After the first change to a link's sheet, Undo leads back through it to one's own.
 fn begin_step() {
-  if @linked is not none and @saved is some(own) and own != @named { @history.record(own) }
-  @history.record(@named)
+  if links.sheet is not none and @saved is some(own) and own != @named { history.record(own) }
+  history.record(@named)
 }
 
-pub fn undo() {
-  var previous = copy @named
-  if @history.undo(edit previous) { show_and_save(previous) }
-}
+pub fn undo() { show_and_save(history.step_back(@named) else return) }
 
-pub fn redo() {
-  var later = copy @named
-  if @history.redo(edit later) { show_and_save(later) }
-}
+pub fn redo() { show_and_save(history.step_forward(@named) else return) }
 
 // Goes on from the numbers that are showing. Every edit, Undo and Redo comes through here.
 fn show(next: NamedSheet) {
@@ -115,10 +97,7 @@ fn show_afresh(next: NamedSheet) {
   show_names(next)
 }
 
-fn show_names(next: NamedSheet) {
-  (@names, @baseline) = (next.names, next.baseline)
-  @is_mid_stroke = false
-}
+fn show_names(next: NamedSheet) { (@names, @baseline) = (next.names, next.baseline) }
 
 fn show_and_save(next: NamedSheet) {
   show(next)
@@ -133,15 +112,14 @@ fn save() {
     @own_slot.set(earlier.code_to_save(@named))
   }
 
-  // Otherwise a reload would bring back the link's sheet.
-  if @link_code is not none { router.replace("?") }
+  links.forget()
 }
 
 // This tab's history is dropped, or Undo here would erase the other's work.
 fn follow_other_tab() {
-  if @linked is not none { return }
+  if links.sheet is not none { return }
   show(@saved else return)
-  @history.clear()
+  history.clear()
   @continues_saved = true
 }
 
@@ -150,20 +128,16 @@ fn follow_older_build() {
 }
 
 task follow_link {
-  restart on @link_code
+  restart on links.code
 
   // A link that's pasted into this tab's address doesn't load the page again, and nor does Back.
   if router.arrival is :back_forward {
     show_afresh(first_sheet())
-    @history.clear()
+    history.clear()
     @continues_saved = opens_on_saved()
   }
 
-  if @link_code is not none and @linked is none {
-    toasts.show("This link is damaged, so its sheet can't be opened.", kind: :error)
-  } else if @linked is not none and @saved is not none and @linked != @saved {
-    toasts.show("This sheet came from a link. If you change it, your own is kept under Earlier.")
-  }
+  links.announce(@saved)
 }
 
 pub fn set_settles_after_edits(is_on: Bool) { @settles_after_edits = is_on }
