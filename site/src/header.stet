@@ -2,11 +2,11 @@
 import icons { Icon }
 import widgets/menus { Menu, MenuItem }
 import ./addresses { read_corners }
-import ./earlier
 import ./help { Help }
 import ./layers { LayerBar }
 import ./links
 import ./names { unnamed }
+import ./saving
 import ./scenes { Scene }
 import ./selection
 import ./shape { Shape }
@@ -36,7 +36,7 @@ pub view Header() {
         </MenuItem>
       }
     </HeaderMenu>
-    if not earlier.sheets.is_empty() { <EarlierMenu/> }
+    if not saving.earlier.is_empty() { <EarlierMenu/> }
     <button class="ghost" on.click={links.copy_link(workspace.named)}>"Copy link"</button>
     <Help/>
     <LayerBar/>
@@ -45,7 +45,7 @@ pub view Header() {
 
 view EarlierMenu() {
   <HeaderMenu title="Earlier">
-    for at, named in reverse earlier.sheets key at {
+    for at, named in reverse saving.earlier key at {
       <MenuItem on.click={workspace.open(named)}>
         "Sheet {at + 1}, {named.sheet.shape.width} × {named.sheet.shape.height} cells"
       </MenuItem>

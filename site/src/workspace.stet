@@ -1,28 +1,14 @@
 // The sheet that's open, with its names and its numbers.
 import router
-import storage
-import ./earlier
 import ./field { Field }
 import ./history
 import ./links
 import ./names { Name, NamedSheet }
+import ./saving
 import ./scenes { Scene }
 import ./settling { Run }
 import ./sheet { Sheet }
-import ./sheet_code { read_code }
 import ./wiring { Wiring }
-
-// Only `:unsent` outlasts a crash. What one took comes back as if another tab had saved it.
-live own_slot = storage.slot("sheet", "", area: :unsent, on.outside_change: follow_other_tab())
-
-// Older builds of the page save in the ordinary area, which this one reads and never writes.
-live older_slot = storage.slot("sheet", "", on.outside_change: follow_older_build())
-
-live saved_code = @own_slot.found else @older_slot.value
-live saved: NamedSheet? = read_code(@saved_code)
-
-// An older build's sheet, once this build has one of its own.
-pub live older_code = if @own_slot.found is none { "" } else { @older_slot.value }
 
 var run = Run(Field(first_sheet().sheet))
 var names: List<Name?> = first_sheet().names
@@ -42,9 +28,9 @@ pub live has_skipped = @run.has_skipped
 pub live next_change = @field.next_change()
 pub live is_settled = @next_change == 0
 
-fn first_sheet() -> NamedSheet { links.sheet else @saved else Scene.lightning.named() }
+fn first_sheet() -> NamedSheet { links.sheet else saving.sheet else Scene.lightning.named() }
 
-fn opens_on_saved() -> Bool { links.sheet is none and @saved is not none }
+fn opens_on_saved() -> Bool { links.sheet is none and saving.sheet is not none }
 
 // Opening a sheet is a step that Undo takes back.
 pub fn open(opened: NamedSheet) {
@@ -77,7 +63,7 @@ pub fn extend_stroke(take changed: Sheet) {
 
 // After the first change to a link's sheet, Undo leads back through it to one's own.
 fn begin_step() {
-  if links.sheet is not none and @saved is some(own) and own != @named { history.record(own) }
+  if links.sheet is not none and saving.sheet is some(own) and own != @named { history.record(own) }
   history.record(@named)
 }
 
@@ -105,26 +91,19 @@ fn show_and_save(next: NamedSheet) {
 }
 
 fn save() {
-  // Other work is only saved over once there's a copy of it.
-  @continues_saved = @continues_saved or earlier.keep(@saved_code)
-  if @continues_saved {
-    if @own_slot.found is none { earlier.inherit(@older_slot.value) }
-    @own_slot.set(earlier.code_to_save(@named))
-  }
-
+  @continues_saved = saving.save(@named, @continues_saved)
   links.forget()
 }
 
 // This tab's history is dropped, or Undo here would erase the other's work.
-fn follow_other_tab() {
+task follow_other_tab {
+  run while saving.outside_changes > 0
+  restart on saving.outside_changes
+
   if links.sheet is not none { return }
-  show(@saved else return)
+  show(saving.sheet else return)
   history.clear()
   @continues_saved = true
-}
-
-fn follow_older_build() {
-  if @own_slot.found is none { follow_other_tab() }
 }
 
 task follow_link {
@@ -137,7 +116,7 @@ task follow_link {
     @continues_saved = opens_on_saved()
   }
 
-  links.announce(@saved)
+  links.announce(saving.sheet)
 }
 
 pub fn set_settles_after_edits(is_on: Bool) { @settles_after_edits = is_on }
