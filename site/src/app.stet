@@ -10,6 +10,7 @@ import ./edit_bar { EditBar }
 import ./header { Header }
 import ./highlight { BrowserHighlight, Highlight }
 import ./lightning { StrongestField }
+import ./running
 import ./scenes { Scene, lesson }
 import ./selection
 import ./shading { Key }
@@ -26,7 +27,7 @@ view Page() {
     <main>
       <section class="sheet" aria-label="Sheet" on.keydown={selection.hear_moves(event)}>
         <EditBar/>
-        <div class="stage"><Board field={workspace.field}/></div>
+        <div class="stage"><Board field={running.field}/></div>
         <SweepBar/>
       </section>
       <aside>

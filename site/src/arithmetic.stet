@@ -2,12 +2,12 @@
 import ./addresses { cell_name }
 import ./field { Field }
 import ./labels { amount_in, figure_in, next_figure_in }
+import ./running
 import ./selection
 import ./shape { Direction }
-import ./workspace
 
 pub view Arithmetic() {
-  (field, index) = (workspace.field, selection.index)
+  (field, index) = (running.field, selection.index)
 
   <section aria-label="Selected cell">
     <h2>
@@ -78,7 +78,7 @@ view Average(field: Field, index: Size, total: Str, count: Int) {
 
   <p class="sum">"{total} ÷ {count} = " <strong>{next.text()}</strong></p>
   <p class="note">
-    if workspace.is_settled {
+    if running.is_settled {
       "It's already the average, so it stays."
     } else {
       "The next sweep writes that here."

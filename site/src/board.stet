@@ -10,6 +10,7 @@ import ./layers { is_shown }
 import ./lettering { Lettering, lettering_of, number_height, row_heights, text_scale }
 import ./lightning { Sparks }
 import ./overlays { Arrows, Contours }
+import ./running
 import ./selection
 import ./shading
 import ./shape { Shape }
@@ -203,8 +204,8 @@ view Numbers(field: Field, letterings: [Lettering]) {
 view Names() {
   live height = number_height(layers.decimals)
   live placed = tags_of(workspace.named, @height)
-  live has_number = workspace.wiring.is_undetermined[selection.index]
-    or (is_shown(:numbers) and workspace.wiring.has_voltage(selection.index))
+  live has_number = running.wiring.is_undetermined[selection.index]
+    or (is_shown(:numbers) and running.wiring.has_voltage(selection.index))
   live tags = if @has_number {
     clear_of(selection.cell, @placed, workspace.named, @height)
   } else {

@@ -2,6 +2,7 @@
 import widgets/shortcuts { Command }
 import ./editing
 import ./highlight { Highlight }
+import ./running
 import ./selection
 import ./workspace
 
@@ -85,11 +86,11 @@ fn run(id: Action) {
 }
 
 fn average(step: Averaging) {
-  claim workspace.keeps_the_sheet()
+  claim running.keeps_the_sheet()
 
   match step {
-    :start_over => workspace.start_over()
-    :sweep => workspace.sweep_once()
-    :settle => workspace.settle_or_pause()
+    :start_over => running.start_over()
+    :sweep => running.sweep_once()
+    :settle => running.settle_or_pause()
   }
 }

@@ -5,14 +5,15 @@ import extra/data_table
 import ./addresses { cell_name }
 import ./names { Name, parts_in }
 import ./part_fields { PartField, fields_at_parts, ratio_of }
+import ./running
 import ./selection
 import ./workspace
 
 const dash = "—"
 
 // Until the numbers have settled, their steps say nothing about the field.
-live parts: List<PartField> = if workspace.is_settled {
-  fields_at_parts(workspace.field, workspace.named.names)
+live parts: List<PartField> = if running.is_settled {
+  fields_at_parts(running.field, workspace.named.names)
 } else {
   parts_in(workspace.named.names).map(name => PartField { name, peak: none })
 }
@@ -48,7 +49,7 @@ pub view Comparison() {
   <section aria-label="Comparison">
     <h2>"Field at each part"</h2>
     <p class="note">
-      if not workspace.is_settled {
+      if not running.is_settled {
         "It's waiting for the numbers to settle."
       } else if workspace.named.baseline is none {
         "Ratios are to the top row, or to a part that you mark."
@@ -60,7 +61,7 @@ pub view Comparison() {
       view cell(row, column) {
         match column {
           "name" => <BaselineButton name={row.name}/>
-          _ if not workspace.is_settled => ""
+          _ if not running.is_settled => ""
           "figure" => <span class="figure" style.--bar={row.bar}>{row.figure}</span>
           "at" => <CellButton index={row.at}/>
           else => "{row.ratio}"

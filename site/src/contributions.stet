@@ -4,17 +4,18 @@ import extra/data_table
 import ./drawing { middle_of }
 import ./labels { amount_in }
 import ./layers { is_shown }
+import ./running
 import ./selection
 import ./shares { Share, electrodes_of, shares_of }
 import ./solver { Solver }
 import ./volts { figure, nanovolts_in_volt }
 import ./workspace
 
-live solver = Solver(workspace.wiring)
+live solver = Solver(running.wiring)
 live electrodes = electrodes_of(workspace.named)
 
-live weights: List<F64>? = if workspace.wiring.has_voltage(selection.index) {
-  @solver.weights(workspace.wiring, selection.index)
+live weights: List<F64>? = if running.wiring.has_voltage(selection.index) {
+  @solver.weights(running.wiring, selection.index)
 } else {
   none
 }
@@ -40,7 +41,7 @@ fn row_for(share: Share) -> Row {
 }
 
 fn volts_text(volts: F64) -> Text {
-  "{amount_in(workspace.field, (volts * F64(nanovolts_in_volt)).round().to_int_clamped())} V"
+  "{amount_in(running.field, (volts * F64(nanovolts_in_volt)).round().to_int_clamped())} V"
 }
 
 const columns = [
@@ -56,7 +57,7 @@ pub view Contributions() {
   if @rows.is_empty() { return }
   <section aria-label="Contributions">
     <h2>
-      if workspace.is_settled { "Where it comes from" } else { "Where it will settle" }
+      if running.is_settled { "Where it comes from" } else { "Where it will settle" }
       <span class="total">{volts_text(@rows.sum(row => row.gives))}</span>
     </h2>
     <data_table.Table table={@table} label="Each electrode's share" cards={false} class="shares">

@@ -1,6 +1,7 @@
 // What's drawn on the grid, which the person chooses.
 import ./labels { Decimals }
 import ./levels { Levels, levels_between_rows, round_levels }
+import ./running
 import ./workspace
 
 pub table Layer | label: Str {
@@ -22,10 +23,10 @@ pub fn is_shown(layer: Layer) -> Bool { not @hidden.has(layer) }
 
 // There are fewer contours while the numbers are showing, so that those can still be read.
 pub live levels: Levels = if is_shown(:numbers) {
-  levels_between_rows(workspace.sheet, workspace.field.span, 12)
-    else round_levels(workspace.field.span, 12)
+  levels_between_rows(workspace.sheet, running.field.span, 12)
+    else round_levels(running.field.span, 12)
 } else {
-  round_levels(workspace.field.span, 25)
+  round_levels(running.field.span, 25)
 }
 
 pub view LayerBar() {

@@ -2,6 +2,7 @@
 import ./addresses { cell_name }
 import ./drawing { Point, middle_of, path_through }
 import ./labels { amount_in }
+import ./running
 import ./selection
 import ./steepness { Step, spark_through, steepest_steps }
 import ./workspace
@@ -10,7 +11,7 @@ import ./workspace
 const max_sparks = 4
 
 // Until the numbers have settled, their steepest step says nothing about the field.
-live steepest: List<Step> = if workspace.is_settled { steepest_steps(workspace.field) } else { [] }
+live steepest: List<Step> = if running.is_settled { steepest_steps(running.field) } else { [] }
 
 pub view StrongestField() {
   step = @steepest.first() else return
@@ -21,7 +22,7 @@ pub view StrongestField() {
   <section aria-label="Strongest field">
     <h2>
       "Strongest field"
-      <span class="drop">"{amount_in(workspace.field, step.drop)} V per cell"</span>
+      <span class="drop">"{amount_in(running.field, step.drop)} V per cell"</span>
     </h2>
     <p>
       "In the air, the numbers fall most steeply from "
@@ -43,7 +44,7 @@ pub view Sparks() {
 
   for step in @steepest key (step.high, step.low) {
     bolt = path_through(
-      jagged(spark_through(workspace.field, step).map(cell => middle_of(shape.cell(cell))))
+      jagged(spark_through(running.field, step).map(cell => middle_of(shape.cell(cell))))
     )
     start = middle_of(shape.cell(step.high)).toward(middle_of(shape.cell(step.low)), 0.5)
     <g class="spark">

@@ -2,9 +2,9 @@
 import ./colors { Color, color_along, electrode_ramp, steepness_ramp, voltage_ramp }
 import ./field { Field }
 import ./layers
+import ./running
 import ./steepness { steepness_of }
 import ./volts { to_volts }
-import ./workspace
 
 table Shading | label: Str {
   voltage     | "Voltage"
@@ -14,7 +14,7 @@ table Shading | label: Str {
 var shading = Shading.voltage
 
 // A color for each cell.
-pub live cell_colors = colors_for(workspace.field, @shading)
+pub live cell_colors = colors_for(running.field, @shading)
 
 fn colors_for(field: Field, by: Shading) -> List<Color> {
   cells = field.wiring.sheet.cells
@@ -30,7 +30,7 @@ fn colors_for(field: Field, by: Shading) -> List<Color> {
 }
 
 pub view Key() {
-  span = workspace.field.span
+  span = running.field.span
 
   if span.low == span.high { return }
 

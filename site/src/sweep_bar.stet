@@ -1,6 +1,7 @@
 // The buttons that run the sweeps, and the line that says how far they've got.
 import icons { Icon }
 import ./figures { Figure }
+import ./running
 import ./volts { figure, to_volts }
 import ./wiring { Wiring }
 import ./workspace
@@ -10,16 +11,16 @@ pub view SweepBar() {
   claim before Wiring.new(_) { false }
 
   <div class="bar" role="group" aria-label="Sweeps">
-    <button on.click={workspace.start_over()}><Icon name={icons.rotate_ccw}/>"Start over"</button>
-    <button disabled={workspace.is_settled} on.click={workspace.sweep_once()}>
+    <button on.click={running.start_over()}><Icon name={icons.rotate_ccw}/>"Start over"</button>
+    <button disabled={running.is_settled} on.click={running.sweep_once()}>
       <Icon name={icons.step_forward}/>"Sweep once"
     </button>
     <button
       class="primary settle"
-      disabled={workspace.is_settled}
-      on.click={workspace.settle_or_pause()}
+      disabled={running.is_settled}
+      on.click={running.settle_or_pause()}
     >
-      if workspace.is_settling {
+      if running.is_settling {
         <Icon name={icons.pause}/>"Pause"
       } else {
         <Icon name={icons.play}/>"Settle"
@@ -27,9 +28,9 @@ pub view SweepBar() {
     </button>
     <p
       class="progress"
-      class.is-settled={workspace.is_settled}
+      class.is-settled={running.is_settled}
       role="status"
-      aria-busy={workspace.is_settling}
+      aria-busy={running.is_settling}
     >
       {progress()}
     </p>
@@ -37,8 +38,8 @@ pub view SweepBar() {
       <input
         type="checkbox"
         role="switch"
-        checked={workspace.settles_after_edits}
-        on.change={workspace.set_settles_after_edits(checked)}
+        checked={running.settles_after_edits}
+        on.change={running.set_settles_after_edits(checked)}
       />
       "Settle after edits"
     </label>
@@ -46,18 +47,18 @@ pub view SweepBar() {
 }
 
 fn progress() -> Text {
-  sweeps = workspace.field.sweeps
+  sweeps = running.field.sweeps
   if workspace.sheet.cells.all(content => content is not :typed(_)) {
     return "No voltage is typed yet"
   }
 
-  if workspace.has_skipped {
+  if running.has_skipped {
     return "Sweeps were too slow here, so it was solved directly"
   }
 
-  if workspace.is_settled and sweeps == 0 { return "Settled" }
-  if workspace.is_settled { return "Settled after {sweeps.with_noun("sweep", "sweeps")}" }
-  "Sweep {sweeps.with_commas()}. The next changes a cell by up to {amount(workspace.next_change)}"
+  if running.is_settled and sweeps == 0 { return "Settled" }
+  if running.is_settled { return "Settled after {sweeps.with_noun("sweep", "sweeps")}" }
+  "Sweep {sweeps.with_commas()}. The next changes a cell by up to {amount(running.next_change)}"
 }
 
 fn amount(nanovolts: Int) -> Text {

@@ -1,36 +1,22 @@
-// The sheet that's open, with its names and its numbers.
+// The sheet that's open, with its names. Every change to it comes through here, and is passed on to
+// the run, to Undo and to the saved sheet.
 import router
-import ./field { Field }
 import ./history
 import ./links
 import ./names { Name, NamedSheet }
+import ./opening { first_sheet, opens_on_saved }
+import ./running
 import ./saving
-import ./scenes { Scene }
-import ./settling { Run }
 import ./sheet { Sheet }
-import ./wiring { Wiring }
 
-var run = Run(Field(first_sheet().sheet))
 var names: List<Name?> = first_sheet().names
 var baseline: Name? = first_sheet().baseline
 
-// Whether the open sheet is the saved one, or was made from it. If not, that's other work.
+// Whether the open sheet is the saved one, or was made from it.
 var continues_saved = opens_on_saved()
 
-pub var is_settling = true
-pub var settles_after_edits = true
-
-pub live field = @run.field
-pub live wiring = @field.wiring
-pub live sheet = @wiring.sheet
+pub live sheet = running.wiring.sheet
 pub live named = NamedSheet(@sheet, @names, @baseline)
-pub live has_skipped = @run.has_skipped
-pub live next_change = @field.next_change()
-pub live is_settled = @next_change == 0
-
-fn first_sheet() -> NamedSheet { links.sheet else saving.sheet else Scene.lightning.named() }
-
-fn opens_on_saved() -> Bool { links.sheet is none and saving.sheet is not none }
 
 // Opening a sheet is a step that Undo takes back.
 pub fn open(opened: NamedSheet) {
@@ -73,13 +59,12 @@ pub fn redo() { show_and_save(history.step_forward(@named) else return) }
 
 // Goes on from the numbers that are showing. Every edit, Undo and Redo comes through here.
 fn show(next: NamedSheet) {
-  @run.carry_to(next.sheet, edit @is_settling, @settles_after_edits)
+  running.carry_to(next.sheet)
   show_names(next)
 }
 
 fn show_afresh(next: NamedSheet) {
-  @run = Run(Field(next.sheet))
-  @is_settling = @settles_after_edits
+  running.start_afresh(next.sheet)
   show_names(next)
 }
 
@@ -117,44 +102,4 @@ task follow_link {
   }
 
   links.announce(saving.sheet)
-}
-
-pub fn set_settles_after_edits(is_on: Bool) { @settles_after_edits = is_on }
-
-// The page's sheet is the one in its only Wiring, which nothing can edit. So code that makes no new
-// Wiring leaves what was typed alone.
-pub spec fn keeps_the_sheet() -> Bool { Wiring.new never called }
-
-pub fn start_over() {
-  claim keeps_the_sheet()
-
-  @run.start_over()
-  @is_settling = false
-}
-
-pub fn sweep_once() {
-  claim keeps_the_sheet()
-
-  @run.advance(1)
-  @is_settling = false
-}
-
-pub fn settle_or_pause() {
-  claim keeps_the_sheet()
-
-  @is_settling = not @is_settling and not @is_settled
-}
-
-task settle {
-  run while @is_settling
-
-  // This is `keeps_the_sheet`, in a form that also holds of a run that's paused partway.
-  claim before Wiring.new(_) { false }
-
-  var last_frame = await Window.next_frame()
-  while @is_settling {
-    now = await Window.next_frame()
-    if @run.advance(@run.sweeps_in(now - last_frame)) { @is_settling = false }
-    last_frame = now
-  }
 }
