@@ -3,7 +3,6 @@ import extra/data_table/cells { Cell }
 import ./addresses { cell_name, column_name }
 import ./colors { Color }
 import ./contributions { WeightDiscs }
-import ./editing
 import ./field { Field }
 import ./gestures
 import ./layers { is_shown }
@@ -11,6 +10,7 @@ import ./lettering { Lettering, lettering_of, number_height, row_heights, text_s
 import ./lightning { Sparks }
 import ./overlays { Arrows, Contours }
 import ./running
+import ./pen
 import ./selection
 import ./shading
 import ./shape { Shape }
@@ -27,7 +27,7 @@ pub view Board(field: Field) {
   <div
     id="board"
     class="board"
-    class.is-drawing={editing.is_drawing}
+    class.is-drawing={pen.is_drawing}
     class.is-enlarged={layers.is_enlarged}
     role="application"
     aria-label="Grid. The arrow keys choose a cell, and a number sets its voltage."

@@ -1,5 +1,6 @@
 // The keys and pastes that the whole page hears.
 import widgets/shortcuts { Command }
+import ./clipboard
 import ./editing
 import ./highlight { Highlight }
 import ./running
@@ -51,7 +52,7 @@ pub fn hear(event: KeyEvent) {
 }
 
 pub fn hear_paste(event: TextEvent) {
-  if not is_covered() { editing.hear_paste(event) }
+  if not is_covered() { clipboard.hear_paste(event) }
 }
 
 // Whether a menu or the help is open. By themselves they keep only some events from the page.
@@ -78,7 +79,7 @@ fn run(id: Action) {
     :insulator => editing.fill(:insulator)
     :blank => editing.fill(:blank)
     :select_all => selection.select_all()
-    :copy_cells => editing.copy_selection()
+    :copy_cells => clipboard.copy_selection()
     :undo => workspace.undo()
     :redo => workspace.redo()
     :averaging(step) => average(step)

@@ -4,6 +4,7 @@ import widgets/shortcuts
 import ./editing
 import ./history
 import ./naming
+import ./pen
 import ./selection
 import ./sheet { Content }
 import ./typing { Edit }
@@ -19,7 +20,7 @@ pub view EditBar() {
         <Icon name={icons.pencil}/>
       </Tool>
     </div>
-    if editing.is_drawing { <span class="range pen">"Draw with"</span> } else { <RangeField/> }
+    if pen.is_drawing { <span class="range pen">"Draw with"</span> } else { <RangeField/> }
     <EntryField/>
     <FillButton
       content={:metal}
@@ -75,11 +76,17 @@ view Tool(is_pen: Bool, label: Str, tip: Str, children: view()) {
     class="icon"
     aria-label={label}
     data-tip={tip}
-    aria-pressed={editing.is_drawing == is_pen}
-    on.click={editing.set_drawing(is_pen)}
+    aria-pressed={pen.is_drawing == is_pen}
+    on.click={choose_tool(is_pen)}
   >
     children()
   </button>
+}
+
+// A half-typed voltage is set first, in the cells or the pen that it was meant for.
+fn choose_tool(is_pen: Bool) {
+  editing.leave()
+  pen.set_drawing(is_pen)
 }
 
 view EntryField() {
@@ -109,7 +116,7 @@ view NameField() {
       placeholder="Name these cells"
       spellcheck="false"
       enterkeyhint="done"
-      disabled={editing.is_drawing}
+      disabled={pen.is_drawing}
       aria-invalid={naming.problem is not none}
       text={naming.entry}
       on.edit={naming.edit_draft(value)}
@@ -121,7 +128,7 @@ view NameField() {
 }
 
 view FillButton(content: Content, swatch: Literal, label: Str, keys: Str, tip: Str) {
-  is_ink: Bool? = if editing.is_drawing { editing.ink == content } else { none }
+  is_ink: Bool? = if pen.is_drawing { pen.ink == content } else { none }
 
   <button
     class="fill"

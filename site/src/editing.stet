@@ -1,10 +1,10 @@
 // Putting things in the selected cells, or in the pen.
 import widgets/toasts
-import ./clipping
+import ./pen
 import ./selection
 import ./sheet { Content }
 import ./typing { Edit, Typing }
-import ./volts { Voltage, max_volts }
+import ./volts { max_volts }
 import ./workspace
 
 pub const advice = "Type a voltage from −{max_volts} to {max_volts}, with up to two decimals."
@@ -13,15 +13,7 @@ pub const advice = "Type a voltage from −{max_volts} to {max_volts}, with up t
 var typing = Typing()
 pub var is_refused = false
 
-pub var is_drawing = false
-pub var ink = Content.typed(Voltage { hundredths: 0 })
-
-pub live entry = @typing.draft else if @is_drawing { @ink.entry() } else { shared_entry() }
-
-pub fn set_drawing(is_on: Bool) {
-  leave()
-  @is_drawing = is_on
-}
+pub live entry = @typing.draft else if pen.is_drawing { pen.ink.entry() } else { shared_entry() }
 
 // What the selected cells hold, if it's the same in all of them.
 fn shared_entry() -> Text {
@@ -35,11 +27,7 @@ fn shared_entry() -> Text {
 }
 
 pub fn fill(content: Content) {
-  if @is_drawing {
-    @ink = content
-    return
-  }
-
+  if pen.is_drawing { return pen.set_ink(content) }
   var sheet = workspace.sheet
   sheet.fill(selection.block, content)
   workspace.change_cells(sheet)
@@ -80,27 +68,3 @@ fn try_to_set() -> Bool {
 }
 
 fn drop_draft() { (@typing, @is_refused) = (Typing(), false) }
-
-pub action copy_selection() {
-  overlap if running
-
-  if not await Clipboard.write(clipping.copied(workspace.sheet, selection.block)) {
-    toasts.show("This browser wouldn't copy the cells.", kind: :error)
-  }
-}
-
-pub fn hear_paste(event: TextEvent) {
-  if event.in_text_field { return }
-  event.prevent_default()
-  sheet = clipping.pasted(workspace.sheet, selection.block, event.text) catch refusal {
-    reason = match refusal {
-      :too_large => "it runs off the sheet"
-      :unreadable(cell) => "what would go in {cell} isn't a voltage"
-    }
-
-    toasts.show("Nothing was pasted, since {reason}.", kind: :warning)
-    return
-  }
-
-  workspace.change_cells(sheet)
-}

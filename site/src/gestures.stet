@@ -4,6 +4,7 @@ import extra/data_table/cells { Block, Cell }
 import ./editing
 import ./history
 import ./naming
+import ./pen
 import ./selection
 import ./strokes { Spot, spots_between }
 import ./workspace
@@ -17,7 +18,7 @@ pub fn press(event: PointerEvent, spot: Spot) {
   editing.leave()
   naming.leave()
   history.end_stroke()
-  is_drawing = editing.is_drawing
+  is_drawing = pen.is_drawing
   from = if event.shift and not is_drawing {
     Spot { line: selection.cell.line, column: selection.cell.column }
   } else {
@@ -56,7 +57,7 @@ fn draw(from: Spot, to: Spot) {
   var sheet = workspace.sheet
   for spot in spots_between(from, to) {
     cell = spot.cell_on(sheet.shape) else continue
-    sheet.fill(Block.between(cell, cell), editing.ink)
+    sheet.fill(Block.between(cell, cell), pen.ink)
   }
 
   workspace.extend_stroke(sheet)
