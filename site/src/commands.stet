@@ -2,6 +2,7 @@
 import widgets/shortcuts { Command }
 import ./clipboard
 import ./editing
+import ./entries
 import ./highlight { Highlight }
 import ./running
 import ./selection
@@ -64,7 +65,7 @@ fn hear_typing(event: KeyEvent) {
   match event.key {
     // A Mac's Delete key has this name.
     "Backspace" => editing.fill(:blank)
-    key if key.size == 1 and key[0] is '0'..='9' | '-' | '+' | '.' => editing.begin(key)
+    key if key.size == 1 and key[0] is '0'..='9' | '-' | '+' | '.' => entries.begin_voltage(key)
     else => return
   }
 

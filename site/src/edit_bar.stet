@@ -1,13 +1,12 @@
 // The bar above the grid, which says what's selected and changes what's in it.
 import icons { Icon }
 import widgets/shortcuts
+import ./drafts { TextField }
 import ./editing
+import ./entries
 import ./history
-import ./naming
 import ./pen
-import ./selection
 import ./sheet { Content }
-import ./typing { Edit }
 import ./workspace
 
 pub view EditBar() {
@@ -21,7 +20,7 @@ pub view EditBar() {
       </Tool>
     </div>
     if pen.is_drawing { <span class="range pen">"Draw with"</span> } else { <RangeField/> }
-    <EntryField/>
+    <VoltageField/>
     <FillButton
       content={:metal}
       swatch="metal"
@@ -85,46 +84,8 @@ view Tool(is_pen: Bool, label: Str, tip: Str, children: view()) {
 
 // A half-typed voltage is set first, in the cells or the pen that it was meant for.
 fn choose_tool(is_pen: Bool) {
-  editing.leave()
+  entries.leave(:voltage)
   pen.set_drawing(is_pen)
-}
-
-view EntryField() {
-  <form novalidate on.submit={editing.submit()}>
-    <div class="input">
-      <TextField
-        id="entry"
-        aria-label="Voltage to set"
-        placeholder="Voltage"
-        aria-invalid={editing.is_refused}
-        text={editing.entry}
-        on.edit={editing.edit_draft(value)}
-        on.keydown.escape={editing.cancel()}
-        on.blur={editing.leave()}
-      />
-      <span>"V"</span>
-    </div>
-    <button>"Set"</button>
-    if editing.is_refused { <p class="problem" role="alert">{editing.advice}</p> }
-  </form>
-}
-
-view NameField() {
-  <form class="naming" novalidate on.submit={naming.submit()}>
-    <TextField
-      aria-label="Name"
-      placeholder="Name these cells"
-      spellcheck="false"
-      enterkeyhint="done"
-      disabled={pen.is_drawing}
-      aria-invalid={naming.problem is not none}
-      text={naming.entry}
-      on.edit={naming.edit_draft(value)}
-      on.keydown.escape={naming.finish()}
-      on.blur={naming.leave()}
-    />
-    if naming.problem is some(problem) { <p class="problem" role="alert">{problem}</p> }
-  </form>
 }
 
 view FillButton(content: Content, swatch: Literal, label: Str, keys: Str, tip: Str) {
@@ -142,38 +103,75 @@ view FillButton(content: Content, swatch: Literal, label: Str, keys: Str, tip: S
 }
 
 view RangeField() {
-  <TextField
+  <TextInput
+    field={:range}
     class="range"
     aria-label="Selected cells"
     spellcheck="false"
-    text={selection.entry}
-    on.edit={selection.edit_draft(value)}
-    on.keydown.enter={selection.select_typed()}
+    on.keydown.enter={entries.leave(:range)}
     on.keyup.enter={Window.focus("board")}
-    on.blur={selection.select_typed()}
   />
 }
 
+view VoltageField() {
+  <form novalidate on.submit={entries.submit(:voltage)}>
+    <div class="input">
+      <TextInput
+        field={:voltage}
+        id="entry"
+        aria-label="Voltage to set"
+        placeholder="Voltage"
+        aria-invalid={drafts.problem_in(:voltage) is not none}
+        on.keydown.escape={entries.return_to_grid(:voltage)}
+      />
+      <span>"V"</span>
+    </div>
+    <button>"Set"</button>
+    <Problem field={:voltage}/>
+  </form>
+}
+
+view NameField() {
+  <form class="naming" novalidate on.submit={entries.submit(:name)}>
+    <TextInput
+      field={:name}
+      aria-label="Name"
+      placeholder="Name these cells"
+      spellcheck="false"
+      enterkeyhint="done"
+      disabled={pen.is_drawing}
+      aria-invalid={drafts.problem_in(:name) is not none}
+      on.keydown.escape={entries.return_to_grid(:name)}
+    />
+    <Problem field={:name}/>
+  </form>
+}
+
+view Problem(field: TextField) {
+  if drafts.problem_in(field) is some(problem) { <p class="problem" role="alert">{problem}</p> }
+}
+
 // The browser's own Undo and Redo are kept out, whether they come by a key or from its menus.
-view TextField(text: Str, on.edit: Edit, ...input) {
+view TextInput(field: TextField, ...input) {
   <input
     ...
     autocomplete="off"
-    value={text}
-    on.input={on.edit(:write(value))}
+    value={entries.text_in(field)}
+    on.blur={entries.leave(field)}
+    on.input={drafts.apply(field, :write(value))}
     on.keydown={
       match shortcuts.keys_of(event) else "" {
-        "mod+z" => on.edit(:undo)
-        "mod+shift+z" => on.edit(:redo)
-        "mod+y" if event.ctrl => on.edit(:redo)
+        "mod+z" => drafts.apply(field, :undo)
+        "mod+shift+z" => drafts.apply(field, :redo)
+        "mod+y" if event.ctrl => drafts.apply(field, :redo)
         else => return
       }
       event.prevent_default()
     }
     on.beforeinput={
       match event.input_type {
-        "historyUndo" => on.edit(:undo)
-        "historyRedo" => on.edit(:redo)
+        "historyUndo" => drafts.apply(field, :undo)
+        "historyRedo" => drafts.apply(field, :redo)
         else => return
       }
       event.prevent_default()

@@ -1,9 +1,7 @@
 // What a pointer does on the grid.
-import browser
 import extra/data_table/cells { Block, Cell }
-import ./editing
+import ./entries
 import ./history
-import ./naming
 import ./pen
 import ./selection
 import ./strokes { Spot, spots_between }
@@ -15,8 +13,7 @@ type Drag { pointer: Int, from: Spot, is_drawing: Bool }
 var drag: Drag? = none
 
 pub fn press(event: PointerEvent, spot: Spot) {
-  editing.leave()
-  naming.leave()
+  entries.leave_for_grid()
   history.end_stroke()
   is_drawing = pen.is_drawing
   from = if event.shift and not is_drawing {
@@ -27,9 +24,6 @@ pub fn press(event: PointerEvent, spot: Spot) {
 
   @drag = Drag { pointer: event.id, from, is_drawing }
   move(event, spot)
-
-  // A finger's drag doesn't move the focus, so a field would keep the keys.
-  document.active_element?.as<HTMLInputElement>()?.blur()
 }
 
 pub fn move(event: PointerEvent, spot: Spot) {

@@ -1,9 +1,8 @@
 // Which cells are selected.
 import extra/data_table/cells { Block, Cell, move_for }
-import widgets/toasts
 import ./addresses { block_name, read_corners }
+import ./drafts { Refused }
 import ./highlight { Highlight }
-import ./typing { Edit, Typing }
 import ./workspace
 
 const page_rows = 5
@@ -18,19 +17,19 @@ pub live far_cell = on_sheet(@end)
 pub live block = Block.between(@cell, @far_cell)
 pub live index = workspace.sheet.shape.index(@cell)
 
-// A range that's being typed, which gives way to any other choice of cells.
-var typing = Typing()
-
-pub live entry = @typing.draft else block_name(@block)
+// What the range field shows until it's typed in.
+pub live entry = block_name(@block)
 
 fn on_sheet(wanted: Cell) -> Cell {
   last = workspace.sheet.shape.last_cell()
   Cell { line: min(wanted.line, last.line), column: min(wanted.column, last.column) }
 }
 
-// Every choice of cells comes through here, and takes Ctrl+C back from any highlighted text.
+// Every choice of cells comes through here. It takes the place of a half-typed range, and takes
+// Ctrl+C back from any highlighted text.
 pub fn select(from: Cell, to: Cell) {
-  (@start, @end, @typing) = (from, to, Typing())
+  (@start, @end) = (from, to)
+  drafts.drop(:range)
   Highlight.remove()
 }
 
@@ -44,16 +43,10 @@ pub fn select_all() {
   select(Cell { line: 0, column: 0 }, workspace.sheet.shape.last_cell())
 }
 
-pub fn edit_draft(change: Edit) { @typing.apply(change) }
-
-pub fn select_typed() {
-  name = replace(edit @typing, Typing()).draft else return
+pub fn set_entry(text: Str) {
   shape = workspace.sheet.shape
-  (from, to) = read_corners(name, shape) else {
-    toasts.show("Name a cell or a range within {block_name(shape.whole())}.", kind: :warning)
-    return
-  }
-
+  (from, to) = read_corners(text, shape)
+    else fail Refused { reason: "Name a cell or a range within {block_name(shape.whole())}." }
   select_and_show(from, to)
 }
 
