@@ -1,7 +1,7 @@
 // Shows how the selected cell gets its number.
 import ./addresses { cell_name }
 import ./field { Field }
-import ./labels { amount_in, figure_in, next_figure_in }
+import ./labels { figure_in, next_figure_in, panel_figure }
 import ./running
 import ./selection
 import ./shape { Direction }
@@ -70,7 +70,7 @@ view MetalCell(field: Field, index: Size) {
       "It touches a typed voltage, but isn't wired to it. To connect it, type that voltage in it."
     </p>
   }
-  <Average field={field} index={index} total={amount_in(field, total)} count={rim.size}/>
+  <Average field={field} index={index} total={panel_figure(field, total).text()} count={rim.size}/>
 }
 
 view Average(field: Field, index: Size, total: Str, count: Int) {

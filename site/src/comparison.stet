@@ -28,12 +28,12 @@ pub Row is fields.Fields
 live rows: List<Row> = @parts.map(part => Row {
   name: part.name.text,
   figure: part.peak?.figure.text() else dash,
-  bar: F64(digits_of(part)) / F64(max(digits_of(@parts[0]), 1)),
+  bar: F64(bar_length(part)) / F64(max(bar_length(@parts[0]), 1)),
   at: part.peak?.at,
   ratio: if ratio_of(part.peak, @baseline?.peak) is some(ratio) { "{ratio.text()}×" } else { dash },
 })
 
-fn digits_of(part: PartField) -> Int { part.peak?.figure.digits else 0 }
+fn bar_length(part: PartField) -> Int { part.peak?.figure.digits else 0 }
 
 const columns = [
   data_table.column("name", "Part", sortable: false),

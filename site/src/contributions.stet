@@ -2,13 +2,13 @@
 import fields
 import extra/data_table
 import ./drawing { middle_of }
-import ./labels { amount_in }
 import ./layers { is_shown }
+import ./quantities { panel_volts, percentage }
 import ./running
 import ./selection
 import ./shares { Share, electrodes_of, shares_of }
 import ./solver { Solver }
-import ./volts { figure, nanovolts_in_volt }
+import ./volts { to_nanovolts }
 import ./workspace
 
 live solver = Solver(running.wiring)
@@ -40,10 +40,6 @@ fn row_for(share: Share) -> Row {
   }
 }
 
-fn volts_text(volts: F64) -> Text {
-  "{amount_in(running.field, (volts * F64(nanovolts_in_volt)).round().to_int_clamped())} V"
-}
-
 const columns = [
   data_table.column("name", "Electrode", sortable: false),
   data_table.column("share", "Share", sortable: false),
@@ -58,17 +54,17 @@ pub view Contributions() {
   <section aria-label="Contributions">
     <h2>
       if running.is_settled { "Where it comes from" } else { "Where it will settle" }
-      <span class="total">{volts_text(@rows.sum(row => row.gives))}</span>
+      <span class="total">
+        {panel_volts(running.field, to_nanovolts(@rows.sum(row => row.gives)))}
+      </span>
     </h2>
     <data_table.Table table={@table} label="Each electrode's share" cards={false} class="shares">
       view cell(row, column) {
         match column {
           "name" => <ElectrodeName name={row.name}/>
-          "share" => <span class="share" style.--share={row.share}>
-            "{figure(row.share * 100.0, 2)}%"
-          </span>
+          "share" => <span class="share" style.--share={row.share}>{percentage(row.share)}</span>
           "voltage" => "× {row.voltage} V"
-          else => "{volts_text(row.gives)}"
+          else => "{panel_volts(running.field, to_nanovolts(row.gives))}"
         }
       }
     </data_table.Table>

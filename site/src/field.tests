@@ -1,10 +1,10 @@
+import ./figures { Figure }
 import ./pictures { Doodle, settled, sheet_of }
-import ./volts { figure }
 
 // The numbers in rows, with a dash for a cell that has none.
 fn Field.shown(self) -> List<Text> {
   figures = List.filled_by(@values.size, cell => if @reading(cell) is some(value) {
-    figure(to_volts(value), 1)
+    Figure.nearest(value, 1).text()
   } else {
     "-"
   })

@@ -1,4 +1,4 @@
-// Voltages as they're written for a viewer. They're rounded in whole numbers and not in floats, so
+// Numbers as they're written for a viewer. They're rounded in whole numbers and not in floats, so
 // that what the digits say can be proved.
 import ./volts { Amount, Nanovolts, nanovolts_in_volt }
 
@@ -15,7 +15,8 @@ pub table last_digit(places: Places) -> Int {
 
 claim every places: Places { last_digit(places) * pow10(places) == 1_000_000_000 }
 
-// A number of volts with so many decimals. In −12.50, `digits` is -1250 and `places` is 2.
+// A number with so many decimals. In −12.50, `digits` is -1250 and `places` is 2. It may be in any
+// unit, but the functions that speak of nanovolts take it to be in volts.
 pub data Figure { digits: Int, places: Places }
 
 // What the figure says, which may not be just the number that it was made from.
@@ -29,16 +30,20 @@ pub spec fn Figure.is_rounding_of(self, nanovolts: Int) -> Bool {
 }
 
 // Sweeps drop fractions of a nanovolt, so an exact half may have come out just short of one.
-const half_slack = 10
+pub const half_slack = 10
 
 pub fn Figure.nearest(nanovolts: Amount, places: Places) -> Figure {
   claim never panics
   claim result.places == places
   claim result.is_rounding_of(nanovolts)
 
-  unit = last_digit(places)
-  digits = (nanovolts.abs() + unit / 2 + half_slack) / unit
-  Figure { digits: if nanovolts < 0 { -digits } else { digits }, places }
+  Figure { digits: count_of(last_digit(places), nanovolts, half_slack), places }
+}
+
+// The nearest whole number of units. Anything within `slack` of a half goes away from zero.
+pub fn count_of(unit: Int, number: Amount, slack: Int) -> Int {
+  count = (number.abs() + unit / 2 + slack) / unit
+  if number < 0 { -count } else { count }
 }
 
 // Rounding doesn't take a number past a bound that has no more decimals than the figure.

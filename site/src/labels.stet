@@ -62,14 +62,14 @@ pub fn figure_in(field: Field, cell: Size, room: Room) -> Figure? {
   rounded(try field.reading(cell), field.span, room)
 }
 
-// What the next sweep will write in a cell, as the panel gives it.
-pub fn next_figure_in(field: Field, cell: Size) -> Figure? {
-  Figure.nearest(try field.next_reading(cell), places_for(field.span, :panel))
+// Any other voltage in the panel, such as a sum or a step, is rounded just as the cells' are.
+pub fn panel_figure(field: Field, nanovolts: Amount) -> Figure {
+  Figure.nearest(nanovolts, places_for(field.span, :panel))
 }
 
-// Any other voltage in the panel, which has to be rounded just as the cells' are.
-pub fn amount_in(field: Field, nanovolts: Amount) -> Text {
-  Figure.nearest(nanovolts, places_for(field.span, :panel)).text()
+// What the next sweep will write in a cell, as the panel gives it.
+pub fn next_figure_in(field: Field, cell: Size) -> Figure? {
+  panel_figure(field, try field.next_reading(cell))
 }
 
 // The text in a cell of the grid.

@@ -1,7 +1,7 @@
 // Says where the field is strongest, and draws a spark there.
 import ./addresses { cell_name }
 import ./drawing { Point, middle_of, path_through }
-import ./labels { amount_in }
+import ./quantities { panel_volts }
 import ./running
 import ./selection
 import ./steepness { Step, spark_through, steepest_steps }
@@ -22,7 +22,7 @@ pub view StrongestField() {
   <section aria-label="Strongest field">
     <h2>
       "Strongest field"
-      <span class="drop">"{amount_in(running.field, step.drop)} V per cell"</span>
+      <span class="drop">"{panel_volts(running.field, step.drop)} per cell"</span>
     </h2>
     <p>
       "In the air, the numbers fall most steeply from "

@@ -1,14 +1,14 @@
 // The field at each part, which is the steepest step between one of its cells and a blank neighbor.
 import ./field { Field }
 import ./figures { Figure, last_digit }
-import ./labels { places_for }
+import ./labels { panel_figure, places_for }
 import ./names { Name, NamedSheet, is_met_before, parts_in }
 
 // A step to or from the blank cell `at`, up or down, as the panel writes it.
 pub data Peak { figure: Figure, at: Size }
 
 // Whether a cell of the part touches `air`, which is blank, and both have a number.
-spec fn is_step(field: Field, names: [Name?], name: Name, cell: Size, air: Size) -> Bool {
+spec fn is_at_surface(field: Field, names: [Name?], name: Name, cell: Size, air: Size) -> Bool {
   field.wiring.sheet.shape.touch(cell, air)
     and cell < names.size
     and names[cell] == name
@@ -25,7 +25,7 @@ pub spec fn figure_between(field: Field, a: Size, b: Size) -> Figure {
 spec fn is_real(peak: Peak?, field: Field, names: [Name?], name: Name) -> Bool {
   if peak is some(top) {
     any cell in 0..names.size {
-      is_step(field, names, name, cell, top.at)
+      is_at_surface(field, names, name, cell, top.at)
         and top.figure == figure_between(field, cell, top.at)
     }
   }
@@ -42,7 +42,7 @@ spec fn tops(peak: Peak?, field: Field, cell: Size, air: Size) -> Bool {
 spec fn is_peak_up_to(end: Int, peak: Peak?, field: Field, names: [Name?], name: Name) -> Bool {
   is_real(peak, field, names, name) and every cell in 0..end {
     every air in 0..names.size {
-      if is_step(field, names, name, cell, air) { tops(peak, field, cell, air) }
+      if is_at_surface(field, names, name, cell, air) { tops(peak, field, cell, air) }
     }
   }
 }
@@ -57,7 +57,7 @@ fn higher(a: Peak?, b: Peak?) -> Peak? {
 fn step_between(field: Field, cell: Size, air: Size) -> Peak? {
   if field.wiring.sheet.cells[air] is not :blank { return none }
   fall = Int(try field.reading(cell)) - (try field.reading(air))
-  Peak { figure: Figure.nearest(fall.abs(), places_for(field.span, :panel)), at: air }
+  Peak { figure: panel_figure(field, fall.abs()), at: air }
 }
 
 fn peak_of(field: Field, names: [Name?], name: Name) -> Peak? {
@@ -73,7 +73,7 @@ fn peak_of(field: Field, names: [Name?], name: Name) -> Peak? {
     for done, air in neighbors {
       invariant is_peak_up_to(cell, peak, field, names, name)
       invariant every seen in neighbors[..done] {
-        if is_step(field, names, name, cell, seen) { tops(peak, field, cell, seen) }
+        if is_at_surface(field, names, name, cell, seen) { tops(peak, field, cell, seen) }
       }
 
       peak = higher(peak, step_between(field, cell, air))

@@ -2,9 +2,9 @@
 import ./colors { Color, color_along, electrode_ramp, steepness_ramp, voltage_ramp }
 import ./field { Field }
 import ./layers
+import ./quantities { exact_volts }
 import ./running
 import ./steepness { steepness_of }
-import ./volts { to_volts }
 
 table Shading | label: Str {
   voltage     | "Voltage"
@@ -48,18 +48,16 @@ pub view Key() {
     match @shading {
       :voltage => <Ramp
         ramp={voltage_ramp}
-        from={volts_label(span.low)}
-        to={volts_label(span.high)}
+        from={exact_volts(span.low)}
+        to={exact_volts(span.high)}
       />
       :steepness => <Ramp ramp={steepness_ramp} from="Flat" to="Steepest"/>
     }
     <p class="note">
-      "Contours are {volts_label(layers.levels.step)} apart. Arrows point downhill."
+      "Contours are {exact_volts(layers.levels.step)} apart. Arrows point downhill."
     </p>
   </section>
 }
-
-fn volts_label(nanovolts: Int) -> Text { "{to_volts(nanovolts)} V".replace("-", "−") }
 
 view Ramp(ramp: [Color], from: Str, to: Str) {
   <div class="ramp">

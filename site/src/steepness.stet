@@ -1,8 +1,7 @@
 // Where the numbers fall most steeply, which is where the field is strongest and a spark would
 // start.
 import ./field { Field }
-import ./figures { Figure }
-import ./labels { places_for }
+import ./labels { panel_figure }
 import ./names { NamedSheet }
 import ./part_fields { fields_at_parts, figure_between }
 import ./span { Span }
@@ -11,7 +10,8 @@ import ./volts { Amount }
 // Two cells that touch, and how many nanovolts lower the second is.
 pub data Step { high: Size, low: Size, drop: Amount }
 
-// Anything smaller is too small to see in the numbers, and may be only their last digits.
+// A drop that's no larger than this counts as no field, though it may show in the numbers. Without
+// that, a flat region's last digits would get arrows, colors and a spark.
 pub fn faintest_drop(span: Span) -> Int { (Int(span.high) - span.low) / 2000 }
 
 // Whether it's a real step down, with a blank cell at one end.
@@ -88,8 +88,8 @@ pub fn steepest_steps(field: Field) -> List<Step> {
   steps = steps_of(field)
   most = steps.map(step => step.drop).max() else return []
   if most <= faintest_drop(field.span) { return [] }
-  places = places_for(field.span, :panel)
-  steps.filter(step => Figure.nearest(step.drop, places) == Figure.nearest(most, places))
+  steepest = panel_figure(field, most)
+  steps.filter(step => panel_figure(field, step.drop) == steepest)
 }
 
 spec fn is_beside_air(field: Field, cell: Size, air: Size) -> Bool {

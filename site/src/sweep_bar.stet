@@ -1,8 +1,7 @@
 // The buttons that run the sweeps, and the line that says how far they've got.
 import icons { Icon }
-import ./figures { Figure }
+import ./quantities { change_in_volts }
 import ./running
-import ./volts { figure, to_volts }
 import ./wiring { Wiring }
 import ./workspace
 
@@ -58,20 +57,6 @@ fn progress() -> Text {
 
   if running.is_settled and sweeps == 0 { return "Settled" }
   if running.is_settled { return "Settled after {sweeps.with_noun("sweep", "sweeps")}" }
-  "Sweep {sweeps.with_commas()}. The next changes a cell by up to {amount(running.next_change)}"
+  change = change_in_volts(running.next_change)
+  "Sweep {sweeps.with_commas()}. The next changes a cell by up to {change}"
 }
-
-fn amount(nanovolts: Int) -> Text {
-  match nanovolts {
-    0..=999 => "{nanovolts} nV"
-    1_000..=999_999 => "{figure(F64(nanovolts) / 1e3, 1)} µV"
-    1_000_000..=99_999_999 =>
-      "{Figure { digits: Figure.nearest(nanovolts, 4).digits, places: 1 }.text()} mV"
-    else => "{figure(to_volts(nanovolts), 2)} V"
-  }
-}
-
-expect [7, 1_240, 2_500_000, 25_000_000_000].map(amount) == ["7 nV", "1.2 µV", "2.5 mV", "25.00 V"]
-
-expect [1_150, 2_449_999, 1_005_000_000, 20_124_999_999].map(amount)
-  == ["1.2 µV", "2.5 mV", "1.01 V", "20.13 V"]

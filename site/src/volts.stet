@@ -1,5 +1,5 @@
 // Voltages, as they're typed and as they're worked out.
-import ./figures { Figure, Places, places_needed }
+import ./figures { Figure, places_needed }
 
 pub const max_volts = 10_000
 const max_hundredths = max_volts * 100
@@ -49,7 +49,4 @@ pub fn Voltage.entry(self) -> Text { @label().replace("−", "-") }
 
 pub fn to_volts(nanovolts: Int) -> F64 { F64(nanovolts) / F64(nanovolts_in_volt) }
 
-// Rounds a float for show, such as a percentage, just as so many volts would be.
-pub fn figure(number: F64, places: Places) -> Text {
-  Figure.nearest((number * F64(nanovolts_in_volt)).round().to_int_clamped(), places).text()
-}
+pub fn to_nanovolts(volts: F64) -> Int { (volts * F64(nanovolts_in_volt)).round().to_int_clamped() }

@@ -24,9 +24,6 @@ test "a voltage is written with no more decimals than it needs" {
   expect Voltage.read(entry)?.entry() == entry
 }
 
-expect figure(-12.345, 1) == "−12.3"
-expect figure(-0.04, 1) == "0.0"
-
 test "every voltage that can be typed is read exactly" {
   set_time_limit(120s)
   for hundredths in -1_000_000..=1_000_000 {
