@@ -41,8 +41,8 @@ svg { cursor: cell; touch-action: none; }
 
 @media (max-width: 900px), (max-height: 500px), (max-height: 620px) and (pointer: coarse) {
   .board { flex: none; width: 100%; }
-  .board.is-enlarged { width: max(100%, var(--columns) * 36px); }
+  .board.is-zoomed { width: max(100%, var(--columns) * 36px); }
 
   /* A finger then scrolls the sheet, unless it's drawing. */
-  .is-enlarged:not(.is-drawing) svg { touch-action: manipulation; }
+  .is-zoomed:not(.is-drawing) svg { touch-action: manipulation; }
 }

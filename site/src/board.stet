@@ -28,7 +28,7 @@ pub view Board(field: Field) {
     id="board"
     class="board"
     class.is-drawing={pen.is_drawing}
-    class.is-enlarged={layers.is_enlarged}
+    class.is-zoomed={layers.is_zoomed}
     role="application"
     aria-label="Grid. The arrow keys choose a cell, and a number sets its voltage."
     tabindex="0"
@@ -171,12 +171,9 @@ view Clearings(shape: Shape, letterings: [Lettering]) {
   </clipPath>
 }
 
-// It's never wider than its cell, since two holes that overlapped would cancel out.
 fn hole_for(lettering: Lettering, cell: Cell) -> Text {
-  (label, size) = (lettering.text, F64(lettering.size))
-  if label.is_empty() { return "" }
-  ems = 0.64 * F64(label.char_count()) - if label.has('.') { 0.32 } else { 0.0 }
-  (width, height) = (min((ems * size).ceil() + 3.0, text_scale), lettering.clear_height())
+  if lettering.text.is_empty() { return "" }
+  (width, height) = (lettering.clear_width(), lettering.clear_height())
   "M{middle(cell.column) - width / 2.0} {middle(cell.line) - height / 2.0}h{width}v{height}h{-width}z"
 }
 

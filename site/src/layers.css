@@ -1,5 +1,5 @@
 .bar { gap: 4px 14px; margin-left: auto; }
-.enlarge { display: none; }
+.zoom { display: none; }
 .decimals { display: flex; align-items: center; font-weight: inherit; }
 .decimals select { width: auto; }
 
@@ -11,5 +11,5 @@
 
 @media (max-width: 900px), (max-height: 500px), (max-height: 620px) and (pointer: coarse) {
   .bar { justify-content: space-between; gap: 4px; width: 100%; }
-  .enlarge { display: flex; }
+  .zoom { display: flex; }
 }

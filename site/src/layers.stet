@@ -1,6 +1,6 @@
 // What's drawn on the grid, which the person chooses.
 import ./labels { Decimals }
-import ./levels { Levels, levels_between_rows, round_levels }
+import ./levels { levels_for }
 import ./running
 import ./workspace
 
@@ -17,17 +17,11 @@ var hidden = Set<Layer>()
 pub var decimals = Decimals.auto
 
 // On a phone, a whole sheet's numbers are too small to read, so it can be drawn wider and scrolled.
-pub var is_enlarged = false
+pub var is_zoomed = false
 
 pub fn is_shown(layer: Layer) -> Bool { not @hidden.has(layer) }
 
-// There are fewer contours while the numbers are showing, so that those can still be read.
-pub live levels: Levels = if is_shown(:numbers) {
-  levels_between_rows(workspace.sheet, running.field.span, 12)
-    else round_levels(running.field.span, 12)
-} else {
-  round_levels(running.field.span, 25)
-}
+pub live levels = levels_for(workspace.sheet, running.field.span, is_shown(:numbers))
 
 pub view LayerBar() {
   <div class="bar" role="group" aria-label="Layers">
@@ -42,7 +36,7 @@ pub view LayerBar() {
         {layer.label}
       </label>
     }
-    <label class="enlarge"><input type="checkbox" checked={edit @is_enlarged}/>"Zoom"</label>
+    <label class="zoom"><input type="checkbox" checked={edit @is_zoomed}/>"Zoom"</label>
   </div>
 }
 

@@ -20,21 +20,51 @@ pub fn Lettering.clear_height(self) -> F64 {
   if @text.is_empty() { 0.0 } else { F64(@size) + 1.0 }
 }
 
+// A digit or a minus sign is about this many ems wide, and a decimal point is half as wide.
+const digit_ems = 0.64
+
+// The gap's margins on the left and the right, together.
+const side_margins = 3.0
+
+// The width of that gap. It's never wider than its cell, since two that overlapped would cancel
+// out.
+pub fn Lettering.clear_width(self) -> F64 {
+  ems = digit_ems * F64(@text.char_count()) - if @text.has('.') { digit_ems / 2.0 } else { 0.0 }
+  min((ems * F64(@size)).ceil() + side_margins, text_scale)
+}
+
 // The tallest such gap in each row, in cells.
 pub fn row_heights(letterings: [Lettering], width: Int) -> List<F64> {
   letterings.chunks(width)
     .map(row => (row.map(lettering => lettering.clear_height()).max() else 0.0) / text_scale)
 }
 
-table size_for(decimals: Decimals, characters: Int) -> Int {
-  :zero         | 1..=2 => 20
-  :zero or :one | 3     => 18
-  _             | _     => min(14, 68 / max(characters, 1))
+// `size` is in the same units as a Lettering's. `digit_height` is how much of a cell's height the
+// digits take at that size, with a little to spare.
+table TypeSize | size: Int | digit_height: F64 {
+  large        | 20        | 0.45
+  medium       | 18        | 0.41
+  usual        | 14        | 0.34
 }
 
-// How much of a cell's height the tallest digits take at this choice, with a little to spare.
-pub table number_height(decimals: Decimals) -> F64 {
-  :zero         => 0.45
-  :one          => 0.41
-  :two or :auto => 0.34
+table largest_at(decimals: Decimals) -> TypeSize {
+  :zero         => :large
+  :one          => :medium
+  :two or :auto => :usual
 }
+
+// A long number gets smaller type, so that its size times its characters is no more than this.
+const max_size_by_characters = 68
+
+fn size_for(decimals: Decimals, characters: Int) -> Int {
+  fitting = match characters {
+    0..=2 => TypeSize.large.size
+    3 => TypeSize.medium.size
+    else => min(TypeSize.usual.size, max_size_by_characters / characters)
+  }
+
+  min(fitting, largest_at(decimals).size)
+}
+
+// How much of a cell's height the tallest digits take at this choice. The names keep clear of it.
+pub fn number_height(decimals: Decimals) -> F64 { largest_at(decimals).digit_height }

@@ -6,6 +6,17 @@ import ./volts { to_volts }
 // `step` is the voltage between one and the next, in nanovolts.
 pub data Levels { step: Int, volts: List<F64> }
 
+// The most bands that the contours cut the typed voltages' range into. There are fewer while the
+// numbers are showing, so that those can still be read.
+const max_bands_with_numbers = 12
+const max_bands_alone = 25
+
+pub fn levels_for(sheet: Sheet, span: Span, are_numbers_shown: Bool) -> Levels {
+  if not are_numbers_shown { return round_levels(span, max_bands_alone) }
+  levels_between_rows(sheet, span, max_bands_with_numbers)
+    else round_levels(span, max_bands_with_numbers)
+}
+
 pub fn round_levels(span: Span, max_bands: Int) -> Levels {
   step = round_step(span, max_bands)
   levels_through(Int(span.low).floor_div(step) * step, step, span)
@@ -24,7 +35,7 @@ fn round_step(span: Span, max_bands: Int) -> Int {
 
 // Between level plates a contour runs along the rows, and isn't drawn where it meets their numbers.
 // These are a whole number of rows apart, and each is halfway between two rows' voltages.
-pub fn levels_between_rows(sheet: Sheet, span: Span, max_bands: Int) -> Levels? {
+fn levels_between_rows(sheet: Sheet, span: Span, max_bands: Int) -> Levels? {
   Gap { low, high, rows } = try gaps_of(sheet).max_by(gap => gap.rows)
   rows_apart = ((Int(span.high) - span.low) * rows).ceil_div((high - low) * max_bands)
   middle = low + (high - low) * (rows / 2 * 2 + 1) / (2 * rows)

@@ -19,6 +19,18 @@ pub data Tag {
 // A plate that's no thicker than this lies above or below the number in its cell.
 const thin_plate = 0.33
 
+// A thicker one is at least this thick, so that it hides all of a number.
+const thick_plate = 0.9
+
+// A name's type is about one size on the screen. That's a 38th of the width that the sheet has to
+// fit in, which on a laptop is about 1.45 times its height.
+const stage_width_in_ems = 38.0
+const stage_proportions = 1.45
+
+// Whatever the sheet's size, the type is between these fractions of a cell, if the name fits.
+const min_type_size = 0.26
+const max_type_size = 0.8
+
 // These are in ems.
 const plate_thickness = 1.25
 const plate_padding = 0.5
@@ -73,7 +85,8 @@ fn best_tag(
   }
 
   center = center_of(cells)
-  var choices = choices_for(name, cells, shape, number_height, may_lap: avoiding is not none)
+  plate = plate_for(name, shape, number_height)
+  var choices = placings_of(name, plate, cells, shape, may_lap: avoiding is not none)
   if avoiding is some(number) { choices.retain(tag => tag.area.overlap(number) == 0) }
   choices.min_by(
     tag => (
@@ -95,30 +108,38 @@ fn center_of(cells: [Cell]) -> Point {
 
 fn distance(a: Point, b: Point) -> F64 { (a.x - b.x).hypot(a.y - b.y) }
 
-// Tags that start, end or are centered at each of a part's cells, and are inside the picture. With
-// `may_lap`, a thick one can also lie along a cell's edge, mostly outside it.
-fn choices_for(
-  name: Name,
-  cells: [Cell],
-  shape: Shape,
-  number_height: F64,
-  may_lap: Bool,
-) -> List<Tag> {
+// The sizes of a name's plate and its type, in cells, whichever way it's turned.
+type Plate { length: F64, thickness: F64, is_thin: Bool, type_size: F64, text_length: F64 }
+
+fn plate_for(name: Name, shape: Shape, number_height: F64) -> Plate {
   (width, height) = (F64(shape.width), F64(shape.height))
   ems = unicode.graphemes(name.text).list().sum(character => ems_for(character))
 
-  // The type is about one size on the screen, unless the sheet is too short for the name.
+  // The type is smaller than usual if the sheet is too short for the name.
   room = max(width, height)
-  wanted = min((max(width, 1.45 * height) / 38.0).clamp(0.26, 0.8), room / (ems + plate_padding))
+  usual = max(width, stage_proportions * height) / stage_width_in_ems
+  wanted = min(usual.clamp(min_type_size, max_type_size), room / (ems + plate_padding))
 
   // A thin plate makes way for larger numbers.
   is_thin = wanted * plate_thickness <= thin_plate
   size = if is_thin { min(wanted, (1.0 - number_height) / 2.0 / plate_thickness) } else { wanted }
 
   // A thick plate takes whole cells, so that no number is left half hidden.
-  least = size * (ems + plate_padding)
-  thickness = if is_thin { size * plate_thickness } else { max(size * plate_thickness, 0.9) }
-  length = min(if is_thin { least } else { least.ceil() }, room)
+  (length, thickness) = (size * (ems + plate_padding), size * plate_thickness)
+  Plate {
+    length: min(if is_thin { length } else { length.ceil() }, room),
+    thickness: if is_thin { thickness } else { max(thickness, thick_plate) },
+    is_thin,
+    type_size: size,
+    text_length: size * ems,
+  }
+}
+
+// Tags that start, end or are centered at each of a part's cells, and are inside the picture. With
+// `may_lap`, a thick one can also lie along a cell's edge, mostly outside it.
+fn placings_of(name: Name, plate: Plate, cells: [Cell], shape: Shape, may_lap: Bool) -> List<Tag> {
+  (width, height) = (F64(shape.width), F64(shape.height))
+  Plate { length, thickness, is_thin, type_size, text_length } = plate
   centered = if is_thin { (1.0 - length) / 2.0 } else { ((1.0 - length) / 2.0).ceil() }
   var sideways: List<F64> = if is_thin { [1.0 - thickness, 0.0] } else { [(1.0 - thickness) / 2.0] }
   if may_lap and not is_thin { sideways.extend([edge_lap - thickness, 1.0 - edge_lap]) }
@@ -131,13 +152,13 @@ fn choices_for(
         if length <= width and is_within(y, aside, thickness, height) {
           left = (x + along).clamp(0.0, width - length)
           area = Area { left, top: y + aside, width: length, height: thickness }
-          choices.push(Tag { name, area, is_upright: false, size, length: size * ems })
+          choices.push(Tag { name, area, is_upright: false, size: type_size, length: text_length })
         }
 
         if length <= height and is_within(x, aside, thickness, width) {
           top = (y + along).clamp(0.0, height - length)
           area = Area { left: x + aside, top, width: thickness, height: length }
-          choices.push(Tag { name, area, is_upright: true, size, length: size * ems })
+          choices.push(Tag { name, area, is_upright: true, size: type_size, length: text_length })
         }
       }
     }
