@@ -6,33 +6,14 @@
 }
 
 svg { display: block; width: 100%; overflow: visible; }
-text { text-anchor: middle; dominant-baseline: central; font-variant-numeric: tabular-nums; }
-
-.headings { fill: var(--muted-foreground); }
-
-.fills { shape-rendering: crispEdges; }
-.fills .metal { fill: #c3c9d6; }
-.fills .insulator { fill: url(#hatching); }
-.fills .undetermined { fill: #1b1e29; }
-
-.rules line { stroke: rgb(8 10 20 / 0.3); stroke-width: 1px; vector-effect: non-scaling-stroke; }
+svg :global(text) { text-anchor: middle; dominant-baseline: central; font-variant-numeric: tabular-nums; }
 
 .keeps-clear { clip-path: url(#clearings); }
-
-.numbers { fill: #f4f1ff; }
-.numbers .typed, .numbers .metal { fill: #10131f; font-weight: 700; }
-.numbers .metal { font-weight: 500; }
-.numbers .undetermined { fill: #8b91a7; }
-
-.tags rect { fill: white; stroke: #10131f; stroke-width: 1px; vector-effect: non-scaling-stroke; }
-.tags text { fill: #10131f; font-weight: 700; white-space: pre; }
-.tags .is-faded { opacity: 0.15; }
 
 /* The selection shows where the focus is, so the board needs no ring of its own. */
 .board { outline: none; }
 svg { cursor: cell; touch-action: none; }
 .is-drawing svg { cursor: crosshair; }
-.headings .is-selected { fill: var(--primary-text); font-weight: 700; }
 
 .selection rect { fill: none; stroke: white; stroke-width: 2px; vector-effect: non-scaling-stroke; }
 .selection .edge { stroke: #0b0d16; stroke-width: 5px; }

@@ -1,5 +1,6 @@
 import test_tabs { BrowserTab, css }
 import ./driving { await_settling, choose_decimals, open_page, open_spike, select }
+import ./lettering { text_scale }
 
 with test_tabs
 

@@ -1,9 +1,11 @@
 // What a pointer does on the grid.
 import extra/data_table/cells { Block, Cell }
 import ./entries
+import ./headings { margin_for }
 import ./history
 import ./pen
 import ./selection
+import ./shape { Shape }
 import ./strokes { Spot, spots_between }
 import ./workspace
 
@@ -36,6 +38,16 @@ pub fn move(event: PointerEvent, spot: Spot) {
 
 pub fn release(event: PointerEvent) {
   if @drag?.pointer == event.id { @drag = none }
+}
+
+// A pointer that's far off the sheet counts as just off it.
+pub fn spot_under(event: PointerEvent, shape: Shape) -> Spot {
+  margin = margin_for(shape)
+  scale = (F64(shape.width) + margin) / event.width
+  Spot {
+    line: (event.y * scale - margin).floor().to_int_clamped(-1, shape.height),
+    column: (event.x * scale - margin).floor().to_int_clamped(-1, shape.width),
+  }
 }
 
 // A drag that began on a heading takes whole rows or columns.

@@ -1,8 +1,5 @@
 // What's drawn on the grid, which the person chooses.
 import ./labels { Decimals }
-import ./levels { levels_for }
-import ./running
-import ./workspace
 
 pub table Layer | label: Str {
   numbers       | "Numbers"
@@ -20,8 +17,6 @@ pub var decimals = Decimals.auto
 pub var is_zoomed = false
 
 pub fn is_shown(layer: Layer) -> Bool { not @hidden.has(layer) }
-
-pub live levels = levels_for(workspace.sheet, running.field.span, is_shown(:numbers))
 
 pub view LayerBar() {
   <div class="bar" role="group" aria-label="Layers">

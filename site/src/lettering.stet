@@ -6,6 +6,9 @@ import ./labels { Decimals, label_of }
 // down.
 pub const text_scale = 40.0
 
+// The middle of a line or a column, at that scale.
+pub fn text_middle(position: Int) -> F64 { (F64(position) + 0.5) * text_scale }
+
 // A cell's text and the size of its type, where the cell is `text_scale` wide.
 pub data Lettering { text: Text, size: Int }
 

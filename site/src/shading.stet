@@ -1,7 +1,7 @@
 // What the cells' colors stand for, and the key that explains them.
 import ./colors { Color, color_along, electrode_ramp, steepness_ramp, voltage_ramp }
 import ./field { Field }
-import ./layers
+import ./field_layers
 import ./quantities { exact_volts }
 import ./running
 import ./steepness { steepness_of }
@@ -54,7 +54,7 @@ pub view Key() {
       :steepness => <Ramp ramp={steepness_ramp} from="Flat" to="Steepest"/>
     }
     <p class="note">
-      "Contours are {exact_volts(layers.levels.step)} apart. Arrows point downhill."
+      "Contours are {exact_volts(field_layers.levels.step)} apart. Arrows point downhill."
     </p>
   </section>
 }

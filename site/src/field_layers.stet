@@ -1,13 +1,19 @@
-// The lines and marks that are drawn over the grid.
+// Draws the two layers that show the field itself, which are the contours and the arrows.
 import ./arrows { arrows_of }
 import ./contours { contours_of }
 import ./dashes { without_dashes }
 import ./drawing { path_through }
 import ./field { Field }
+import ./layers { is_shown }
+import ./levels { levels_for }
+import ./running
+import ./workspace
+
+pub live levels = levels_for(workspace.sheet, running.field.span, is_shown(:numbers))
 
 // `row_heights` are those of the numbers, if they're showing.
-pub view Contours(field: Field, levels: [F64], row_heights: List<F64>?) {
-  whole = contours_of(field, levels)
+pub view Contours(field: Field, row_heights: List<F64>?) {
+  whole = contours_of(field, @levels.volts)
   segments = if row_heights is some(heights) { without_dashes(whole, heights) } else { whole }
 
   <path

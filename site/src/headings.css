@@ -1,0 +1,2 @@
+.headings { fill: var(--muted-foreground); }
+.headings .is-selected { fill: var(--primary-text); font-weight: 700; }
