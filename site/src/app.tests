@@ -1,5 +1,7 @@
 import test_tabs { BrowserTab, css, open_blank_tab, wait }
-import ./driving { await_settling, numbers, open_example, open_page, progress }
+import ./driving {
+  all_numbers, await_settling, numbers, open_example, open_page, press_keys, progress,
+}
 
 with test_tabs
 
@@ -15,7 +17,7 @@ test "a sealed room is marked as undetermined" {
   tab = open_example("A gap and a sealed room")
   expect tab.texts(css(".numbers .undetermined")) == List.filled(20, "?")
   tab.click("Numbers")
-  expect tab.texts(css(".numbers text")) == List.filled(20, "?")
+  expect all_numbers(tab) == List.filled(20, "?")
 }
 
 test "each sweep averages the numbers that were showing" {
@@ -78,7 +80,7 @@ test "every example opens with its lesson, at the cell that it's about" {
 test "keys that are pressed in a menu don't change the sheet" {
   tab = open_page()
   tab.click("New")
-  for key in ["m", "9", "delete", "escape"] { tab.press(key) }
+  press_keys(tab, "m 9 delete escape")
   expect tab.is_disabled("Undo") and tab.value("Voltage to set") == ""
 }
 

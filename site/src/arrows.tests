@@ -1,7 +1,7 @@
-import ./pictures { settled }
+import ./pictures { swept_to_rest }
 
 fn described(rows: [Str]) -> List<Text> {
-  arrows_of(settled(rows)).map(
+  arrows_of(swept_to_rest(rows)).map(
     arrow => "({arrow.at.x}, {arrow.at.y}) falls {arrow.across.to_fixed(1)}, {arrow.down.to_fixed(1)}"
   )
 }

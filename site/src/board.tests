@@ -1,5 +1,5 @@
 import test_tabs { BrowserTab, css }
-import ./driving { await_settling, choose_decimals, open_page, open_spike, select }
+import ./driving { all_numbers, await_settling, choose_decimals, open_page, open_spike, select }
 import ./lettering { text_scale }
 
 with test_tabs
@@ -19,13 +19,13 @@ test "no number on the page is rounded past the typed voltages" {
   tab = open_page("/?sheet=3x1_120.5x1_x1_120.9x1")
   await_settling(tab)
   select(tab, "B1")
-  expect tab.texts(css(".numbers text")) == ["120.5", "120.7", "120.9"]
+  expect all_numbers(tab) == ["120.5", "120.7", "120.9"]
   expect tab.texts(css(".value, .sum, .total"))
     == ["120.70 V", "(120.5 + 120.9) ÷ 2 = 120.70", "120.70 V"]
 
   tab.visit("/?sheet=3x1_12.25x1_x1_Mx1")
   select(tab, "C1")
-  expect tab.texts(css(".numbers text")) == ["12.25", "12.25", "12.25"]
+  expect all_numbers(tab) == ["12.25", "12.25", "12.25"]
   expect tab.texts(css(".value, .sum, .total")) == ["12.250 V", "12.250 ÷ 1 = 12.250", "12.250 V"]
 }
 

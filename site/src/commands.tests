@@ -1,11 +1,13 @@
-import test_tabs { BrowserTab, becomes_true, css, wait }
-import ./driving { await_settling, choose, open_page, progress, select, set }
+import test_tabs { BrowserTab, css, wait }
+import ./driving {
+  all_numbers, await_a_sweep, await_settling, choose, linked_code, open_page, progress, select, set,
+}
 
 with test_tabs
 
 fn sheet_and_selection(tab: BrowserTab) -> List<Text> {
   fields = [tab.value("Selected cells"), tab.value("Voltage to set")]
-  tab.texts(css(".numbers text")) + fields + [progress(tab), tab.copied() else ""]
+  all_numbers(tab) + fields + [progress(tab), tab.copied() else ""]
 }
 
 test "no shortcut, other key or paste gets past an open menu or the help" {
@@ -34,10 +36,6 @@ test "no shortcut, other key or paste gets past an open menu or the help" {
     tab.paste(css(target), "7")
     expect sheet_and_selection(tab) == before
   }
-}
-
-fn await_a_sweep(tab: BrowserTab) {
-  expect becomes_true(1m, () => not progress(tab).starts_with("Sweep 0."))
 }
 
 test "S pauses the first example partway, and leaves its selected cell blank" {
@@ -73,7 +71,6 @@ test "at each stage of a run, its keys and its buttons leave what was typed alon
   (key, button) = each(("r", "Start over"), ("n", "Sweep once"), ("s", css(".settle")))
   if each(false, true) { tab.press(key) } else if tab.is_enabled(button) { tab.click(button) }
   wait(2s)
-  tab.click("Copy link")
-  expect (tab.copied() else "").ends_with("#sheet={code}")
+  expect linked_code(tab) == code
   expect tab.is_disabled("Undo") and tab.stored_keys(:unsent).is_empty()
 }

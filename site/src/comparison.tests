@@ -1,7 +1,7 @@
 import test_tabs { BrowserTab, css, open_tab, wait }
 import ./driving {
-  await_settling, choose, choose_baseline, comparison_of, linked_code, name_cells, numbers,
-  open_example, open_page, open_spike, progress, select, set,
+  await_settling, choose, choose_baseline, comparison_of, expect_tables_in_sight, linked_code,
+  name_cells, numbers, open_example, open_page, open_spike, progress, select, set,
 }
 import ./names { NamedSheet }
 import ./pictures { sheet_of }
@@ -23,7 +23,7 @@ fn settled_comparison(tab: BrowserTab) -> List<Text> {
   comparison_of(tab)
 }
 
-fn open_row(code: Str, parts: [(Str, Str)]) -> BrowserTab {
+fn open_named(code: Str, parts: [(Str, Str)]) -> BrowserTab {
   tab = open_page("/#sheet={code}")
   for (range, name) in parts { name_cells(tab, range, name) }
   tab
@@ -86,12 +86,12 @@ test "naming, choosing a baseline and undoing them leave a paused run where it i
 }
 
 test "equal figures go in order of their parts' first cells" {
-  tab = open_row("6x1_100x1_x1_40x1_x2_10x1", [("C1", "Mid"), ("F1", "Ends"), ("A1", "Ends")])
+  tab = open_named("6x1_100x1_x1_40x1_x2_10x1", [("C1", "Mid"), ("F1", "Ends"), ("A1", "Ends")])
   expect settled_comparison(tab) == ["Ends 30.00 B1 1.00×", "Mid 30.00 B1 1.00×"]
 }
 
 test "a part with no step has dashes, and a baseline of zero or a dash gives no ratios" {
-  tab = open_row("8x1_5x1_x1_5x1_Ix1_Mx1_x1_Ix1_9x1", [("A1", "a"), ("E1", "b"), ("H1", "c")])
+  tab = open_named("8x1_5x1_x1_5x1_Ix1_Mx1_x1_Ix1_9x1", [("A1", "a"), ("E1", "b"), ("H1", "c")])
   expect settled_comparison(tab) == ["a 0.000 B1 —", "b — — —", "c — — —"]
   set(tab, "C1", "7")
   choose_baseline(tab, "c")
@@ -102,7 +102,7 @@ test "a part with no step has dashes, and a baseline of zero or a dash gives no 
 
 test "names and the baseline outlast a reload, and come with a link and from Earlier" {
   tip = "Tip_#2 x 50% é"
-  tab = open_row("6x1_90x1_x1_Mx1_x2_0x1", [("C1", tip)])
+  tab = open_named("6x1_90x1_x1_Mx1_x2_0x1", [("C1", tip)])
   expect settled_comparison(tab) == ["{tip} 18.00 B1 1.00×"]
   tab.paste(css("#board"), "30")
   expect settled_comparison(tab) == ["{tip} 30.00 B1 1.00×"]
@@ -119,7 +119,7 @@ test "names and the baseline outlast a reload, and come with a link and from Ear
 }
 
 test "the baseline is dropped when its name leaves, and only Undo brings it back" {
-  tab = open_row("6x1_90x1_x1_30x1_x2_0x1", [("C1", "Tip"), ("F1", "End")])
+  tab = open_named("6x1_90x1_x1_30x1_x2_0x1", [("C1", "Tip"), ("F1", "End")])
   choose_baseline(tab, "End")
   for name in ["end", "End"] { name_cells(tab, "F1", name) }
   expect settled_comparison(tab) == ["Tip 30.00 B1 1.00×", "End 10.00 E1 0.33×"]
@@ -179,12 +179,6 @@ test "both tables fit each layout at its narrowest, with the longest names and f
   expect settled_comparison(tab)[0] == "{"雷".repeat(20)} 14999.993 AN12 14999993.00×"
   for width in [320, 360, 390, 901, 1251, 1440] {
     tab.resize(width, 800)
-    expect not tab.overflows_horizontally(
-      css("html, aside, .comparison, .shares, aside th, aside td")
-    )
-    panel = tab.bounding_box(css("aside"))
-    for box in tab.bounding_boxes(css("aside td")) {
-      expect panel.x <= box.x and box.x + box.width <= panel.x + panel.width
-    }
+    expect_tables_in_sight(tab)
   }
 }

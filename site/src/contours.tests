@@ -1,6 +1,6 @@
 import ./landscapes { Landscape }
 import ./levels { round_levels }
-import ./pictures { settled }
+import ./pictures { swept_to_rest }
 import ./solver { solved_field }
 import ./wiring { Wiring }
 
@@ -9,7 +9,7 @@ pub fn round_contours(field: Field, max_bands: Int = 20) -> List<Segment> {
 }
 
 test "between two plates the contours are straight, evenly spaced and as long as the plates" {
-  segments = round_contours(settled(["0 . . . 100", "0 . . . 100"]))
+  segments = round_contours(swept_to_rest(["0 . . . 100", "0 . . . 100"]))
 
   // The first two and the last two would be on the plates.
   for line in 3..18 {
@@ -24,8 +24,8 @@ test "between two plates the contours are straight, evenly spaced and as long as
 }
 
 test "no contour crosses an insulator, or slips between two that meet at a corner" {
-  expect round_contours(settled(["0 . I . 100"])).is_empty()
-  expect round_contours(settled(["0 I", "I 100"])).is_empty()
+  expect round_contours(swept_to_rest(["0 . I . 100"])).is_empty()
+  expect round_contours(swept_to_rest(["0 I", "I 100"])).is_empty()
 }
 
 test "every contour is on a blank cell" (landscape: Landscape) {
@@ -43,9 +43,9 @@ test "every contour is on a blank cell" (landscape: Landscape) {
 }
 
 test "a flat patch that's on a level has no contour inside it" {
-  field = settled(["0 . M M M M M . 100", "0 . M . . . M . 100", "0 . M M M M M . 100"])
+  field = swept_to_rest(["0 . M M M M M . 100", "0 . M . . . M . 100", "0 . M M M M M . 100"])
   expect not round_contours(field).any(segment => 2.6 < segment.from.x < 6.4)
 }
 
-expect round_contours(settled(["7 . 7"])).is_empty()
-expect round_contours(settled([". ."])).is_empty()
+expect round_contours(swept_to_rest(["7 . 7"])).is_empty()
+expect round_contours(swept_to_rest([". ."])).is_empty()

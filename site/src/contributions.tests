@@ -1,6 +1,7 @@
 import test_tabs { BrowserTab, css }
 import ./driving {
-  await_settling, name_cells, numbers, open_example, open_page, open_slope, open_spike, select, set,
+  await_settling, expect_tables_in_sight, name_cells, numbers, open_example, open_page, open_slope,
+  open_spike, select, set,
 }
 
 with test_tabs
@@ -100,14 +101,6 @@ test "the total counts every electrode, even when the table needs more than one 
   expect tab.texts(css(".value, .total")) == ["21.00 V", "21.00 V"]
 }
 
-fn expect_shares_in_sight(tab: BrowserTab) {
-  expect not tab.overflows_horizontally(css("html, aside, .shares, .shares th, .shares td"))
-  panel = tab.bounding_box(css("aside"))
-  for box in tab.bounding_boxes(css(".shares td, .total")) {
-    expect panel.x <= box.x and box.x + box.width <= panel.x + panel.width
-  }
-}
-
 test "the shares of a cloud at −9999.75 V can be read without scrolling sideways" {
   set_time_limit(120s)
   tab = open_page()
@@ -117,7 +110,7 @@ test "the shares of a cloud at −9999.75 V can be read without scrolling sidewa
   expect table_of(tab)[0] == "Cloud | 16.72% | × −9999.75 V | −1672.059 V"
   for (width, height) in [(1440, 900), (390, 800)] {
     tab.resize(width, height)
-    expect_shares_in_sight(tab)
+    expect_tables_in_sight(tab)
   }
 }
 
@@ -135,7 +128,7 @@ test "the longest figures and names are in sight, in each layout at its narrowes
 
   for width in [320, 360, 390, 901, 1251, 1440] {
     tab.resize(width, 800)
-    expect_shares_in_sight(tab)
+    expect_tables_in_sight(tab)
   }
 }
 

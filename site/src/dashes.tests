@@ -1,6 +1,6 @@
 import ./contours { round_contours }
 import ./landscapes { Landscape }
-import ./pictures { settled }
+import ./pictures { swept_to_rest }
 import ./solver { solved_field }
 import ./wiring { Wiring }
 
@@ -10,14 +10,14 @@ fn length_of(segments: [Segment]) -> F64 {
 
 test "contours that run along a row are left out just where they're level with its numbers" {
   // They're 0.2 of a cell apart, and the middle row's are at 2.1, 2.3, 2.5, 2.7 and 2.9.
-  segments = round_contours(settled(["0 0", ". .", ". .", ". .", "100 100"]))
+  segments = round_contours(swept_to_rest(["0 0", ". .", ". .", ". .", "100 100"]))
   kept = without_dashes(segments, [0.3, 0.0, 0.5, 0.3, 0.3])
   expect Set.of(kept.map(segment => segment.from.y.to_fixed(1))).keys().sorted().join(" ")
     == "1.1 1.3 1.5 1.7 1.9 2.1 2.9 3.1 3.3 3.7 3.9"
 }
 
 test "upright contours are left whole" {
-  segments = round_contours(settled(["0 . . . 100", "0 . . . 100"]))
+  segments = round_contours(swept_to_rest(["0 . . . 100", "0 . . . 100"]))
   expect not segments.is_empty() and without_dashes(segments, [0.5, 0.5]) == segments
 }
 

@@ -40,10 +40,14 @@ pub fn earlier_sheets(tab: BrowserTab) -> List<Text> {
   labels
 }
 
+pub fn copied_link(tab: BrowserTab) -> Text {
+  tab.click("Copy link")
+  tab.copied() else panic("no link was copied")
+}
+
 // The sheet's code, as Copy link gives it.
 pub fn linked_code(tab: BrowserTab) -> Text {
-  tab.click("Copy link")
-  (tab.copied() else "").cut_text("#sheet=").1 else panic("the link has no sheet")
+  copied_link(tab).cut_text("#sheet=").1 else panic("the link has no sheet")
 }
 
 pub fn open_example(title: Str) -> BrowserTab {
@@ -58,6 +62,10 @@ pub fn await_settling(tab: BrowserTab) {
     5m,
     () => tab.is_disabled("Sweep once") and tab.count(css("[aria-busy=true]")) == 0,
   )
+}
+
+pub fn await_a_sweep(tab: BrowserTab) {
+  expect becomes_true(1m, () => not progress(tab).starts_with("Sweep 0."))
 }
 
 // What's written in some cells, which are named in the order that they're drawn, as in "A1 B1".
@@ -112,6 +120,17 @@ pub fn comparison_of(tab: BrowserTab) -> List<Text> {
   tab.texts(css(".comparison tbody td")).chunks(4).map(row => row.join(" ").trim())
 }
 
+// Neither of the side panel's tables needs scrolling sideways.
+pub fn expect_tables_in_sight(tab: BrowserTab) {
+  expect not tab.overflows_horizontally(
+    css("html, aside, .comparison, .shares, aside th, aside td")
+  )
+  panel = tab.bounding_box(css("aside"))
+  for box in tab.bounding_boxes(css("aside td, .total")) {
+    expect panel.x <= box.x and box.x + box.width <= panel.x + panel.width
+  }
+}
+
 pub fn choose_baseline(tab: BrowserTab, name: Str) { tab.click("Use {name} as the baseline") }
 
 pub fn choose_decimals(tab: BrowserTab, choice: Str) { tab.type("Decimals", choice) }
@@ -146,3 +165,6 @@ pub fn open_slope() -> BrowserTab {
 }
 
 pub fn third_row(tab: BrowserTab) -> Text { numbers(tab, "A3 B3 C3 D3 E3 F3 G3").join(" ") }
+
+// What that row of the slope settles at.
+pub const slope_row = "60 50.0 40.0 30.0 20.0 10.0 0"

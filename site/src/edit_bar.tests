@@ -1,11 +1,11 @@
 // The tests that point at cells run in Chromium, which has an Undo of its own.
 import random
 import test_tabs { BrowserTab, css }
-import ./driving { click_cell, drag, numbers, open_page, open_row, press_keys }
+import ./driving { all_numbers, click_cell, drag, numbers, open_page, open_row, press_keys }
 
 with test_tabs
 
-fn cloud_of(tab: BrowserTab) -> List<Text> { Set.of(tab.texts(css(".numbers text"))[..27]).keys() }
+fn cloud_of(tab: BrowserTab) -> List<Text> { Set.of(all_numbers(tab)[..27]).keys() }
 
 test "Ctrl+Z in a field that nothing's typed in leaves the cloud's 500 V alone" {
   set_time_limit(120s)

@@ -1,19 +1,17 @@
 import test_tabs { css, role, wait }
 import ./driving {
-  all_numbers, await_settling, drag, numbers, open_page, open_row, open_slope, progress, select,
-  set, third_row,
+  all_numbers, await_settling, choose, drag, numbers, open_page, open_row, open_slope, press_keys,
+  progress, select, set, slope_row, third_row,
 }
 
 with test_tabs
 
-const slope = "60 50.0 40.0 30.0 20.0 10.0 0"
-
-test "typed plates give an even slope between them" { expect third_row(open_slope()) == slope }
+test "typed plates give an even slope between them" { expect third_row(open_slope()) == slope_row }
 
 test "typing on the grid sets the selected range, and isn't rounded" {
   tab = open_slope()
   select(tab, "D1:D5")
-  for key in ["-", "1", ".", "2", "5", "enter"] { tab.press(key) }
+  press_keys(tab, "- 1 . 2 5 enter")
   await_settling(tab)
   expect third_row(tab) == "60 39.58 19.17 −1.25 −0.83 −0.42 0"
   expect tab.is_focused(css("#board")) and tab.value("Voltage to set") == "-1.25"
@@ -43,7 +41,7 @@ test "two walls leave the cells between them undetermined, until one has a gap" 
 
 test "with no voltage at all, everything is undetermined" {
   tab = open_slope()
-  for key in ["ctrl+a", "delete"] { tab.press(key) }
+  press_keys(tab, "ctrl+a delete")
   expect third_row(tab) == "? ? ? ? ? ? ?" and progress(tab) == "No voltage is typed yet"
 }
 
@@ -53,7 +51,7 @@ test "an entry that isn't a voltage stays to be mended, and Escape drops it" {
   expect tab.texts(css(".problem")) == [advice] and tab.value("Voltage to set") == "12x"
   tab.press("escape")
   expect tab.count(css(".problem")) == 0 and tab.value("Voltage to set") == "60"
-  expect third_row(tab) == slope
+  expect third_row(tab) == slope_row
 }
 
 test "a click on another cell sets a half-typed entry where it was begun" {
@@ -69,7 +67,7 @@ test "a bad entry that's left behind is dropped, with a word of why" {
   tab = open_slope()
   tab.type("Voltage to set", "20000")
   select(tab, "B2")
-  expect tab.is_visible("“20000” wasn't set. {advice}") and third_row(tab) == slope
+  expect tab.is_visible("“20000” wasn't set. {advice}") and third_row(tab) == slope_row
 }
 
 test "Enter on a mixed range changes nothing unless something was typed" {
@@ -77,20 +75,19 @@ test "Enter on a mixed range changes nothing unless something was typed" {
   select(tab, "A3:G3")
   expect tab.value("Voltage to set") == ""
   tab.press_in("Voltage to set", "enter")
-  expect third_row(tab) == slope
+  expect third_row(tab) == slope_row
 }
 
 test "Undo takes back an edit or an example, and an edit that's made twice is one step" {
   tab = open_slope()
   select(tab, "C1:E5")
   for _ in 0..2 { tab.click("Metal") }
-  tab.click("Examples")
-  tab.click("Two plates")
+  choose(tab, "Examples", "Two plates")
   tab.click("Undo")
   expect tab.count(css(".numbers .metal")) == 15
   tab.press("ctrl+z")
   await_settling(tab)
-  expect third_row(tab) == slope
+  expect third_row(tab) == slope_row
   tab.click("Redo")
   expect tab.count(css(".numbers .metal")) == 15
 }
@@ -120,7 +117,7 @@ test "a paste that's partly unreadable changes nothing" {
   select(tab, "B3")
   tab.paste(css("#board"), "5\tfive")
   expect tab.is_visible("Nothing was pasted, since what would go in C3 isn't a voltage.")
-  expect third_row(tab) == slope
+  expect third_row(tab) == slope_row
 }
 
 test "a paste that runs off the sheet changes nothing" {
@@ -137,7 +134,7 @@ test "pasting something that has no text, such as a picture, erases nothing" {
   tab = open_slope()
   select(tab, "A1:A5")
   tab.paste(css("#board"), "")
-  expect third_row(tab) == slope
+  expect third_row(tab) == slope_row
 }
 
 test "a paste changes nothing while a menu is open" {
@@ -169,6 +166,6 @@ test "Ctrl+C leaves highlighted text to the browser, and copies cells otherwise"
 
   select(tab, "G3")
   tab.double_click("Voltage to set")
-  for key in ["escape", "ctrl+c"] { tab.press(key) }
+  press_keys(tab, "escape ctrl+c")
   expect tab.copied()?.trim() == "0"
 }

@@ -1,5 +1,5 @@
 import ./figures { Figure }
-import ./pictures { Doodle, settled, sheet_of }
+import ./pictures { Doodle, sheet_of, swept_to_rest }
 
 // The numbers in rows, with a dash for a cell that has none.
 fn Field.shown(self) -> List<Text> {
@@ -23,21 +23,21 @@ test "a sweep averages the numbers that were there before it" {
 }
 
 test "a row settles to a straight slope" {
-  field = settled(["100 . . . 0"])
+  field = swept_to_rest(["100 . . . 0"])
   expect field.shown() == ["100.0 75.0 50.0 25.0 0.0"]
   expect field.next_change() == 0
 }
 
 test "the field steps over a piece of metal" {
-  expect settled(["100 . M M M . 0"]).shown() == ["100.0 75.0 50.0 50.0 50.0 25.0 0.0"]
+  expect swept_to_rest(["100 . M M M . 0"]).shown() == ["100.0 75.0 50.0 50.0 50.0 25.0 0.0"]
 }
 
 test "two pieces of metal have a voltage each" {
-  expect settled(["100 M . M M 0"]).shown() == ["100.0 75.0 50.0 25.0 25.0 0.0"]
+  expect swept_to_rest(["100 M . M M 0"]).shown() == ["100.0 75.0 50.0 25.0 25.0 0.0"]
 }
 
 test "insulators and undetermined cells have no number" {
-  expect settled(["-8 . I . M"]).shown() == ["−8.0 −8.0 - - -"]
+  expect swept_to_rest(["-8 . I . M"]).shown() == ["−8.0 −8.0 - - -"]
 }
 
 test "cells start at the typed voltage nearest zero, when zero is out of range" {
@@ -46,14 +46,15 @@ test "cells start at the typed voltage nearest zero, when zero is out of range" 
 }
 
 test "an edit keeps the numbers that are showing, within the new range" {
-  field = settled(["100 . . . 0"]).carried_to(sheet_of(["60 . . . 0"]))
+  field = swept_to_rest(["100 . . . 0"]).carried_to(sheet_of(["60 . . . 0"]))
   expect field.shown() == ["60.0 60.0 50.0 25.0 0.0"]
   expect field.sweeps == 0
   expect field.carried_to(sheet_of(["60", ".", "0"])).shown() == ["60.0", "0.0", "0.0"]
 }
 
 test "the largest voltages don't overflow" {
-  expect settled(["10000 M M -10000", "10000 M M -10000"]).shown()[0] == "10000.0 0.0 0.0 −10000.0"
+  expect swept_to_rest(["10000 M M -10000", "10000 M M -10000"]).shown()[0]
+    == "10000.0 0.0 0.0 −10000.0"
 }
 
 // This finds a piece and its neighbors in its own slow way, so that it shares no slip with Wiring.

@@ -1,6 +1,7 @@
 import test_tabs { BrowserTab, css }
 import ./driving {
-  await_settling, click_cell, drag, numbers, open_page, open_row, open_slope, point_at_cell,
+  all_numbers, await_settling, click_cell, drag, numbers, open_page, open_row, open_slope,
+  point_at_cell,
 }
 
 with test_tabs
@@ -100,7 +101,7 @@ test "a stroke draws the cells that the pen is on, and none that it didn't pass"
   tab.pointer_up()
 
   // The pen begins with 0 V.
-  for at, label in tab.texts(css(".numbers text")) {
+  for at, label in all_numbers(tab) {
     cell = (at % 7 + 1, at / 7 + 1)
     if [start, middle, end].has(cell) { expect label == "0" }
     if label == "0" {

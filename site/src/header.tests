@@ -1,5 +1,5 @@
 import test_tabs { open_tab }
-import ./driving { open_page }
+import ./driving { copied_link, linked_code, open_page }
 import ./pictures { Doodle }
 import ./sheet_code { code_for, read_code }
 
@@ -9,11 +9,9 @@ test "a link asks its host for just the page, and opens its sheet all the same" 
   set_time_limit(120s)
   sheet = unnamed(doodle.sheet())
   tab = open_page("/?sheet={code_for(sheet)}")
-  tab.click("Copy link")
-  (_, after_scheme) = (tab.copied() else "").cut_text("://")
+  (_, after_scheme) = copied_link(tab).cut_text("://")
   address = "/{(after_scheme else "").cut('/').1 else ""}"
   expect address.cut('#').0 == "/"
   friend = open_tab(address, browser: "friend")
-  friend.click("Copy link")
-  expect read_code((friend.copied() else "").cut('=').1 else "") == sheet
+  expect read_code(linked_code(friend)) == sheet
 }

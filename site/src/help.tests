@@ -1,5 +1,5 @@
 import test_tabs { css }
-import ./driving { open_page }
+import ./driving { open_page, press_keys }
 
 with test_tabs
 
@@ -7,7 +7,7 @@ test "while the help is open, keys don't change the sheet behind it" {
   tab = open_page()
   tab.click("How it works")
   expect tab.has_text(css("dialog"), "Make metal")
-  for key in ["m", "5", "escape"] { tab.press(key) }
+  press_keys(tab, "m 5 escape")
   expect tab.count(css("dialog")) == 0 and tab.count(css(".numbers .metal")) == 0
   expect tab.value("Voltage to set") == ""
   tab.press("m")

@@ -1,5 +1,5 @@
 import random
-import ./pictures { Doodle, settled, sheet_of }
+import ./pictures { Doodle, sheet_of, swept_to_rest }
 import ./solver { solved_field }
 import ./wiring { Wiring }
 
@@ -7,9 +7,9 @@ fn labels(field: Field, decimals: Decimals) -> Text {
   List.filled_by(field.wiring.leaders.size, cell => label_of(field, cell, decimals)).join(" ")
 }
 
-fn settled_row(row: Str) -> Text { labels(settled([row]), :auto) }
+fn row_swept_to_rest(row: Str) -> Text { labels(swept_to_rest([row]), :auto) }
 
-test settled_row {
+test row_swept_to_rest {
   "120.5 . 120.9"    => "120.5 120.7 120.9"
   "12.25 . M"        => "12.25 12.25 12.25"
   "-120.9 . -120.5"  => "−120.9 −120.7 −120.5"
@@ -26,11 +26,11 @@ test settled_row {
   "5 I . M"          => "5  ? ?"
 }
 
-fn solved_row(row: Str, decimals: Decimals) -> Text {
+fn row_solved_without_sweeps(row: Str, decimals: Decimals) -> Text {
   labels(solved_field(Wiring(sheet_of([row]))), decimals)
 }
 
-test solved_row {
+test row_solved_without_sweeps {
   "-5 . 0 . 5", :zero          => "−5 −3 0 3 5"
   "-1 . . . . 1", :zero        => "−1 −1 0 0 1 1"
   "90.5 . M M . 10 I .", :two  => "90.5 70.38 50.25 50.25 30.13 10  ?"
@@ -40,13 +40,14 @@ test solved_row {
 }
 
 test "just the cells that would be rounded past a typed voltage get more decimals" {
-  expect solved_row("120.5 . 120.9", :zero) == "120.5 120.7 120.9"
-  expect solved_row("-120.5 . -120.9", :zero) == "−120.5 −120.7 −120.9"
-  expect solved_row("0.25 . . . . 1.25", :zero) == "0.25 0.5 1 1 1 1.25"
-  expect solved_row("12.25 . M", each(Decimals.zero, :one)) == "12.25 12.25 12.25"
+  expect row_solved_without_sweeps("120.5 . 120.9", :zero) == "120.5 120.7 120.9"
+  expect row_solved_without_sweeps("-120.5 . -120.9", :zero) == "−120.5 −120.7 −120.9"
+  expect row_solved_without_sweeps("0.25 . . . . 1.25", :zero) == "0.25 0.5 1 1 1 1.25"
+  expect row_solved_without_sweeps("12.25 . M", each(Decimals.zero, :one)) == "12.25 12.25 12.25"
 
   // This one is neither the lowest nor the highest.
-  expect solved_row("0 . 100.6 I 50.25 I 0 . 100", :zero) == "0 50.3 100.6  50.25  0 50 100"
+  expect row_solved_without_sweeps("0 . 100.6 I 50.25 I 0 . 100", :zero)
+    == "0 50.3 100.6  50.25  0 50 100"
 }
 
 type Volts = Decimal(9)

@@ -1,7 +1,7 @@
 import test_tabs { BrowserTab, css, wait }
 import ./driving {
-  await_settling, choose, choose_decimals, comparison_of, linked_code, numbers, open_example,
-  open_page, open_spike, progress, select, set,
+  all_numbers, await_settling, choose, choose_decimals, comparison_of, linked_code, numbers,
+  open_example, open_page, open_spike, press_keys, progress, select, set,
 }
 
 with test_tabs
@@ -78,7 +78,7 @@ test "the ticket's rows read as it says, and no number is rounded past a typed v
   tab = open_page("/#sheet={code}")
   await_settling(tab)
   choose_decimals(tab, choice)
-  expect tab.texts(css(".numbers text")).join(" ") == expected
+  expect all_numbers(tab).join(" ") == expected
 }
 
 test "the choice lasts when another sheet is opened, but isn't linked or saved" {
@@ -109,10 +109,10 @@ test "the keyboard chooses decimals, and no key that's pressed there reaches the
   expect tab.is_focused("Decimals") and tab.value("Decimals") == "zero"
   tab.press("2")
   expect tab.value("Decimals") == "two"
-  for key in ["m", "i", "r", "delete", "backspace", "5"] { tab.press(key) }
+  press_keys(tab, "m i r delete backspace 5")
 
   // The same goes while its list is open.
-  for key in ["space", "m", "r", "5", "up", "enter"] { tab.press(key) }
+  press_keys(tab, "space m r 5 up enter")
   expect tab.value("Decimals") == "one" and tab.value("Selected cells") == "D3"
   expect progress(tab) == run and linked_code(tab) == code and tab.is_disabled("Undo")
 }

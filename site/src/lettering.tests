@@ -1,7 +1,7 @@
-import ./pictures { settled }
+import ./pictures { swept_to_rest }
 
 fn sizes(row: Str, decimals: Decimals) -> List<Int> {
-  field = settled([row])
+  field = swept_to_rest([row])
   List.filled_by(field.wiring.leaders.size, cell => lettering_of(field, cell, decimals).size)
 }
 

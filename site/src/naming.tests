@@ -1,7 +1,7 @@
-import test_tabs { BrowserTab, becomes_true, css, wait }
+import test_tabs { BrowserTab, css, wait }
 import ./driving {
-  await_settling, drag, linked_code, name_cells, numbers, open_page, open_spike, progress, select,
-  set, spike_code,
+  await_a_sweep, await_settling, drag, linked_code, name_cells, numbers, open_page, open_spike,
+  progress, select, set, spike_code,
 }
 
 with test_tabs
@@ -109,7 +109,7 @@ test "naming doesn't stop a run, or change its count of sweeps" {
   unnamed = open_page("/#sheet=24x1_9x1_x22_0x1")
   await_settling(unnamed)
   tab = open_page("/#sheet=24x1_9x1_x22_0x1")
-  expect becomes_true(1m, () => not progress(tab).starts_with("Sweep 0."))
+  await_a_sweep(tab)
   name_cells(tab, "A1", "Plate")
   tab.click("Undo")
   expect tab.is_enabled("Pause")

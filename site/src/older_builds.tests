@@ -1,8 +1,8 @@
 // What an older build of the page has saved, before this one was opened or in a tab beside it.
-import test_tabs { BrowserTab, css, open_blank_tab }
+import test_tabs { BrowserTab, open_blank_tab }
 import ./driving {
-  NoHighlight, await_settling, choose, earlier_sheets, linked_code, name_cells, numbers,
-  open_after_crash, open_example, open_page, set, spike_code,
+  NoHighlight, all_numbers, await_settling, choose, earlier_sheets, linked_code, name_cells,
+  numbers, open_after_crash, open_example, open_page, set, spike_code,
 }
 import ./highlight { Highlight }
 
@@ -25,27 +25,27 @@ fn open_upgraded() -> BrowserTab {
   tab
 }
 
-fn settled_row(tab: BrowserTab) -> Text {
+fn grid_once_page_settles(tab: BrowserTab) -> Text {
   await_settling(tab)
-  tab.texts(css(".numbers text")).join(" ")
+  all_numbers(tab).join(" ")
 }
 
 // It opens each in turn, from Sheet 1.
 fn rows_under_earlier(tab: BrowserTab) -> List<Text> {
   earlier_sheets(tab).reversed().map(label => {
     choose(tab, "Earlier", label)
-    settled_row(tab)
+    grid_once_page_settles(tab)
   })
 }
 
 test "an older build's sheet and Earlier open as they did, and go on through a reload or a crash" {
   tab = open_upgraded()
-  expect settled_row(tab) == "8 5.00 2"
+  expect grid_once_page_settles(tab) == "8 5.00 2"
   expect earlier_sheets(tab) == ["Sheet 2, 2 × 1 cells", "Sheet 1, 1 × 1 cells"]
   set(tab, "C1", "4")
   if each(false, true) { tab.reload() }
   later = if each(false, true) { open_after_crash(tab) } else { tab }
-  expect settled_row(later) == "8 6.00 4"
+  expect grid_once_page_settles(later) == "8 6.00 4"
   expect rows_under_earlier(later) == ["−1", "−2 −2"]
 }
 
@@ -80,7 +80,7 @@ test "just opening the page saves nothing, and what a crash took is shown when i
   await_settling(tab)
   expect tab.stored_keys(:unsent).is_empty()
   tab.store(:unsent, "sheet", "\"3x1_8x1_x1_6x1\"")
-  expect settled_row(tab) == "8 7.00 6"
+  expect grid_once_page_settles(tab) == "8 7.00 6"
 }
 
 test "with no room to save, an older build's sheets are all still there" {
@@ -89,14 +89,14 @@ test "with no room to save, an older build's sheets are all still there" {
   if each(false, true) { set(tab, "C1", "4") } else { choose(tab, "New", "9 × 7 cells") }
   expect tab.is_visible(notice)
   tab.reload()
-  expect settled_row(tab) == "8 5.00 2" and rows_under_earlier(tab) == ["−1", "−2 −2"]
+  expect grid_once_page_settles(tab) == "8 5.00 2" and rows_under_earlier(tab) == ["−1", "−2 −2"]
 }
 
 test "a sheet that an older build saves later is listed, and keeps its number" {
   tab = open_upgraded()
   set(tab, "C1", "4")
   tab.store(:local, "sheet", "\"3x1_8x1_x1_0x1\"")
-  expect settled_row(tab) == "8 6.00 4" and tab.is_enabled("Undo")
+  expect grid_once_page_settles(tab) == "8 6.00 4" and tab.is_enabled("Undo")
   choose(tab, "New", "9 × 7 cells")
   expect rows_under_earlier(tab) == ["−1", "−2 −2", "8 4.00 0", "8 6.00 4"]
 }

@@ -31,7 +31,8 @@ pub fn named_of(rows: [Str], parts: [(Str, Str)]) -> NamedSheet {
   named
 }
 
-pub fn settled(rows: [Str]) -> Field {
+// The numbers that sweeps alone come to, with no help from the solver.
+pub fn swept_to_rest(rows: [Str]) -> Field {
   var field = Field(sheet_of(rows))
   while field.sweep() {}
   field

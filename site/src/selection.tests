@@ -1,6 +1,7 @@
 import test_tabs { BrowserTab, css }
 import ./driving {
   await_settling, choose, click_cell, drag, numbers, open_example, open_page, point_at_cell,
+  press_keys,
 }
 
 with test_tabs
@@ -33,15 +34,15 @@ test "the arrow keys move the selection, and with Shift they stretch it" {
   tab = open_page()
   tab.press_in(css("#board"), "up")
   expect tab.value("Selected cells") == "G10"
-  for key in ["shift+right", "shift+right", "shift+down"] { tab.press(key) }
+  press_keys(tab, "shift+right shift+right shift+down")
   expect tab.value("Selected cells") == "G10:I11"
-  for key in ["home", "left"] { tab.press(key) }
+  press_keys(tab, "home left")
   expect tab.value("Selected cells") == "A10"
 }
 
 test "the arrow keys work before anything has been clicked" {
   tab = open_page()
-  for key in ["up", "up", "m"] { tab.press(key) }
+  press_keys(tab, "up up m")
   expect tab.count(css("[data-cell=G9].metal")) == 1 and tab.count(css("[data-cell=G11].open")) == 1
 }
 
@@ -49,7 +50,7 @@ test "the arrow keys work after choosing an example or ticking a layer" {
   tab = open_page()
   choose(tab, "Examples", "Small enough to check")
   if each(false, true) { tab.click("Arrows") }
-  for key in ["up", "shift+right"] { tab.press(key) }
+  press_keys(tab, "up shift+right")
   expect tab.value("Selected cells") == "D2:E2"
 }
 
@@ -244,7 +245,7 @@ fn copied_by_page(tab: BrowserTab) -> Text? {
   if copied == "nothing" { none } else { copied.replace("\r\n", "") }
 }
 
-fn open_row() -> BrowserTab {
+fn open_row_at_b1() -> BrowserTab {
   tab = open_page("/#sheet=3x1_8x1_x1_2x1~_41x1_x2")
   await_settling(tab)
   click_cell(tab, 2, 1)
@@ -259,7 +260,7 @@ fn highlight_title(tab: BrowserTab) {
 
 test "however cells are chosen, Ctrl+C copies them, until some text is highlighted again" {
   set_time_limit(120s)
-  (tab, way) = (open_row(), each(Way.all))
+  (tab, way) = (open_row_at_b1(), each(Way.all))
   highlight_title(tab)
   expect copied_by_page(tab) is none
   choose_by(tab, way)
@@ -269,7 +270,7 @@ test "however cells are chosen, Ctrl+C copies them, until some text is highlight
 }
 
 test "cells that are chosen on the grid also take over from what's highlighted in a field" {
-  (tab, way) = (open_row(), each(Way.click, :mouse_drag, :tap, :finger_drag))
+  (tab, way) = (open_row_at_b1(), each(Way.click, :mouse_drag, :tap, :finger_drag))
   tab.double_click("Selected cells")
   choose_by(tab, way)
   expect copied_by_page(tab) == Text(way.copied)

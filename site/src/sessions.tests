@@ -2,7 +2,8 @@
 // plain list of what's been typed and named, and checks the rules against what the grid shows.
 import test_tabs { BrowserTab, css, wait }
 import ./driving {
-  NoHighlight, choose_baseline, choose_decimals, name_cells, open_page, progress, select, set,
+  NoHighlight, all_numbers, choose_baseline, choose_decimals, name_cells, open_page, progress,
+  select, set,
 }
 import ./highlight { Highlight }
 import ./sheet_code { read_code }
@@ -154,7 +155,7 @@ fn reached_cells(cells: [Entry]) -> List<Bool> {
 }
 
 fn expect_rules(tab: BrowserTab, cells: [Entry]) {
-  shown = tab.texts(css(".numbers text")).map(text => text.replace("−", "-"))
+  shown = all_numbers(tab).map(text => text.replace("−", "-"))
   typed = cells.filter_map(entry => entry.text.to_float())
   is_reached = reached_cells(cells)
   for at, entry in cells {
@@ -208,8 +209,8 @@ fn expect_names(tab: BrowserTab, work: Work) {
 
 // Choosing decimals changes how the grid writes its numbers, so then they're read from the panel.
 fn numbers_and_run(tab: BrowserTab, step: Step) -> List<Text> {
-  numbers = if step is :round(_) { "aside" } else { ".numbers text" }
-  tab.texts(css("{numbers}, .settle")) + [progress(tab)]
+  numbers = if step is :round(_) { tab.texts(css("aside")) } else { all_numbers(tab) }
+  numbers + tab.texts(css(".settle")) + [progress(tab)]
 }
 
 test "the grid keeps the rules after every edit, paste, name, choice, undo, sweep and reload" (

@@ -1,50 +1,44 @@
-import test_tabs { css, role }
+import test_tabs { css, open_tab, role }
 import ./driving {
-  all_numbers, await_settling, choose, earlier_sheets, linked_code, numbers, open_example,
-  open_page, open_row, open_slope, set, third_row,
+  all_numbers, await_settling, choose, copied_link, earlier_sheets, linked_code, numbers,
+  open_example, open_page, open_row, open_slope, row_link, set, slope_row, third_row,
 }
 
 with test_tabs
-
-const slope = "60 50.0 40.0 30.0 20.0 10.0 0"
-const link = "/#sheet=3x1_8x1_x1_2x1"
 
 test "a sheet is still there after a reload" {
   tab = open_slope()
   tab.reload()
   await_settling(tab)
-  expect third_row(tab) == slope
+  expect third_row(tab) == slope_row
 }
 
 test "a new sheet is blank, and the selection comes onto it" {
   tab = open_page()
-  tab.click("New")
-  tab.click("9 × 7 cells")
-  expect tab.texts(css(".numbers text")) == List.filled(63, "?")
+  choose(tab, "New", "9 × 7 cells")
+  expect all_numbers(tab) == List.filled(63, "?")
   expect tab.value("Selected cells") == "G7"
 }
 
 test "a copied link opens the same sheet in another browser" {
   tab = open_slope()
-  tab.click("Copy link")
-  (_, some(fragment)) = (tab.copied() else "").cut('#') else panic("the link has no fragment")
-  friend = test_tabs.open_tab("/#{fragment}", browser: "friend")
+  friend = open_tab("/#sheet={linked_code(tab)}", browser: "friend")
   await_settling(friend)
-  expect third_row(friend) == slope
+  expect third_row(friend) == slope_row
 }
 
 test "just looking at a link leaves one's own sheet saved" {
   tab = open_slope()
-  tab.visit(link)
+  tab.visit(row_link)
   await_settling(tab)
-  expect tab.texts(css(".numbers text")) == ["8", "5.00", "2"]
+  expect all_numbers(tab) == ["8", "5.00", "2"]
   tab.visit("/")
   await_settling(tab)
-  expect third_row(tab) == slope
+  expect third_row(tab) == slope_row
 }
 
 test "a change to a link's sheet outlasts a reload" {
-  tab = open_page(link)
+  tab = open_page(row_link)
   set(tab, "C1", "4")
   tab.reload()
   expect numbers(tab, "A1 C1") == ["8", "4"]
@@ -52,11 +46,11 @@ test "a change to a link's sheet outlasts a reload" {
 
 test "after a change to a link's sheet, Undo leads back to one's own" {
   tab = open_slope()
-  tab.visit(link)
+  tab.visit(row_link)
   set(tab, "C1", "4")
   for _ in 0..2 { tab.click("Undo") }
   await_settling(tab)
-  expect third_row(tab) == slope and tab.is_disabled("Undo")
+  expect third_row(tab) == slope_row and tab.is_disabled("Undo")
 }
 
 test "a link says that one's own sheet is kept just if there is one, and it's different" {
@@ -95,10 +89,10 @@ test "two tabs take turns at one sheet, and neither undoes the other's work" {
 
 test "a tab that shows a link keeps it while another tab saves" {
   own = open_slope()
-  visitor = open_page(link)
+  visitor = open_page(row_link)
   set(own, "D3", "7")
   await_settling(visitor)
-  expect visitor.texts(css(".numbers text")) == ["8", "5.00", "2"]
+  expect all_numbers(visitor) == ["8", "5.00", "2"]
 }
 
 test "Start over, Sweep once and Settle leave what was typed alone, by button or by key" {
@@ -114,9 +108,8 @@ test "Start over, Sweep once and Settle leave what was typed alone, by button or
   for (button, key, expected) in steps {
     if by_key { tab.press_in(css("#board"), key) } else { tab.click(button) }
     if key == "s" { await_settling(tab) }
-    expect tab.texts(css(".numbers text")).join(" ") == expected and tab.is_disabled("Undo")
-    tab.click("Copy link")
-    expect (tab.copied() else "").ends_with("#sheet=6x1_-1.5x1_x1_Mx1_9x1_Ix1_x1")
+    expect all_numbers(tab).join(" ") == expected and tab.is_disabled("Undo")
+    expect linked_code(tab) == "6x1_-1.5x1_x1_Mx1_9x1_Ix1_x1"
   }
 }
 
@@ -128,7 +121,7 @@ test "one's own sheet outlasts opening something else, and then a reload" {
     :example => choose(tab, "Examples", "Small enough to check")
     :new_sheet => choose(tab, "New", "9 × 7 cells")
     :changed_link => {
-      tab.visit(link)
+      tab.visit(row_link)
       set(tab, "C1", "4")
     }
     :other_tab => choose(open_page(), "New", "9 × 7 cells")
@@ -137,7 +130,7 @@ test "one's own sheet outlasts opening something else, and then a reload" {
   tab.reload()
   choose(tab, "Earlier", "Sheet 1, 7 × 5 cells")
   await_settling(tab)
-  expect third_row(tab) == slope
+  expect third_row(tab) == slope_row
 }
 
 test "Earlier lists each sheet that was made just once, newest first, and no examples" {
@@ -153,8 +146,7 @@ test "Earlier lists each sheet that was made just once, newest first, and no exa
     choose(tab, "Earlier", "Sheet 2, 7 × 5 cells")
   }
 
-  tab.click("Earlier")
-  expect tab.texts(css("[role=menuitem]")) == ["Sheet 2, 7 × 5 cells", "Sheet 1, 9 × 7 cells"]
+  expect earlier_sheets(tab) == ["Sheet 2, 7 × 5 cells", "Sheet 1, 9 × 7 cells"]
 }
 
 test "a sheet that there was no room to keep is kept once there is" {
@@ -169,29 +161,28 @@ test "a sheet that there was no room to keep is kept once there is" {
   expect numbers(tab, "A1 B1") == ["5", "6"]
   choose(tab, "Earlier", "Sheet 1, 7 × 5 cells")
   await_settling(tab)
-  expect third_row(tab) == slope
+  expect third_row(tab) == slope_row
 }
 
 test "a link to a sheet of pasted readings is short enough for a host to answer" {
   set_time_limit(120s)
   readings = List.filled_by(41 * 29, at => "_-{100 + at}.25x1").join("")
   tab = open_page("/?sheet=41x29{readings}")
-  tab.click("Copy link")
 
   // Common hosts refuse a request whose address is over 8 KB.
-  expect (tab.copied() else "").cut('#').0.size < 8000
+  expect copied_link(tab).cut('#').0.size < 8000
 }
 
 test "a link that's pasted into an open tab shows its sheet, and Back shows one's own" {
   tab = open_slope()
   tab.visit("/")
-  tab.visit(link)
+  tab.visit(row_link)
   expect numbers(tab, "A1 C1") == ["8", "2"] and tab.is_disabled("Undo")
   tab.visit("/#sheet=3x1_7x3")
   expect numbers(tab, "A1 C1") == ["7", "7"]
   for _ in 0..2 { tab.back() }
   await_settling(tab)
-  expect third_row(tab) == slope and not tab.is_visible(role(:button, "Earlier"))
+  expect third_row(tab) == slope_row and not tab.is_visible(role(:button, "Earlier"))
 }
 
 test "a link's names go with its cells through an edit, Undo, a reload and Earlier" {
