@@ -1,6 +1,7 @@
-import test_tabs { BrowserTab, css, wait }
+import test_tabs { BrowserTab, css, role, wait }
 import ./driving {
-  all_numbers, await_a_sweep, await_settling, choose, linked_code, open_page, progress, select, set,
+  all_numbers, await_a_sweep, await_settling, choose, linked_code, numbers, open_page, press_keys,
+  progress, select, set,
 }
 
 with test_tabs
@@ -73,4 +74,23 @@ test "at each stage of a run, its keys and its buttons leave what was typed alon
   wait(2s)
   expect linked_code(tab) == code
   expect tab.is_disabled("Undo") and tab.stored_keys(:unsent).is_empty()
+}
+
+test "keys that are pressed in a menu don't change the sheet" {
+  tab = open_page()
+  tab.click("New")
+  press_keys(tab, "m 9 delete escape")
+  expect tab.is_disabled("Undo") and tab.value("Voltage to set") == ""
+}
+
+test "a paste changes nothing while a menu is open" {
+  tab = open_page("/?sheet=3x1_8x1_x1_2x1")
+  select(tab, "C1")
+  tab.click("New")
+  tab.paste(role(:menu), "5")
+  expect numbers(tab, "C1") == ["2"] and tab.is_disabled("Undo")
+  tab.press("escape")
+  tab.paste("New", "5")
+  await_settling(tab)
+  expect numbers(tab, "B1 C1") == ["6.50", "5"]
 }

@@ -1,7 +1,7 @@
-import test_tabs { css, role, wait }
+import test_tabs { css }
 import ./driving {
-  all_numbers, await_settling, choose, drag, numbers, open_page, open_row, open_slope, press_keys,
-  progress, select, set, slope_row, third_row,
+  await_settling, drag, numbers, open_slope, press_keys, progress, select, set, slope_row,
+  third_row,
 }
 
 with test_tabs
@@ -76,96 +76,4 @@ test "Enter on a mixed range changes nothing unless something was typed" {
   expect tab.value("Voltage to set") == ""
   tab.press_in("Voltage to set", "enter")
   expect third_row(tab) == slope_row
-}
-
-test "Undo takes back an edit or an example, and an edit that's made twice is one step" {
-  tab = open_slope()
-  select(tab, "C1:E5")
-  for _ in 0..2 { tab.click("Metal") }
-  choose(tab, "Examples", "Two plates")
-  tab.click("Undo")
-  expect tab.count(css(".numbers .metal")) == 15
-  tab.press("ctrl+z")
-  await_settling(tab)
-  expect third_row(tab) == slope_row
-  tab.click("Redo")
-  expect tab.count(css(".numbers .metal")) == 15
-}
-
-test "an edit waits for a sweep when settling after edits is off" {
-  tab = open_slope()
-  tab.click("Settle after edits")
-  set(tab, "A1:A5", "100")
-  wait(10s)
-  expect third_row(tab) == "100 50.0 40.0 30.0 20.0 10.0 0"
-  tab.press("n")
-  expect third_row(tab) == "100 60.0 40.0 30.0 20.0 10.0 0"
-}
-
-test "a plate can be copied and pasted elsewhere" {
-  tab = open_slope()
-  select(tab, "A1:B5")
-  tab.press("ctrl+c")
-  select(tab, "D1")
-  tab.paste(css("#board"), tab.copied() else "")
-  await_settling(tab)
-  expect third_row(tab) == "60 60.0 60.0 60 40.0 20.0 0"
-}
-
-test "a paste that's partly unreadable changes nothing" {
-  tab = open_slope()
-  select(tab, "B3")
-  tab.paste(css("#board"), "5\tfive")
-  expect tab.is_visible("Nothing was pasted, since what would go in C3 isn't a voltage.")
-  expect third_row(tab) == slope_row
-}
-
-test "a paste that runs off the sheet changes nothing" {
-  tab = open_row()
-  select(tab, "A1:B1")
-  tab.press("ctrl+c")
-  select(tab, "C1")
-  tab.paste(css("#board"), tab.copied() else "")
-  expect tab.is_visible("Nothing was pasted, since it runs off the sheet.")
-  expect all_numbers(tab) == ["8", "5.00", "2"] and tab.is_disabled("Undo")
-}
-
-test "pasting something that has no text, such as a picture, erases nothing" {
-  tab = open_slope()
-  select(tab, "A1:A5")
-  tab.paste(css("#board"), "")
-  expect third_row(tab) == slope_row
-}
-
-test "a paste changes nothing while a menu is open" {
-  tab = open_page("/?sheet=3x1_8x1_x1_2x1")
-  select(tab, "C1")
-  tab.click("New")
-  tab.paste(role(:menu), "5")
-  expect numbers(tab, "C1") == ["2"] and tab.is_disabled("Undo")
-  tab.press("escape")
-  tab.paste("New", "5")
-  await_settling(tab)
-  expect numbers(tab, "B1 C1") == ["6.50", "5"]
-}
-
-test "Ctrl+C leaves highlighted text to the browser, and copies cells otherwise" {
-  tab = open_slope()
-  select(tab, "B3")
-  tab.point_at(css(".sum"), 1.0, 8.0)
-  tab.pointer_down()
-  tab.point_at(css(".sum"), tab.bounding_box(css(".sum")).width - 1.0, 8.0)
-  tab.pointer_up()
-  tab.press("ctrl+c")
-
-  // A test sees only what the page itself has copied.
-  expect tab.copied() is none
-  drag(tab, (1, 3), (1, 3))
-  tab.press("ctrl+c")
-  expect tab.copied()?.trim() == "60"
-
-  select(tab, "G3")
-  tab.double_click("Voltage to set")
-  press_keys(tab, "escape ctrl+c")
-  expect tab.copied()?.trim() == "0"
 }

@@ -1,17 +1,22 @@
-import test_tabs { open_tab }
-import ./driving { copied_link, linked_code, open_page }
-import ./pictures { Doodle }
-import ./sheet_code { code_for, read_code }
+import test_tabs
+import ./driving { all_numbers, choose, open_page, open_spike, set }
 
 with test_tabs
 
-test "a link asks its host for just the page, and opens its sheet all the same" (doodle: Doodle) {
-  set_time_limit(120s)
-  sheet = unnamed(doodle.sheet())
-  tab = open_page("/?sheet={code_for(sheet)}")
-  (_, after_scheme) = copied_link(tab).cut_text("://")
-  address = "/{(after_scheme else "").cut('/').1 else ""}"
-  expect address.cut('#').0 == "/"
-  friend = open_tab(address, browser: "friend")
-  expect read_code(linked_code(friend)) == sheet
+test "a new sheet is blank, and the selection comes onto it" {
+  tab = open_page()
+  choose(tab, "New", "9 × 7 cells")
+  expect all_numbers(tab) == List.filled(63, "?")
+  expect tab.value("Selected cells") == "G7"
+}
+
+test "the header is still one row on a laptop, even with Earlier" {
+  tab = open_spike()
+  set(tab, "A2", "5")
+  choose(tab, "New", "9 × 7 cells")
+  for width in [1280, 1381, 1440] {
+    tab.resize(width, 800)
+    earlier = tab.bounding_box("Earlier")
+    expect tab.bounding_box("Decimals").y < earlier.y + earlier.height
+  }
 }

@@ -127,14 +127,3 @@ test "the choice is beside Numbers and in the window, on a phone too" {
     expect not tab.overflows_horizontally(css("html"))
   }
 }
-
-test "the header is still one row on a laptop, even with Earlier" {
-  tab = open_spike()
-  set(tab, "A2", "5")
-  choose(tab, "New", "9 × 7 cells")
-  for width in [1280, 1381, 1440] {
-    tab.resize(width, 800)
-    earlier = tab.bounding_box("Earlier")
-    expect tab.bounding_box("Decimals").y < earlier.y + earlier.height
-  }
-}

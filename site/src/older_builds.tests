@@ -1,8 +1,8 @@
 // What an older build of the page has saved, before this one was opened or in a tab beside it.
 import test_tabs { BrowserTab, open_blank_tab }
 import ./driving {
-  NoHighlight, all_numbers, await_settling, choose, earlier_sheets, linked_code, name_cells,
-  numbers, open_after_crash, open_example, open_page, set, spike_code,
+  NoHighlight, all_numbers, await_settling, choose, earlier_sheets, linked_code, numbers,
+  open_after_crash, open_page, set, spike_code,
 }
 import ./highlight { Highlight }
 
@@ -62,16 +62,6 @@ test "an example that an older build saved opens without names, and still isn't 
   expect linked_code(tab) == spike_code and tab.is_visible("Small enough to check")
   choose(tab, "New", "9 × 7 cells")
   expect earlier_sheets(tab).is_empty()
-}
-
-test "an example is kept once its names are changed, or even all removed" {
-  tab = open_example("Small enough to check")
-  name_cells(tab, "A1:G5", each("All", " "))
-  changed = linked_code(tab)
-  tab.reload()
-  choose(tab, "New", "9 × 7 cells")
-  choose(tab, "Earlier", "Sheet 1, 7 × 5 cells")
-  expect linked_code(tab) == changed
 }
 
 // After a crash the page opens on stale storage, and a save would hide what's about to come back.

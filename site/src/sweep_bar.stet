@@ -31,7 +31,7 @@ pub view SweepBar() {
       role="status"
       aria-busy={running.is_settling}
     >
-      {progress()}
+      {progress_line()}
     </p>
     <label class="end">
       <input
@@ -45,7 +45,7 @@ pub view SweepBar() {
   </div>
 }
 
-fn progress() -> Text {
+fn progress_line() -> Text {
   sweeps = running.field.sweeps
   if workspace.sheet.cells.all(content => content is not :typed(_)) {
     return "No voltage is typed yet"
