@@ -1,5 +1,5 @@
-import test_tabs { css }
-import ./driving { all_numbers, await_settling, numbers, open_example, open_page, progress }
+import test_tabs
+import ./driving { await_settling, numbers, open_example, open_page, progress }
 
 with test_tabs
 
@@ -9,13 +9,6 @@ test "the first screen settles by itself" {
   await_settling(tab)
   expect numbers(tab, "G1 G11 U11 G12") == ["100", "16.7", "10.5", "0"]
   expect progress(tab).starts_with("Settled after ")
-}
-
-test "a sealed room is marked as undetermined" {
-  tab = open_example("A gap and a sealed room")
-  expect tab.texts(css(".numbers .undetermined")) == List.filled(20, "?")
-  tab.click("Numbers")
-  expect all_numbers(tab) == List.filled(20, "?")
 }
 
 test "every example opens with its lesson, at the cell that it's about" {

@@ -39,16 +39,6 @@ test "every arrow on it points to the right, and they're all one size" {
   )
 }
 
-test "each layer can be hidden and brought back" {
-  (label, selector) =
-    each(("Numbers", "[data-cell=A1]"), ("Contours", ".contours"), ("Arrows", ".arrows"))
-  tab = open_slope()
-  tab.click(label)
-  expect tab.count(css(selector)) == 0 and tab.count(css("[data-cell=A1], .contours, .arrows")) == 2
-  tab.click(label)
-  expect tab.count(css(selector)) == 1
-}
-
 // Whether a contour comes within this distance of the middle of row 5, as far along as B5's number.
 fn is_contour_before_a5_or_b5(tab: BrowserTab, distance: F64) -> Bool {
   lines_in(tab, ".contours")

@@ -1,10 +1,20 @@
 import test_tabs { BrowserTab, css, wait }
 import ./driving {
   all_numbers, await_settling, choose, choose_decimals, comparison_of, linked_code, numbers,
-  open_example, open_page, open_spike, press_keys, progress, select, set,
+  open_example, open_page, open_slope, open_spike, press_keys, progress, select, set,
 }
 
 with test_tabs
+
+test "each layer can be hidden and brought back" {
+  (label, selector) =
+    each(("Numbers", "[data-cell=A1]"), ("Contours", ".contours"), ("Arrows", ".arrows"))
+  tab = open_slope()
+  tab.click(label)
+  expect tab.count(css(selector)) == 0 and tab.count(css("[data-cell=A1], .contours, .arrows")) == 2
+  tab.click(label)
+  expect tab.count(css(selector)) == 1
+}
 
 fn numbers_at(tab: BrowserTab, choice: Str, names: Str) -> Text {
   choose_decimals(tab, choice)
@@ -67,7 +77,7 @@ test "a run that's under way goes on, and takes as many sweeps" {
   expect progress(tab) == "Settled after 1,551 sweeps"
 }
 
-test "the ticket's rows read as it says, and no number is rounded past a typed voltage" {
+test "halves go away from zero at the chosen decimals, and no number passes a typed voltage" {
   (code, choice, expected) = each(
     ("5x1_-5x1_x1_0x1_x1_5x1", "0", "−5 −3 0 3 5"),
     ("6x1_-1x1_x4_1x1", "0", "−1 −1 0 0 1 1"),

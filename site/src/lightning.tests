@@ -64,11 +64,11 @@ test "no step that the panel speaks of is steeper than the one that it names" (d
   await_settling(tab)
   named = tab.texts(css(".drop")).first() else return
   named_drop = named.cut(' ').0.to_float() else panic("the drop is a number")
-  is_about_air = tab.has_text(css("[aria-label='Strongest field']"), "In the air")
+  expect tab.has_text(css("[aria-label='Strongest field']"), "In the air")
   field = solved_field(Wiring(sheet))
   for high in 0..sheet.cells.size {
     for low in sheet.shape.neighbors(high) {
-      if is_about_air and sheet.cells[high] != :blank and sheet.cells[low] != :blank { continue }
+      if sheet.cells[high] != :blank and sheet.cells[low] != :blank { continue }
       drop = (field.volts_at(high) else continue) - (field.volts_at(low) else continue)
 
       // The figure has at least one decimal.
