@@ -1,21 +1,17 @@
-import test_tabs { BrowserTab, css }
+import test_tabs { css }
 import ./driving {
   await_settling, expect_tables_in_sight, name_cells, numbers, open_example, open_page, open_slope,
-  open_spike, select, set,
+  open_spike, select, set, shares_table,
 }
 
 with test_tabs
-
-fn table_of(tab: BrowserTab) -> List<Text> {
-  tab.texts(css(".shares tbody td")).chunks(4).map(row => row.join(" | "))
-}
 
 test "a cell a third of the way across owes two thirds to the nearer plate" {
   tab = open_slope()
   set(tab, "G1:G5", "-30")
   await_settling(tab)
   select(tab, "C3")
-  expect table_of(tab)
+  expect shares_table(tab)
     == ["A1:A5 | 66.67% | × 60 V | 40.00 V", "G1:G5 | 33.33% | × −30 V | −10.00 V"]
   expect tab.texts(css(".total")) == ["30.00 V"] and numbers(tab, "C3") == ["30.0"]
 }
@@ -44,7 +40,7 @@ test "a part has a share for each of its voltages" {
   }
 
   select(tab, "D1")
-  expect table_of(tab) == [
+  expect shares_table(tab) == [
     "Ends | 0.00% | × 100 V | 0.00 V",
     "Mid | 66.67% | × 40 V | 26.67 V",
     "Ends | 33.33% | × 10 V | 3.33 V",
@@ -79,7 +75,7 @@ test "the Discs box hides the discs and the note about them, but not the shares"
   select(tab, "D3")
   for is_on in [true, false, true] {
     expect tab.count(css(".weights")) == if is_on { 1 } else { 0 }
-    expect tab.has_text(css("aside"), "pink discs") == is_on and table_of(tab).size == 2
+    expect tab.has_text(css("aside"), "pink discs") == is_on and shares_table(tab).size == 2
     tab.click("Discs")
   }
 }
@@ -87,7 +83,7 @@ test "the Discs box hides the discs and the note about them, but not the shares"
 test "an insulator and an undetermined cell have no table" {
   tab = open_example("A gap and a sealed room")
   select(tab, "B2")
-  expect table_of(tab).size == 2
+  expect shares_table(tab).size == 2
   select(tab, each("K1", "M13"))
   expect tab.count(css(".shares, .weights")) == 0
 }
@@ -97,7 +93,7 @@ test "the total counts every electrode, even when the table needs more than one 
   top_row = List.filled_by(41, at => "_{at + 1}x1").join("")
   tab = open_page("/?sheet=41x2{top_row}_Mx41")
   await_settling(tab)
-  expect table_of(tab)[0] == "A1 | 2.44% | × 1 V | 0.02 V" and table_of(tab).size < 41
+  expect shares_table(tab)[0] == "A1 | 2.44% | × 1 V | 0.02 V" and shares_table(tab).size < 41
   expect tab.texts(css(".value, .total")) == ["21.00 V", "21.00 V"]
 }
 
@@ -107,7 +103,7 @@ test "the shares of a cloud at −9999.75 V can be read without scrolling sidewa
   set(tab, "A1:AA1", "-9999.75")
   await_settling(tab)
   select(tab, "G11")
-  expect table_of(tab)[0] == "Cloud | 16.72% | × −9999.75 V | −1672.059 V"
+  expect shares_table(tab)[0] == "Cloud | 16.72% | × −9999.75 V | −1672.059 V"
   for (width, height) in [(1440, 900), (390, 800)] {
     tab.resize(width, height)
     expect_tables_in_sight(tab)
@@ -121,7 +117,7 @@ test "the longest figures and names are in sight, in each layout at its narrowes
   last_row = List.filled_by(41, at => "_{at}x1").join("")
   tab = open_page("/?sheet=41x29_-9999.99x1146_-10000x2{last_row}")
   select(tab, "AO28")
-  expect table_of(tab)[..2] == [
+  expect shares_table(tab)[..2] == [
     "A1 and 1145 more | 0.00% | × −9999.99 V | 0.000 V",
     "AN28:AO28 | 100.00% | × −10000 V | −10000.000 V",
   ]

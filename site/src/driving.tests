@@ -120,6 +120,11 @@ pub fn comparison_of(tab: BrowserTab) -> List<Text> {
   tab.texts(css(".comparison tbody td")).chunks(4).map(row => row.join(" ").trim())
 }
 
+// The rows of "Where it comes from".
+pub fn shares_table(tab: BrowserTab) -> List<Text> {
+  tab.texts(css(".shares tbody td")).chunks(4).map(row => row.join(" | "))
+}
+
 // Neither of the side panel's tables needs scrolling sideways.
 pub fn expect_tables_in_sight(tab: BrowserTab) {
   expect not tab.overflows_horizontally(
