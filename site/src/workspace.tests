@@ -1,7 +1,7 @@
 import test_tabs { css }
 import ./driving {
-  all_numbers, await_settling, choose, linked_code, numbers, open_page, open_slope, row_link,
-  select, set, slope_row, third_row,
+  all_numbers, await_settling, choose, earlier_sheets, linked_code, numbers, open_page, open_slope,
+  row_link, select, set, slope_row, third_row,
 }
 
 with test_tabs
@@ -13,6 +13,22 @@ test "two tabs take turns at one sheet, and neither undoes the other's work" {
   expect first.is_disabled("Undo")
   set(first, "E3", "9")
   expect numbers(first, "D3 E3") == ["7", "9"] and numbers(second, "D3 E3") == ["7", "9"]
+}
+
+test "a hidden tab follows each of another's saves, and then goes on from the last" {
+  hidden = open_page(row_link)
+  set(hidden, "C1", "4")
+  other = open_page()
+  hidden.hide()
+  for entry in ["5", "6"] {
+    set(other, "A1", entry)
+    expect numbers(hidden, "A1") == [Text(entry)]
+  }
+
+  hidden.show()
+  expect hidden.is_disabled("Undo")
+  set(hidden, "C1", "1")
+  expect numbers(other, "A1 C1") == ["6", "1"] and earlier_sheets(other).is_empty()
 }
 
 test "a tab that shows a link keeps it while another tab saves" {
